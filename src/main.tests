@@ -1,0 +1,72 @@
+// These tests run the real server on a simulated network, disk and clock.
+import json
+import server/scenarios { TestClient, anonymous, as_user, kill, start }
+
+with scenarios
+
+fn with_server(scene: fn()) {
+  scenarios.run(main, settings: ["ENGINEER_TOKENS=erin:[REDACTED]"], scene)
+}
+
+fn engineer() -> TestClient {
+  as_user("erin").with_header("authorization", "Bearer [REDACTED]")
+}
+
+// A 10 mm cube whose corner is at (x, y) at step 0, and which travels 100 steps of 1 mm.
+fn cube(x: Int, y: Int, axis: Str, parking: List<Int> = []) -> Text {
+  extent = json.object().put("min", 0).put("max", 10)
+  box = json
+    .object()
+    .object("x", json.object().put("min", x).put("max", x + 10))
+    .object("y", json.object().put("min", y).put("max", y + 10))
+    .object("z", extent)
+  json
+    .object()
+    .object("box", box)
+    .put("axis", axis)
+    .put("mm_per_step", 1)
+    .object("travel", json.object().put("min", 0).put("max", 100))
+    .put("parking", parking)
+    .finish()
+}
+
+// ## Stages
+
+test "an engineer describes a stage, and it survives a crash" {
+  with_server(() => {
+    expect anonymous().put("/stages/detector", cube(0, 50, "x")).status() == 401
+    expect engineer().put("/stages/detector", cube(0, 50, "x")).status() == 201
+    kill()
+    start([])
+    again = engineer().put("/stages/detector", cube(0, 50, "x", [100]))
+    expect again.status() == 200 and again.int_at("design.parking.0") == 100
+  })
+}
+
+test "a description that makes no sense is refused" {
+  good = cube(0, 50, "x", [100])
+  bad = each(
+    cube(0, 50, "w"),
+    cube(0, 50, "x", [101]),
+    cube(0, 50, "x", [0, 1, 2, 3, 4, 5, 6, 7, 8]),
+    cube(1_000_000, 50, "x"),
+    good.replace("[100]", "[0.5]"),
+    good.replace(`"mm_per_step":1`, `"mm_per_step":0`),
+    good.replace(`"mm_per_step":1`, `"mm_per_step":0.0000000015`),
+    good.replace(`"max":60`, `"max":49`),
+    good.replace(`"max":100`, `"max":2147483648`),
+  )
+  with_server(() => {
+    expect engineer().put("/stages/detector", bad).status() == 400
+  })
+}
+
+test "there are at most 100 stages" {
+  with_server(() => {
+    for i in 0..100 {
+      expect engineer().put("/stages/s{i}", cube(0, 0, "x")).status() == 201
+    }
+
+    expect engineer().put("/stages/extra", cube(0, 0, "x")).status() == 409
+  })
+}
