@@ -70,3 +70,16 @@ test "there are at most 100 stages" {
     expect engineer().put("/stages/extra", cube(0, 0, "x")).status() == 409
   })
 }
+
+test "stages are listed by name, and can be removed" {
+  with_server(() => {
+    for name in ["sample", "detector"] { _ = engineer().put("/stages/{name}", cube(0, 50, "x")) }
+    expect engineer().get("/stages").text_at("stages.0.name") == "detector"
+    expect engineer().get("/stages/sample").text_at("design.axis") == "x"
+
+    expect engineer().delete("/stages/sample").status() == 204
+    expect engineer().delete("/stages/sample").status() == 404
+    expect engineer().get("/stages/sample").status() == 404
+    expect engineer().get("/stages").int_at("stages.size") == 1
+  })
+}
