@@ -30,3 +30,109 @@ pub data Design {
 } where parking.all(spot => travel.has(spot)), "parking has to be within the travel limits"
 
 pub Design is Json
+
+// ## Swept space
+
+// Lengths from here on are in picometers.
+pub data Span { low: Int, high: Int }
+pub data Space { x: Span, y: Span, z: Span }
+
+// The steps from one position to another, in either direction. A stage at rest has both the same.
+pub data Stretch { from: Position, to: Position }
+
+pub fn Stretch.at(position: Position) -> Stretch { Stretch { from: position, to: position } }
+
+pub fn Stretch.has(self, steps: Int) -> Bool { min(@from, @to) <= steps <= max(@from, @to) }
+
+fn Span.meets(self, other: Span) -> Bool { @low <= other.high and other.low <= @high }
+
+// Boxes that only touch meet too.
+pub fn Space.meets(self, other: Space) -> Bool {
+  @x.meets(other.x) and @y.meets(other.y) and @z.meets(other.z)
+}
+
+// All the space that the stage's box passes through along a stretch.
+pub fn Design.sweep(self, stretch: Stretch) -> Space {
+  start = stretch.from * @mm_per_step.units
+  end = stretch.to * @mm_per_step.units
+  slide = Span { low: min(start, end), high: max(start, end) }
+  still = Span { low: 0, high: 0 }
+  Space {
+    x: @box.x.moved_by(if @axis is :x { slide } else { still }),
+    y: @box.y.moved_by(if @axis is :y { slide } else { still }),
+    z: @box.z.moved_by(if @axis is :z { slide } else { still }),
+  }
+}
+
+fn Extent.moved_by(self, slide: Span) -> Span {
+  Span { low: @min.units + slide.low, high: @max.units + slide.high }
+}
+
+// ## What a collision is
+// The claims use these, which speak of points and share nothing with `sweep` or `meets`.
+
+pub spec data Point { x: Int, y: Int, z: Int }
+
+// Whether the point is in the stage's box, once that has slid `shift` picometers from step 0.
+spec fn covers(design: Design, shift: Int, point: Point) -> Bool {
+  (x, y, z) = match design.axis {
+    :x => (point.x - shift, point.y, point.z)
+    :y => (point.x, point.y - shift, point.z)
+    :z => (point.x, point.y, point.z - shift)
+  }
+
+  design.box.x.min.units <= x <= design.box.x.max.units
+    and design.box.y.min.units <= y <= design.box.y.max.units
+    and design.box.z.min.units <= z <= design.box.z.max.units
+}
+
+// Whether the stage has that shift at some instant along the stretch, even between two steps.
+spec fn passes(design: Design, stretch: Stretch, shift: Int) -> Bool {
+  step = design.mm_per_step.units
+  stretch.from * step <= shift <= stretch.to * step
+    or stretch.to * step <= shift <= stretch.from * step
+}
+
+// Whether two stages can't touch, wherever each of them is along its stretch.
+pub spec fn never_touch(a: Design, a_stretch: Stretch, b: Design, b_stretch: Stretch) -> Bool {
+  every a_shift: Int, b_shift: Int, point: Point {
+    if passes(a, a_stretch, a_shift) and passes(b, b_stretch, b_shift) {
+      not (covers(a, a_shift, point) and covers(b, b_shift, point))
+    }
+  }
+}
+
+pub fn stay_apart(a: Design, a_stretch: Stretch, b: Design, b_stretch: Stretch) -> Bool {
+  claim result == never_touch(a, a_stretch, b, b_stretch)
+
+  (a_space, b_space) = (a.sweep(a_stretch), b.sweep(b_stretch))
+
+  // If the two spaces meet, both stages can reach the lowest corner of what they share.
+  spec corner = Point {
+    x: max(a_space.x.low, b_space.x.low),
+    y: max(a_space.y.low, b_space.y.low),
+    z: max(a_space.z.low, b_space.z.low),
+  }
+
+  spec a_shift = shift_toward(a, a_stretch, corner)
+  spec b_shift = shift_toward(b, b_stretch, corner)
+  prove if a_space.meets(b_space) {
+    passes(a, a_stretch, a_shift)
+      and covers(a, a_shift, corner)
+      and passes(b, b_stretch, b_shift)
+      and covers(b, b_shift, corner)
+  }
+
+  not a_space.meets(b_space)
+}
+
+// The least shift along the stretch at which the box reaches as far as the point.
+spec fn shift_toward(design: Design, stretch: Stretch, point: Point) -> Int {
+  gap = match design.axis {
+    :x => point.x - design.box.x.max.units
+    :y => point.y - design.box.y.max.units
+    :z => point.z - design.box.z.max.units
+  }
+
+  max(gap, min(stretch.from * design.mm_per_step.units, stretch.to * design.mm_per_step.units))
+}
