@@ -1,13 +1,29 @@
-// Who is calling, and what they may do.
+// Who is calling, and what they may do. Engineers' tokens come from a setting, and engineers issue
+// the keys of scientists and stage controllers.
+import codec
 import server/auth
 import server/config
 import server/http
 import server/verbs
+import ./state { database }
 
+pub const controller = 0
+pub const scientist = 1
 pub const engineer = 2
 
 pub type Engineer = verbs.HasRole<Text, engineer>
+pub type Scientist = verbs.HasRole<Text, scientist>  // An engineer may do all that they may.
 
 pub fn sign_in(engineers: config.Tokens, request: http.SignInRequest) -> auth.SignIn<Text> {
-  auth.by_proof(auth.verify_token(request.bearer(), engineers), engineer)
+  if auth.verify_token(request.bearer(), engineers) is some(proof) {
+    return auth.by_proof(proof, engineer)
+  }
+
+  auth.by_hash(request.bearer(), hash => {
+    match database.state().holder_of(codec.hex(hash)) {
+      some(:scientist(name)) => :found("scientist:{name}", scientist)
+      some(:controller(stage)) => :found("controller:{stage}", controller)
+      none => :unknown
+    }
+  })
 }

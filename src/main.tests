@@ -83,3 +83,40 @@ test "stages are listed by name, and can be removed" {
     expect engineer().get("/stages").int_at("stages.size") == 1
   })
 }
+
+// ## Keys
+
+fn with_new_key(name: Str, path: Str) -> TestClient {
+  as_user(name).with_header("authorization", "Bearer {engineer().post(path, "").text_at("key")}")
+}
+
+fn scientist(name: Str = "sam") -> TestClient { with_new_key(name, "/scientists/{name}/key") }
+
+test "a scientist may look at the stages until their key is replaced or revoked" {
+  with_server(() => {
+    first = scientist()
+    expect first.get("/stages").status() == 200
+    expect first.put("/stages/detector", cube(0, 50, "x")).status() == 403
+    expect first.post("/scientists/friend/key", "").status() == 403
+
+    second = scientist()
+    expect first.get("/stages").status() == 401 and second.get("/stages").status() == 200
+    expect engineer().get("/scientists").json_at("scientists") == `["sam"]`
+
+    expect engineer().delete("/scientists/sam/key").status() == 204
+    expect second.get("/stages").status() == 401
+  })
+}
+
+test "a controller's key ends with its stage" {
+  with_server(() => {
+    expect engineer().post("/stages/detector/key", "").status() == 404
+    _ = engineer().put("/stages/detector", cube(0, 50, "x"))
+    controller = with_new_key("detector", "/stages/detector/key")
+    expect controller.get("/stages").status() == 403
+
+    _ = engineer().delete("/stages/detector")
+    _ = engineer().put("/stages/detector", cube(0, 50, "x"))
+    expect controller.get("/stages").status() == 401
+  })
+}

@@ -3,7 +3,7 @@ import error
 import json { Json }
 import server/http { Request, Response }
 import server/verbs { Verbs }
-import ./access { Engineer }
+import ./access { Engineer, Scientist }
 import ./geometry { Design }
 import ./stage { Name, Stage }
 import ./state { database }
@@ -20,13 +20,13 @@ data StageList is Json { stages: List<StageView> }
 
 fn view(name: Str, stage: Stage) -> StageView { StageView { name, design: stage.design } }
 
-fn list(_: Engineer, request: Request) -> StageList {
+fn list(_: Scientist, request: Request) -> StageList {
   database.read(request, state => {
     StageList { stages: state.stages.all().to_list().map(((name, stage)) => view(name, stage)) }
   })
 }
 
-fn show(_: Engineer, name: Name) -> StageView {
+fn show(_: Scientist, name: Name) -> StageView {
   view(name, error.found(database.state().stages.get(name)))
 }
 
@@ -42,6 +42,7 @@ fn remove(engineer: Engineer, request: Request, name: Name) -> Response {
   database.write(request, engineer.caller, (state, _) => {
     _ = error.found(state.stages.get(name))
     state.stages.remove(name)
+    state.controller_keys.remove(name)
     http.empty(204)
   })
 }

@@ -1,5 +1,6 @@
 // The stored data, and the rules that every change has to follow. Each change is synced to disk
 // before its response is sent.
+import error
 import server/saved_state { Tx }
 import server/store
 import ./access
@@ -7,18 +8,49 @@ import ./stage { Stage }
 
 pub const max_stages = 100
 
-pub type State { pub stages: store.Table<Text, Stage> = store.Table() }
+// The SHA-256 hash of a key, by the name of its holder.
+pub type Keys = store.Table<Text, Text, store.InMemory, KeyIndexes>
+pub data KeyIndexes { hash: store.Index<Text> }
+
+pub KeyIndexes is store.Indexes<Text, Text> {
+  fn add_keys(edit self, _holder: Text, hash: Text) { @hash.add_unique(hash) }
+}
+
+pub type State {
+  pub stages: store.Table<Text, Stage> = store.Table(),
+  pub scientist_keys: Keys = store.Table(),
+  pub controller_keys: Keys = store.Table(),  // by the name of the stage
+}
+
 pub State is store.Tables
 
 pub const database = saved_state.Database<State>.new()
 
+pub type KeyHolder = scientist(Text) | controller(Text)
+
+pub fn State.holder_of(self, hash: Str) -> KeyHolder? {
+  if @controller_keys.find(it => it.hash, hash) is some((stage, _)) { return :controller(stage) }
+  (name, _) = try @scientist_keys.find(it => it.hash, hash)
+  :scientist(name)
+}
+
 pub State is saved_state.Stored {
+  // A key may be revoked while its request is waiting.
+  fn check_caller(self, user: saved_state.AppUser, _now: Moment) {
+    hash = user.key_hash else return
+    if @holder_of(hash) is none { fail error.new(401, code: "key_revoked") }
+  }
+
   fn rules(before: State, after: State, edit tx: Tx) {
     // A new table won't compile until it's listed here.
-    State { stages } = after
+    State { stages, scientist_keys, controller_keys } = after
 
     same_designs = stages.all_changes(before.stages, (_, was, now) => was?.design == now?.design)
     tx.guard_rule("only an engineer describes stages", same_designs or tx.role == access.engineer)
+
+    same_keys = scientist_keys.all_changes(before.scientist_keys, (_, _, _) => false)
+      and controller_keys.all_changes(before.controller_keys, (_, _, _) => false)
+    tx.guard_rule("only an engineer issues keys", same_keys or tx.role == access.engineer)
 
     tx.guard_rule(
       "there are at most 100 stages",
