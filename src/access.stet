@@ -1,6 +1,7 @@
 // Who is calling, and what they may do. Engineers' tokens come from a setting, and engineers issue
 // the keys of scientists and stage controllers.
 import codec
+import error
 import server/auth
 import server/config
 import server/http
@@ -13,6 +14,28 @@ pub const engineer = 2
 
 pub type Engineer = verbs.HasRole<Text, engineer>
 pub type Scientist = verbs.HasRole<Text, scientist>  // An engineer may do all that they may.
+
+// The controller of the stage that's named in the path. Not even an engineer may stand in for it.
+pub check Controller { pub caller: http.SignedIn<Text>, pub stage: Text }
+
+data StagePath { name: Text }
+
+pub Controller is verbs.Caller<Text> {
+  checks = ["controller of this stage"]
+
+  fn admit(
+    take by: http.SignedIn<Text>,
+    given: StagePath,
+    edit _tx: verbs.NoDatabase,
+  ) -> Controller {
+    if not is_controller_of(given.name, by.id, by.role) { fail error.forbidden() }
+    Controller { caller: by, stage: given.name }
+  }
+}
+
+pub fn is_controller_of(stage: Str, caller_id: Str, role: Int) -> Bool {
+  role == controller and caller_id == "controller:{stage}"
+}
 
 pub fn sign_in(engineers: config.Tokens, request: http.SignInRequest) -> auth.SignIn<Text> {
   if auth.verify_token(request.bearer(), engineers) is some(proof) {

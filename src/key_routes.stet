@@ -41,7 +41,8 @@ fn revoke_from_scientist(engineer: Engineer, request: Request, name: Name) -> Re
 fn issue_to_controller(engineer: Engineer, request: Request, name: Name) -> Response {
   token = auth.new_token()
   database.write(request, engineer.caller, (state, _) => {
-    _ = error.found(state.stages.get(name))
+    // The new key's holder numbers its reports from 1.
+    if not state.stages.update(name, stage => stage.sequence = 0) { fail error.not_found() }
     state.controller_keys.put(name, codec.hex(token.hash))
     holder(name).with_token("key", token)
   })

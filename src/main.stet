@@ -9,12 +9,14 @@ import server/http
 import server/saved_state
 import ./access
 import ./key_routes
+import ./poll_route
 import ./stage_routes
 import ./state { database }
 
 fn add_routes(edit router: http.Router<Text>) {
   stage_routes.add_routes(edit router)
   key_routes.add_routes(edit router)
+  poll_route.add_routes(edit router)
   router.health("/healthz", () => true)
 }
 

@@ -1,6 +1,6 @@
 // These tests run the real server on a simulated network, disk and clock.
 import json
-import server/scenarios { TestClient, anonymous, as_user, kill, start }
+import server/scenarios { Reply, TestClient, anonymous, as_user, kill, start }
 
 with scenarios
 
@@ -118,5 +118,103 @@ test "a controller's key ends with its stage" {
     _ = engineer().delete("/stages/detector")
     _ = engineer().put("/stages/detector", cube(0, 50, "x"))
     expect controller.get("/stages").status() == 401
+  })
+}
+
+// ## Polls
+
+type Motor { name: Text, client: TestClient, sequence: Int = 0 }
+
+fn Motor.send(edit self, position: Int, moving: Bool) -> Reply {
+  @sequence += 1
+  report = json.object().put("sequence", @sequence).put("position", position).put("moving", moving)
+  @client.post("/stages/{@name}/poll", report.finish())
+}
+
+// Returns the order as "move 50" or "hold idle".
+fn Motor.poll(edit self, position: Int, moving: Bool = false) -> Text {
+  reply = @send(position, moving)
+  order = reply.text_at("order")
+  if order == "move" { "move {reply.int_at("to")}" } else { "{order} {reply.text_at("reason")}" }
+}
+
+// Describes a stage, whose controller then reports it at rest.
+fn install(name: Str, design: Str, position: Int) -> Motor {
+  expect engineer().put("/stages/{name}", design).status() == 201
+  var motor = Motor { name, client: with_new_key(name, "/stages/{name}/key") }
+  expect motor.poll(position) == "hold idle"
+  motor
+}
+
+fn stage(name: Str) -> Reply { engineer().get("/stages/{name}") }
+
+test "only a stage's own controller may report for it" {
+  with_server(() => {
+    _ = install("detector", cube(0, 50, "x"), 0)
+    sample = install("sample", cube(50, 0, "y"), 0)
+    for client in [sample.client, scientist("detector"), engineer()] {
+      var impostor = Motor { name: "detector", client, sequence: 10 }
+      expect impostor.send(5, false).status() == 403
+    }
+
+    expect stage("detector").int_at("position") == 0
+  })
+}
+
+test "a stage that's found somewhere else has drifted" {
+  with_server(() => {
+    var detector = install("detector", cube(0, 50, "x"), 20)
+    expect detector.poll(20) == "hold idle" and stage("detector").json_at("last_drift") == "null"
+
+    expect detector.poll(21) == "hold idle"
+    drifted = stage("detector")
+    expect drifted.int_at("position") == 21
+    expect drifted.int_at("last_drift.expected") == 20
+      and drifted.int_at("last_drift.reported") == 21
+  })
+}
+
+test "a stage that's outside its limits or moves by itself is lost until it rests within them" {
+  (position, moving, loss) = each(
+    (101, false, "out_of_limits"),
+    (-1, true, "out_of_limits"),
+    (Int.max_value(), false, "out_of_limits"),
+    (20, true, "runaway"),
+  )
+  with_server(() => {
+    var detector = install("detector", cube(0, 50, "x"), 20)
+    expect detector.poll(position, moving) == "hold lost"
+    lost = stage("detector")
+    expect lost.text_at("lost_because") == loss and lost.json_at("position") == "null"
+    expect lost.int_at("last_drift.reported") == position
+    expect engineer().delete("/stages/detector").status() == 409
+
+    expect detector.poll(100) == "hold idle" and stage("detector").text_at("status") == "resting"
+  })
+}
+
+test "a report that arrives late is refused, and a new key starts the count again" {
+  with_server(() => {
+    var detector = install("detector", cube(0, 50, "x"), 20)
+    var delayed = copy detector
+    _ = detector.poll(30)
+    expect delayed.send(20, false).text_at("error") == "stale_poll"
+    expect stage("detector").int_at("position") == 30
+
+    var replacement = Motor {
+      name: "detector",
+      client: with_new_key("new", "/stages/detector/key"),
+    }
+
+    expect replacement.poll(30) == "hold idle" and detector.send(30, false).status() == 401
+  })
+}
+
+test "a stage has to report again once its description changes" {
+  with_server(() => {
+    _ = install("detector", cube(0, 50, "x"), 20)
+    expect engineer().put("/stages/detector", cube(0, 50, "x")).text_at("status") == "resting"
+    changed = engineer().put("/stages/detector", cube(0, 50, "y"))
+    expect changed.text_at("lost_because") == "not_reported"
   })
 }

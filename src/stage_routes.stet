@@ -5,7 +5,7 @@ import server/http { Request, Response }
 import server/verbs { Verbs }
 import ./access { Engineer, Scientist }
 import ./geometry { Design }
-import ./stage { Name, Stage }
+import ./stage { Drift, Loss, Name, Stage }
 import ./state { database }
 
 pub fn add_routes(edit router: http.Router<Text>) {
@@ -15,10 +15,35 @@ pub fn add_routes(edit router: http.Router<Text>) {
   router.write("DELETE /stages/:name", remove)
 }
 
-data StageView is Json { name: Text, design: Design }
+data StageView {
+  name: Text,
+  design: Design,
+  status: Status,
+  lost_because: Loss?,
+  position: Int?,
+  heard_at: Moment?,
+  last_drift: Drift?,
+}
+
+StageView is Json { writes_null = true }
+type Status = lost | resting
+
 data StageList is Json { stages: List<StageView> }
 
-fn view(name: Str, stage: Stage) -> StageView { StageView { name, design: stage.design } }
+fn view(name: Str, stage: Stage) -> StageView {
+  StageView {
+    name,
+    design: stage.design,
+    status: match stage.whereabouts {
+      :lost(_) => :lost
+      :resting(_) => :resting
+    },
+    lost_because: if stage.whereabouts is :lost(loss) { loss } else { none },
+    position: stage.position(),
+    heard_at: stage.heard_at,
+    last_drift: stage.last_drift,
+  }
+}
 
 fn list(_: Scientist, request: Request) -> StageList {
   database.read(request, state => {
@@ -32,15 +57,19 @@ fn show(_: Scientist, name: Name) -> StageView {
 
 fn describe(engineer: Engineer, request: Request, name: Name, design: Design) -> Response {
   database.write(request, engineer.caller, (state, _) => {
-    status: u16 = if state.stages.has(name) { 200 } else { 201 }
-    state.stages.put(name, Stage { design })
-    http.json_of(status, StageView { name, design })
+    known = state.stages.get(name)
+    stage = known?.described_as(design) else Stage { design }
+    state.stages.put(name, stage)
+    http.json_of(if known is none { 201 } else { 200 }, view(name, stage))
   })
 }
 
 fn remove(engineer: Engineer, request: Request, name: Name) -> Response {
   database.write(request, engineer.caller, (state, _) => {
-    _ = error.found(state.stages.get(name))
+    if error.found(state.stages.get(name)).may_be_moving() {
+      fail error.conflict("The stage has to report that it has stopped.", code: "stage_moving")
+    }
+
     state.stages.remove(name)
     state.controller_keys.remove(name)
     http.empty(204)

@@ -48,6 +48,15 @@ pub State is saved_state.Stored {
     same_designs = stages.all_changes(before.stages, (_, was, now) => was?.design == now?.design)
     tx.guard_rule("only an engineer describes stages", same_designs or tx.role == access.engineer)
 
+    own_reports = stages.all_changes(before.stages, (name, was, now) => {
+      now is none
+        or now?.position() is none
+        or was?.whereabouts == now?.whereabouts
+        or access.is_controller_of(name, tx.user_id, tx.role)
+    })
+
+    tx.guard_rule("only a stage's controller says where it is", own_reports)
+
     same_keys = scientist_keys.all_changes(before.scientist_keys, (_, _, _) => false)
       and controller_keys.all_changes(before.controller_keys, (_, _, _) => false)
     tx.guard_rule("only an engineer issues keys", same_keys or tx.role == access.engineer)

@@ -1,0 +1,20 @@
+// Decides what each controller is told to do.
+import error
+import ./stage { Report }
+import ./state { State }
+
+pub type Order = hold(HoldReason)
+pub type HoldReason = idle | lost
+
+pub fn poll(edit state: State, name: Str, report: Report, now: Moment) -> Order {
+  var stage = error.found(state.stages.get(name))
+
+  // A report that was held up in the network says where the stage used to be.
+  if report.sequence <= stage.sequence {
+    fail error.conflict("The sequence has to be above {stage.sequence}.", code: "stale_poll")
+  }
+
+  _ = stage.hear(report, now)
+  state.stages.put(name, stage)
+  :hold(if stage.whereabouts is :lost(_) { :lost } else { :idle })
+}
