@@ -8,6 +8,7 @@ import server/config
 import server/http
 import server/saved_state
 import ./access
+import ./arrangement_routes
 import ./key_routes
 import ./poll_route
 import ./stage_routes
@@ -15,6 +16,7 @@ import ./state { database }
 
 fn add_routes(edit router: http.Router<Text>) {
   stage_routes.add_routes(edit router)
+  arrangement_routes.add_routes(edit router)
   key_routes.add_routes(edit router)
   poll_route.add_routes(edit router)
   router.health("/healthz", () => true)

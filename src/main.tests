@@ -218,3 +218,50 @@ test "a stage has to report again once its description changes" {
     expect changed.text_at("lost_because") == "not_reported"
   })
 }
+
+// ## Arrangements
+
+fn save(name: Str, positions: Str) -> Reply {
+  engineer().put("/arrangements/{name}", "\{\"positions\":{positions}}")
+}
+
+test "an engineer saves arrangements, and a scientist reads them" {
+  with_server(() => {
+    _ = install("detector", cube(0, 50, "x"), 0)
+    expect save("far", `{"detector":90}`).status() == 201
+    expect save("far", `{"detector":100}`).status() == 200
+
+    sam = scientist()
+    expect sam.get("/arrangements").json_at("arrangements") == `["far"]`
+    expect sam.get("/arrangements/far").int_at("positions.detector") == 100
+    expect sam.delete("/arrangements/far").status() == 403
+
+    expect engineer().delete("/arrangements/far").status() == 204
+    expect sam.get("/arrangements/far").status() == 404
+  })
+}
+
+test "an arrangement that can't exist is refused" {
+  with_server(() => {
+    _ = install("detector", cube(0, 50, "x"), 0)
+    _ = install("sample", cube(50, 0, "y"), 0)
+    expect save("bad", `{}`).status() == 400
+    expect save("bad", `{"ghost":0}`).text_at("error") == "unknown_stage"
+    expect save("bad", `{"detector":101}`).text_at("error") == "out_of_limits"
+    expect save("bad", `{"detector":40,"sample":40}`).json_at("names") == `["detector","sample"]`
+    expect engineer().get("/arrangements").int_at("arrangements.size") == 0
+  })
+}
+
+test "a stage keeps the travel that its arrangements need" {
+  with_server(() => {
+    _ = install("detector", cube(0, 50, "x"), 0)
+    _ = save("far", `{"detector":100}`)
+    shorter = cube(0, 50, "x").replace(`"max":100`, `"max":99`)
+    expect engineer().put("/stages/detector", shorter).json_at("names") == `["far"]`
+    expect engineer().delete("/stages/detector").text_at("error") == "in_arrangement"
+
+    _ = save("far", `{"detector":99}`)
+    expect engineer().put("/stages/detector", shorter).status() == 200
+  })
+}

@@ -5,8 +5,9 @@ import server/http { Request, Response }
 import server/verbs { Verbs }
 import ./access { Engineer, Scientist }
 import ./geometry { Design }
+import ./refusal
 import ./stage { Drift, Loss, Name, Stage }
-import ./state { database }
+import ./state { database, State }
 
 pub fn add_routes(edit router: http.Router<Text>) {
   router.read("GET /stages", list)
@@ -57,6 +58,7 @@ fn show(_: Scientist, name: Name) -> StageView {
 
 fn describe(engineer: Engineer, request: Request, name: Name, design: Design) -> Response {
   database.write(request, engineer.caller, (state, _) => {
+    if reason_to_refuse(state, name, design) is some(response) { return response }
     known = state.stages.get(name)
     stage = known?.described_as(design) else Stage { design }
     state.stages.put(name, stage)
@@ -70,8 +72,16 @@ fn remove(engineer: Engineer, request: Request, name: Name) -> Response {
       fail error.conflict("The stage has to report that it has stopped.", code: "stage_moving")
     }
 
+    if reason_to_refuse(state, name, none) is some(response) { return response }
     state.stages.remove(name)
     state.controller_keys.remove(name)
     http.empty(204)
   })
+}
+
+// Says why a stage can't be given this design, or can't be removed if that's none.
+fn reason_to_refuse(state: State, name: Str, design: Design?) -> Response? {
+  spoiled = state.arrangements_against(name, design)
+  if spoiled.is_empty() { return none }
+  refusal.conflict("in_arrangement", "Change or remove these arrangements first.", spoiled)
 }

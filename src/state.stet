@@ -4,9 +4,12 @@ import error
 import server/saved_state { Tx }
 import server/store
 import ./access
+import ./arrangement { Arrangement }
+import ./geometry { Design }
 import ./stage { Stage }
 
 pub const max_stages = 100
+pub const max_arrangements = 1_000
 
 // The SHA-256 hash of a key, by the name of its holder.
 pub type Keys = store.Table<Text, Text, store.InMemory, KeyIndexes>
@@ -18,6 +21,7 @@ pub KeyIndexes is store.Indexes<Text, Text> {
 
 pub type State {
   pub stages: store.Table<Text, Stage> = store.Table(),
+  pub arrangements: store.Table<Text, Arrangement> = store.Table(),
   pub scientist_keys: Keys = store.Table(),
   pub controller_keys: Keys = store.Table(),  // by the name of the stage
 }
@@ -25,6 +29,13 @@ pub type State {
 pub State is store.Tables
 
 pub const database = saved_state.Database<State>.new()
+
+// The arrangements that would make no sense if a stage had this design, or none once it's removed.
+pub fn State.arrangements_against(self, stage: Str, design: Design?) -> List<Text> {
+  @arrangements.all().to_list().filter_map(((name, saved)) => {
+    if saved.allows(stage, design) { none } else { name }
+  })
+}
 
 pub type KeyHolder = scientist(Text) | controller(Text)
 
@@ -43,7 +54,7 @@ pub State is saved_state.Stored {
 
   fn rules(before: State, after: State, edit tx: Tx) {
     // A new table won't compile until it's listed here.
-    State { stages, scientist_keys, controller_keys } = after
+    State { stages, arrangements, scientist_keys, controller_keys } = after
 
     same_designs = stages.all_changes(before.stages, (_, was, now) => was?.design == now?.design)
     tx.guard_rule("only an engineer describes stages", same_designs or tx.role == access.engineer)
@@ -57,6 +68,19 @@ pub State is saved_state.Stored {
 
     tx.guard_rule("only a stage's controller says where it is", own_reports)
 
+    saved_within_limits = arrangements.all_new_values(
+      before.arrangements,
+      saved => saved.positions,
+      positions => positions.all((name, position) => {
+        stages.get(name) is some(stage) and stage.design.travel.has(position)
+      }),
+    )
+    still_within_limits = stages.all_changes(before.stages, (name, was, now) => {
+      was?.design == now?.design or after.arrangements_against(name, now?.design).is_empty()
+    })
+
+    tx.guard_rule("arrangements are within limits", saved_within_limits and still_within_limits)
+
     same_keys = scientist_keys.all_changes(before.scientist_keys, (_, _, _) => false)
       and controller_keys.all_changes(before.controller_keys, (_, _, _) => false)
     tx.guard_rule("only an engineer issues keys", same_keys or tx.role == access.engineer)
@@ -65,6 +89,11 @@ pub State is saved_state.Stored {
       "there are at most 100 stages",
       stages.size() <= max_stages,
       message: "There can be at most 100 stages.",
+    )
+    tx.guard_rule(
+      "there are at most 1,000 arrangements",
+      arrangements.size() <= max_arrangements,
+      message: "There can be at most 1,000 arrangements.",
     )
   }
 }
