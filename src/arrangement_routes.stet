@@ -4,7 +4,7 @@ import json { Json }
 import server/http { Request, Response }
 import server/verbs { Verbs }
 import ./access { Engineer, Scientist }
-import ./arrangement { Arrangement }
+import ./arrangement { Arrangement, Positions }
 import ./geometry { Stretch }
 import ./refusal
 import ./stage { Name }
@@ -27,7 +27,10 @@ fn show(_: Scientist, name: Name) -> Arrangement {
   error.found(database.state().arrangements.get(name))
 }
 
-fn save(engineer: Engineer, request: Request, name: Name, arrangement: Arrangement) -> Response {
+data Sent is Json { positions: Positions }
+
+fn save(engineer: Engineer, request: Request, name: Name, sent: Sent) -> Response {
+  arrangement = Arrangement { positions: sent.positions }
   database.write(request, engineer.caller, (state, _) => {
     if reason_to_refuse(state, arrangement) is some(response) { return response }
     status: u16 = if state.arrangements.has(name) { 200 } else { 201 }
