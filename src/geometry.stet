@@ -51,6 +51,15 @@ pub fn Space.meets(self, other: Space) -> Bool {
   @x.meets(other.x) and @y.meets(other.y) and @z.meets(other.z)
 }
 
+// The smallest space that holds both.
+pub fn Space.joined(self, other: Space) -> Space {
+  Space { x: @x.joined(other.x), y: @y.joined(other.y), z: @z.joined(other.z) }
+}
+
+fn Span.joined(self, other: Span) -> Span {
+  Span { low: min(@low, other.low), high: max(@high, other.high) }
+}
+
 // All the space that the stage's box passes through along a stretch.
 pub fn Design.sweep(self, stretch: Stretch) -> Space {
   start = stretch.from * @mm_per_step.units

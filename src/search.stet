@@ -1,0 +1,130 @@
+// Searches for an order of moves that brings a group of stages to their goals. A stage only stops
+// at its start, its goal or one of its parking positions.
+import ./geometry { Design, Position, Space, Stretch }
+
+// A place where a stage may stop, and the space that it takes up there.
+pub data Spot { position: Position, space: Space }
+
+// A stage as the search sees it. It starts at the first spot, and has to end at `spots[goal]`.
+pub data Piece { name: Text, spots: List<Spot>, goal: u8 } where goal < spots.size
+
+pub fn Piece.movable(name: Str, design: Design, start: Position, goal: Position) -> Piece {
+  var positions: List<Position> = [start]
+  positions.push_unique(goal)
+  for parking in design.parking { positions.push_unique(parking) }
+  spots = positions.map(position => Spot { position, space: design.sweep(Stretch.at(position)) })
+  Piece { name, spots, goal: if goal == start { 0 } else { 1 } }
+}
+
+// A stage that can't be moved, and may be anywhere along the stretch.
+pub fn Piece.fixed(name: Str, design: Design, stretch: Stretch) -> Piece {
+  Piece { name, spots: [Spot { position: stretch.from, space: design.sweep(stretch) }], goal: 0 }
+}
+
+pub fn Piece.start_space(self) -> Space { @spots[0].space }
+pub fn Piece.goal_space(self) -> Space { @spots[@goal].space }
+
+pub data Hop { stage: Text, path: Stretch, sweep: Space }
+
+// `impossible` means that every order was tried.
+pub type Outcome = found(List<Hop>) | impossible | too_hard
+
+// A spot for each piece, and the move that led to it from an earlier layout.
+data Layout { spots: List<u8>, arrived_by: Branch? }
+
+// A move from a layout that has been visited. The search visits the lowest `rank` next.
+data Branch { layout: Size, piece: Size, spot: u8, moves: Int, rank: (Int, Int) }
+
+// Finds the fewest moves, by A*. `work_left` is counted in tests of one box against another, so
+// that the outcome doesn't depend on the machine.
+pub fn find(pieces: [Piece], edit work_left: Int) -> Outcome {
+  var visited = List<Layout>(), seen = Set<List<u8>>(), branches = Heap<Branch>()
+  var layout = Layout { spots: List.filled(pieces.size, u8(0)), arrived_by: none }
+  loop {
+    if not seen.has(layout.spots) {
+      if every i, piece in pieces { layout.spots[i] == piece.goal } {
+        return :found(hops_to(layout, visited, pieces))
+      }
+
+      if work_left <= 0 { return :too_hard }
+      moves = (layout.arrived_by?.moves else 0) + 1
+      for_each_clear_move(pieces, layout.spots, (piece, spot, moves_left) => {
+        rank = (moves + moves_left, moves_left)
+        branches.push(Branch { layout: visited.size, piece, spot, moves, rank }, is_better)
+      })
+
+      work_left -= pieces.sum(piece => piece.spots.size) * (pieces.size + branch_overhead)
+      seen.add(layout.spots)
+      visited.push(layout)
+    }
+
+    branch = branches.pop(is_better) else return :impossible
+    layout = Layout { spots: visited[branch.layout].spots, arrived_by: branch }
+    layout.spots[branch.piece] = branch.spot
+  }
+}
+
+// What it costs to queue a branch, in the units of `work_left`.
+const branch_overhead = 50
+
+fn is_better(a: Branch, b: Branch) -> Bool { a.rank < b.rank }
+
+// Calls `visit` with each piece and each spot that it can reach in one move, and a number of moves
+// that would still be needed after that.
+fn for_each_clear_move(pieces: [Piece], spots: [u8], visit: fn(Size, u8, Int)) {
+  spaces = List.filled_by(pieces.size, i => pieces[i].spots[spots[i]].space)
+  is_home = List.filled_by(pieces.size, i => spots[i] == pieces[i].goal)
+  ways_home = List.filled_by(pieces.size, i => way_home(pieces[i], spots[i]))
+  crossings = List.filled_by(pieces.size, i => count_crossings(ways_home, i, spaces[i]))
+
+  for mover, piece in pieces {
+    for index, spot in piece.spots {
+      if index == spots[mover] { continue }
+      sweep = spaces[mover].joined(spot.space)
+      if any other, space in spaces { other != mover and space.meets(sweep) } { continue }
+
+      new_way = way_home(piece, u8(index))
+      var moves_left = least_moves(new_way is none, count_crossings(ways_home, mover, spot.space))
+      for other, space in spaces {
+        if other == mover { continue }
+        change = crossing(new_way, space) - crossing(ways_home[mover], space)
+        moves_left += least_moves(is_home[other], crossings[other] + change)
+      }
+
+      visit(mover, u8(index), moves_left)
+    }
+  }
+}
+
+// The space that a piece still has to sweep, or none if it's at its goal.
+fn way_home(piece: Piece, spot: u8) -> Space? {
+  if spot == piece.goal { none } else { piece.spots[spot].space.joined(piece.goal_space()) }
+}
+
+fn crossing(way: Space?, space: Space) -> Int {
+  if way is some(sweep) and sweep.meets(space) { 1 } else { 0 }
+}
+
+// How many other pieces still have to pass through a piece's space.
+fn count_crossings(ways_home: [Space?], piece: Int, space: Space) -> Int {
+  ways_home.sum(way => crossing(way, space)) - crossing(ways_home[piece], space)
+}
+
+// A piece that's at its goal but in another's way has to leave and come back.
+fn least_moves(is_home: Bool, crossings: Int) -> Int {
+  if not is_home { 1 } else if crossings > 0 { 2 } else { 0 }
+}
+
+fn hops_to(end: Layout, visited: [Layout], pieces: [Piece]) -> List<Hop> {
+  var hops = List<Hop>(), arrived_by = end.arrived_by
+  while arrived_by is some(branch) {
+    earlier = visited[branch.layout]
+    piece = pieces[branch.piece]
+    (from, to) = (piece.spots[earlier.spots[branch.piece]], piece.spots[branch.spot])
+    path = Stretch { from: from.position, to: to.position }
+    hops.push(Hop { stage: piece.name, path, sweep: from.space.joined(to.space) })
+    arrived_by = earlier.arrived_by
+  }
+
+  hops.reversed()
+}
