@@ -1,0 +1,60 @@
+// Plans the moves for a whole beamline. One search of all the stages would take exponential time,
+// so each stage is first planned as if it were alone, and only those whose plans can't be put one
+// after another are searched together.
+//
+// A plan is only a proposal. The sequencer clears each move again as it issues it.
+import graph { Graph }
+import ./search { Hop, Piece }
+
+pub data Blockage { reason: BlockReason, stages: List<Text> }
+pub type BlockReason = no_way_through | search_limit
+
+// About a tenth of a second.
+const work_per_search = 25_000_000
+
+// Stages that were searched together, and their moves.
+data Group { pieces: List<Piece>, hops: List<Hop> }
+
+// Fails with a Blockage if it finds no plan.
+pub fn plan(pieces: [Piece]) -> List<Hop> {
+  var groups = pieces.map(piece => search_together([piece]))
+  loop {
+    waits_for = Graph.of_lists(groups.map(group => {
+      List.filled_by(groups.size, i => i).filter(i => has_to_precede(groups[i], group))
+    }))
+
+    // Groups come after those that they wait for, and any that wait for each other are in one list.
+    turns = waits_for.strongly_connected_components().to_lists()
+    if turns.size == groups.size { return turns.flat_map(turn => groups[turn[0]].hops) }
+
+    var merged = List<Group>()
+    for turn in turns {
+      group = if turn is [only] {
+        groups[only]
+      } else {
+        search_together(turn.flat_map(i => groups[i].pieces).sorted_by(piece => piece.name))
+      }
+
+      merged.push(group)
+    }
+
+    groups = merged
+  }
+}
+
+// While one group moves, each other is at its start or at its goal.
+fn has_to_precede(first: Group, second: Group) -> Bool {
+  first.hops.any(hop => second.pieces.any(piece => hop.sweep.meets(piece.goal_space())))
+    or second.hops.any(hop => first.pieces.any(piece => hop.sweep.meets(piece.start_space())))
+}
+
+// If a group has no plan by itself, it has none among more stages either.
+fn search_together(pieces: List<Piece>) -> Group {
+  var work_left = work_per_search
+  stages = pieces.map(piece => piece.name)
+  match search.find(pieces, edit work_left) {
+    :found(hops) => Group { pieces, hops }
+    :impossible => fail Blockage { reason: :no_way_through, stages }
+    :too_hard => fail Blockage { reason: :search_limit, stages }
+  }
+}
