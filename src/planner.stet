@@ -9,8 +9,11 @@ import ./search { Hop, Piece }
 pub data Blockage { reason: BlockReason, stages: List<Text> }
 pub type BlockReason = no_way_through | search_limit
 
-// About a tenth of a second.
-const work_per_search = 25_000_000
+// The second is enough to park every other stage out of one's way, a few times over.
+table work_allowed(strategy: search.Strategy) -> Int {
+  :shortest => 10_000_000
+  :quickest => 100_000_000
+}
 
 // Stages that were searched together, and their moves.
 data Group { pieces: List<Piece>, hops: List<Hop> }
@@ -50,11 +53,17 @@ fn has_to_precede(first: Group, second: Group) -> Bool {
 
 // If a group has no plan by itself, it has none among more stages either.
 fn search_together(pieces: List<Piece>) -> Group {
-  var work_left = work_per_search
+  var outcome = try_search(pieces, :shortest)
+  if outcome is :too_hard { outcome = try_search(pieces, :quickest) }
   stages = pieces.map(piece => piece.name)
-  match search.find(pieces, edit work_left) {
+  match outcome {
     :found(hops) => Group { pieces, hops }
     :impossible => fail Blockage { reason: :no_way_through, stages }
     :too_hard => fail Blockage { reason: :search_limit, stages }
   }
+}
+
+fn try_search(pieces: [Piece], strategy: search.Strategy) -> search.Outcome {
+  var work_left = work_allowed(strategy)
+  search.find(pieces, strategy, edit work_left)
 }

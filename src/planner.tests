@@ -25,6 +25,28 @@ test "a parking position is cleared by parking another stage" {
   expect moves(pieces) == "slit 100, sample 0, detector 100, sample 50, slit 50"
 }
 
+// The detector has to cross `count` screens that park easily, and then the sample.
+fn gauntlet(count: Int, sample_parking: List<Int>) -> List<Piece> {
+  long = Design { ..cube(0, 50, :x), mm_per_step: 1, travel: Travel { min: 0, max: 5_000 } }
+  parking = [0, 1, 2, 3, 97, 98, 99, 100]
+  var pieces = List.filled_by(count, i => {
+    Piece.movable("screen-{i}", cube(200 + i * 20, 0, :y, parking), 50, 50)
+  })
+
+  pieces.push(Piece.movable("detector", long, 0, 5_000))
+  pieces.push(Piece.movable("sample", cube(4_000, 0, :y, sample_parking), 50, 50))
+  pieces
+}
+
+test "a path is cleared of 98 stages" { expect plan(gauntlet(98, [0])).size == 2 * 99 + 1 }
+
+test "a chain of parking moves is found among many that don't matter" {
+  var pieces = gauntlet(each(10, 40), [0])
+  pieces.push(Piece.movable("slit", cube(3_950, 0, :x, [100]), 50, 50))
+  pieces.push(Piece.movable("stop", cube(4_050, -50, :y, [0]), 50, 50))
+  expect plan(pieces).size == 2 * (pieces.size - 1) + 1
+}
+
 // ## A plain model
 // Small stages on a millimeter grid, which it moves a step at a time. It shares no code with the
 // planner or with geometry.stet.
@@ -153,6 +175,8 @@ test "a plan is found whenever there is one, and has the fewest moves" {
 
     expect_to_arrive(toys, hops)
     expect hops.size == fewest_moves(toys)
+    :found(quick) = try_search(pieces_of(toys), :quickest) else panic("it tries everything")
+    expect_to_arrive(toys, quick)
     if hops.size > toys.count(toy => toy.goal != toy.stops[0]) { parked += 1 }
   }
 

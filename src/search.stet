@@ -35,10 +35,16 @@ data Layout { spots: List<u8>, arrived_by: Branch? }
 // A move from a layout that has been visited. The search visits the lowest `rank` next.
 data Branch { layout: Size, piece: Size, spot: u8, moves: Int, rank: (Int, Int) }
 
-// Finds the fewest moves, by A*. `work_left` is counted in tests of one box against another, so
-// that the outcome doesn't depend on the machine.
-pub fn find(pieces: [Piece], edit work_left: Int) -> Outcome {
+// `shortest` is A*, which finds the fewest moves but tries every order of the ones that don't
+// matter. `quickest` heads for the goal, and avoids those by preferring a move that it hasn't yet
+// tried at that distance from it. Both try everything in the end.
+pub type Strategy = shortest | quickest
+
+// `work_left` is counted in tests of one box against another, so that the outcome doesn't depend on
+// the machine.
+pub fn find(pieces: [Piece], strategy: Strategy, edit work_left: Int) -> Outcome {
   var visited = List<Layout>(), seen = Set<List<u8>>(), branches = Heap<Branch>()
+  var tried = Set<(Size, u8, Int)>()
   var layout = Layout { spots: List.filled(pieces.size, u8(0)), arrived_by: none }
   loop {
     if not seen.has(layout.spots) {
@@ -49,7 +55,11 @@ pub fn find(pieces: [Piece], edit work_left: Int) -> Outcome {
       if work_left <= 0 { return :too_hard }
       moves = (layout.arrived_by?.moves else 0) + 1
       for_each_clear_move(pieces, layout.spots, (piece, spot, moves_left) => {
-        rank = (moves + moves_left, moves_left)
+        rank = match strategy {
+          :shortest => (moves + moves_left, moves_left)
+          :quickest => (if tried.add((piece, spot, moves_left)) { 0 } else { 1 }, moves_left)
+        }
+
         branches.push(Branch { layout: visited.size, piece, spot, moves, rank }, is_better)
       })
 
@@ -65,7 +75,7 @@ pub fn find(pieces: [Piece], edit work_left: Int) -> Outcome {
 }
 
 // What it costs to queue a branch, in the units of `work_left`.
-const branch_overhead = 50
+const branch_overhead = 100
 
 fn is_better(a: Branch, b: Branch) -> Bool { a.rank < b.rank }
 

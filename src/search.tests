@@ -2,7 +2,7 @@ import ./samples { cube }
 
 fn outcome(pieces: [Piece], work: Int = 1_000_000) -> Text {
   var work_left = work
-  match find(pieces, edit work_left) {
+  match find(pieces, :shortest, edit work_left) {
     :found(hops) => hops.map(hop => "{hop.stage} {hop.path.to}").join(", ")
     :impossible => "impossible"
     :too_hard => "too hard"
