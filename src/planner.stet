@@ -15,6 +15,9 @@ table work_allowed(strategy: search.Strategy) -> Int {
   :quickest => 100_000_000
 }
 
+const work_to_narrow_down = 500_000_000
+const work_per_suspect = 500_000
+
 // Stages that were searched together, and their moves.
 data Group { pieces: List<Piece>, hops: List<Hop> }
 
@@ -55,12 +58,38 @@ fn has_to_precede(first: Group, second: Group) -> Bool {
 fn search_together(pieces: List<Piece>) -> Group {
   var outcome = try_search(pieces, :shortest)
   if outcome is :too_hard { outcome = try_search(pieces, :quickest) }
-  stages = pieces.map(piece => piece.name)
   match outcome {
     :found(hops) => Group { pieces, hops }
-    :impossible => fail Blockage { reason: :no_way_through, stages }
-    :too_hard => fail Blockage { reason: :search_limit, stages }
+    :impossible => fail narrow_down(pieces, :no_way_through)
+    :too_hard => fail narrow_down(pieces, :search_limit)
   }
+}
+
+// Leaves out stages for as long as the rest still have no plan, so that bystanders aren't named.
+// That often leaves few enough to show that a group which was too hard is impossible.
+fn narrow_down(pieces: [Piece], first_reason: BlockReason) -> Blockage {
+  var suspects = copy pieces, reason = first_reason, work_left = work_to_narrow_down
+  var batch = suspects.size
+  while batch > 1 {
+    batch = batch.ceil_div(2)
+    var at = 0
+    while at < suspects.size and work_left > 0 {
+      rest = suspects[..at] + suspects[min(at + batch, suspects.size)..]
+      var allowance = work_per_suspect * rest.size
+      work_left -= allowance
+      outcome = search.find(rest, :quickest, edit allowance)
+      work_left += allowance
+
+      if outcome is :impossible { reason = :no_way_through }
+      if outcome is :impossible or (outcome is :too_hard and reason is :search_limit) {
+        suspects = rest
+      } else {
+        at += batch
+      }
+    }
+  }
+
+  Blockage { reason, stages: suspects.map(piece => piece.name) }
 }
 
 fn try_search(pieces: [Piece], strategy: search.Strategy) -> search.Outcome {

@@ -47,6 +47,22 @@ test "a chain of parking moves is found among many that don't matter" {
   expect plan(pieces).size == 2 * (pieces.size - 1) + 1
 }
 
+test "only the stage that can't be parked is named, with the one that it blocks" {
+  expect plan(gauntlet(each(0, 3, 98), [45])) fails Blockage {
+    reason: :no_way_through,
+    stages: ["detector", "sample"],
+  }
+}
+
+test "a stage that blocks a parking position is named too" {
+  var pieces = gauntlet(40, [0])
+  pieces.push(Piece.fixed("slit", cube(4_000, 0, :x), Stretch.at(0)))
+  expect plan(pieces) fails Blockage {
+    reason: :no_way_through,
+    stages: ["detector", "sample", "slit"],
+  }
+}
+
 // ## A plain model
 // Small stages on a millimeter grid, which it moves a step at a time. It shares no code with the
 // planner or with geometry.stet.
@@ -163,12 +179,19 @@ fn expect_to_arrive(toys: [Toy], hops: [Hop]) {
   expect layout == goals(toys)
 }
 
+// These stages have no plan, and would have one without any of them.
+fn expect_all_to_block(named: [Toy]) {
+  expect fewest_moves(named) is none
+  for i in 0..named.size { expect fewest_moves(named[..i] + named[i + 1..]) is not none }
+}
+
 test "a plan is found whenever there is one, and has the fewest moves" {
   var parked = 0, blocked = 0
   for seed in 0..10_000 {
     toys = random_toys(u64(seed))
     hops = plan(pieces_of(toys)) catch blockage {
       expect blockage.reason is :no_way_through and fewest_moves(toys) is none
+      expect_all_to_block(blockage.stages.map(stage => toys[number_of(stage)]))
       blocked += 1
       continue
     }
