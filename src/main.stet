@@ -11,6 +11,7 @@ import ./access
 import ./arrangement_routes
 import ./key_routes
 import ./poll_route
+import ./run_routes
 import ./stage_routes
 import ./state { database }
 
@@ -18,6 +19,7 @@ fn add_routes(edit router: http.Router<Text>) {
   stage_routes.add_routes(edit router)
   arrangement_routes.add_routes(edit router)
   key_routes.add_routes(edit router)
+  run_routes.add_routes(edit router)
   poll_route.add_routes(edit router)
   router.health("/healthz", () => true)
 }
@@ -27,7 +29,7 @@ fn main() {
   host = settings.host("HOST") else "127.0.0.1"
   port = settings.port("PORT") else 8080
   engineers = config.tokens_from_env("ENGINEER_TOKENS")
-  http_config = http.Config { max_body: 65_536, logged_params: ["name"] }
+  http_config = http.Config { max_body: 65_536, logged_params: ["name", "id"] }
 
   // Check the settings first, since opening the data may upgrade it, and that can't be undone.
   http_config.validate(host)

@@ -1,5 +1,6 @@
 // These tests run the real server on a simulated network, disk and clock.
 import json
+import tasks
 import server/scenarios { Reply, TestClient, anonymous, as_user, kill, start }
 
 with scenarios
@@ -263,5 +264,97 @@ test "a stage keeps the travel that its arrangements need" {
 
     _ = save("far", `{"detector":99}`)
     expect engineer().put("/stages/detector", shorter).status() == 200
+  })
+}
+
+// ## Runs
+
+// The sample is in the detector's path, and can be parked at 0. The two paths cross where each
+// stage is from 40 to 60.
+fn crossing() -> (Motor, Motor) {
+  motors = (install("detector", cube(0, 50, "x"), 0), install("sample", cube(50, 0, "y", [0]), 50))
+  expect save("far", `{"detector":100}`).status() == 201
+  motors
+}
+
+fn begin(arrangement: Str, by: TestClient = engineer()) -> Reply {
+  by.post("/runs", json.object().put("arrangement", arrangement).finish())
+}
+
+fn latest_run(field: Str = "status") -> Text { engineer().get("/runs").json_at("runs.0.{field}") }
+
+fn cancel(run: Reply) -> Reply { engineer().post("/runs/{run.text_at("id")}/cancel", "") }
+
+test "a scientist chooses an arrangement, and gets its plan" {
+  with_server(() => {
+    _ = crossing()
+    sam = scientist()
+    expect begin("nowhere", sam).status() == 404
+
+    run = begin("far", sam)
+    expect run.status() == 201 and run.text_at("started_by") == "scientist:sam"
+    expect run.json_at("moves.0") == `{"stage":"sample","from":50,"to":0}`
+    expect run.json_at("moves.1") == `{"stage":"detector","from":0,"to":100}`
+    expect run.json_at("moves.2") == `{"stage":"sample","from":0,"to":50}`
+    expect sam.get("/runs/{run.text_at("id")}").text_at("status") == "running"
+  })
+}
+
+test "until a run is canceled, no other starts and no stage is changed" {
+  with_server(() => {
+    _ = crossing()
+    run = begin("far")
+    expect begin("far").text_at("error") == "run_in_progress"
+    expect engineer().put("/stages/slit", cube(0, 0, "z")).text_at("error") == "run_in_progress"
+    expect engineer().delete("/stages/sample").text_at("error") == "run_in_progress"
+
+    for _ in 0..2 { expect cancel(run).text_at("status") == "canceled" }
+    expect begin("far").status() == 201
+  })
+}
+
+test "of two runs that are started at once, one is refused" {
+  with_server(() => {
+    _ = crossing()
+    statuses = simulate(only: [], () => tasks.map_index(2, _ => begin("far").status()))
+    expect statuses.sorted() == [201, 409]
+  })
+}
+
+test "a run that's repeated with its idempotency key starts once" {
+  with_server(() => {
+    _ = crossing()
+    erin = engineer().with_header("idempotency-key", "k")
+    expect begin("far", erin).text_at("id") == begin("far", erin).text_at("id")
+  })
+}
+
+test "a run with nothing to move is complete" {
+  with_server(() => {
+    _ = crossing()
+    _ = save("home", `{"detector":0,"sample":50}`)
+    expect begin("home").text_at("status") == "complete"
+  })
+}
+
+test "a run that has no plan names the stages that block it" {
+  with_server(() => {
+    _ = crossing()
+    _ = install("bystander", cube(0, 200, "x"), 0)
+    _ = install("pillar", cube(90, 50, "z"), 0)
+    expect begin("far").json_at("blocked")
+      == `{"reason":"no_way_through","stages":["detector","pillar"]}`
+
+    _ = engineer().put("/stages/new", cube(0, 400, "x"))
+    expect begin("far").json_at("blocked") == `{"reason":"position_unknown","stages":["new"]}`
+  })
+}
+
+test "drift ends the run" {
+  with_server(() => {
+    var (detector, _) = crossing()
+    _ = begin("far")
+    expect detector.poll(1) == "hold idle"
+    expect latest_run() == `"drifted"` and latest_run("drifted.stage") == `"detector"`
   })
 }

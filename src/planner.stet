@@ -4,10 +4,8 @@
 //
 // A plan is only a proposal. The sequencer clears each move again as it issues it.
 import graph { Graph }
+import ./run { Blockage, BlockReason }
 import ./search { Hop, Piece }
-
-pub data Blockage { reason: BlockReason, stages: List<Text> }
-pub type BlockReason = no_way_through | search_limit
 
 // The second is enough to park every other stage out of one's way, a few times over.
 table work_allowed(strategy: search.Strategy) -> Int {

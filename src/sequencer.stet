@@ -1,5 +1,6 @@
 // Decides what each controller is told to do.
 import error
+import ./run { DriftedStage, Status }
 import ./stage { Report }
 import ./state { State }
 
@@ -14,7 +15,15 @@ pub fn poll(edit state: State, name: Str, report: Report, now: Moment) -> Order 
     fail error.conflict("The sequence has to be above {stage.sequence}.", code: "stale_poll")
   }
 
-  _ = stage.hear(report, now)
+  if stage.hear(report, now) is some(drift) {
+    end_run(edit state, :drifted(DriftedStage { stage: name, drift }), now)
+  }
+
   state.stages.put(name, stage)
   :hold(if stage.whereabouts is :lost(_) { :lost } else { :idle })
+}
+
+fn end_run(edit state: State, take status: Status, now: Moment) {
+  (id, _) = state.active_run() else return
+  _ = state.runs.update(id, run => run.end(status, now))
 }

@@ -81,6 +81,7 @@ fn remove(engineer: Engineer, request: Request, name: Name) -> Response {
 
 // Says why a stage can't be given this design, or can't be removed if that's none.
 fn reason_to_refuse(state: State, name: Str, design: Design?) -> Response? {
+  state.refuse_during_run()
   spoiled = state.arrangements_against(name, design)
   if spoiled.is_empty() { return none }
   refusal.conflict("in_arrangement", "Change or remove these arrangements first.", spoiled)

@@ -6,10 +6,12 @@ import server/store
 import ./access
 import ./arrangement { Arrangement }
 import ./geometry { Design }
+import ./run { Run }
 import ./stage { Stage }
 
 pub const max_stages = 100
 pub const max_arrangements = 1_000
+pub const runs_kept = 1_000
 
 // The SHA-256 hash of a key, by the name of its holder.
 pub type Keys = store.Table<Text, Text, store.InMemory, KeyIndexes>
@@ -22,6 +24,7 @@ pub KeyIndexes is store.Indexes<Text, Text> {
 pub type State {
   pub stages: store.Table<Text, Stage> = store.Table(),
   pub arrangements: store.Table<Text, Arrangement> = store.Table(),
+  pub runs: store.Table<Text, Run> = store.Table(),  // by id, so oldest first
   pub scientist_keys: Keys = store.Table(),
   pub controller_keys: Keys = store.Table(),  // by the name of the stage
 }
@@ -29,6 +32,23 @@ pub type State {
 pub State is store.Tables
 
 pub const database = saved_state.Database<State>.new()
+
+// Only the latest run can be running.
+pub fn State.active_run(self) -> (Text, Run)? {
+  (id, run) = try @runs.all().reversed().limit(1).to_list().first()
+  if run.status is :running { (id, run) } else { none }
+}
+
+pub fn State.refuse_during_run(self) {
+  if @active_run() is not none {
+    fail error.conflict("Wait for the run to end, or cancel it.", code: "run_in_progress")
+  }
+}
+
+pub fn State.add_run(edit self, id: Str, take run: Run) {
+  @runs.insert(id, run)
+  if @runs.size() > runs_kept { _ = @runs.remove_range(:all, limit: 1) }
+}
 
 // The arrangements that would make no sense if a stage had this design, or none once it's removed.
 pub fn State.arrangements_against(self, stage: Str, design: Design?) -> List<Text> {
@@ -54,10 +74,11 @@ pub State is saved_state.Stored {
 
   fn rules(before: State, after: State, edit tx: Tx) {
     // A new table won't compile until it's listed here.
-    State { stages, arrangements, scientist_keys, controller_keys } = after
+    State { stages, arrangements, runs, scientist_keys, controller_keys } = after
 
     same_designs = stages.all_changes(before.stages, (_, was, now) => was?.design == now?.design)
     tx.guard_rule("only an engineer describes stages", same_designs or tx.role == access.engineer)
+    tx.guard_rule("no stage is changed during a run", same_designs or after.active_run() is none)
 
     own_reports = stages.all_changes(before.stages, (name, was, now) => {
       now is none
@@ -80,6 +101,18 @@ pub State is saved_state.Stored {
     })
 
     tx.guard_rule("arrangements are within limits", saved_within_limits and still_within_limits)
+
+    one_run = runs.all_changes(before.runs, (_, was, _) => {
+      was is not none or before.active_run() is none
+    })
+
+    tx.guard_rule("a run starts only once the last has ended", one_run)
+
+    endings_are_final = runs.all_changes(before.runs, (_, was, now) => {
+      was is none or was?.status == :running or now is none
+    })
+
+    tx.guard_rule("a run that has ended stays as it is", endings_are_final)
 
     same_keys = scientist_keys.all_changes(before.scientist_keys, (_, _, _) => false)
       and controller_keys.all_changes(before.controller_keys, (_, _, _) => false)

@@ -1,0 +1,43 @@
+// One attempt to bring the stages to an arrangement.
+import json { Json }
+import ./geometry { Position }
+import ./search { Hop }
+import ./stage { Drift }
+
+pub data Blockage { reason: BlockReason, stages: List<Text> }
+
+pub type BlockReason =
+  | no_way_through    // No order of moves gets these stages past each other.
+  | search_limit      // There may be one, but the planner gave up.
+  | position_unknown  // These stages are lost.
+
+pub data PlannedMove is Json { stage: Text, from: Position, to: Position }
+pub data DriftedStage { stage: Text, drift: Drift }
+pub type Status = running | complete | canceled | blocked(Blockage) | drifted(DriftedStage)
+
+// `targets` is the arrangement as it was at the start, along with the place to which each other
+// stage that's parked has to return.
+pub data Run {
+  arrangement: Text,
+  started_by: Text,
+  started_at: Moment,
+  targets: Map<Text, Position>,
+  moves: List<PlannedMove> = [],
+  moves_done: Size = 0,
+  status: Status = :running,
+  ended_at: Moment? = none,
+} where moves_done <= moves.size
+
+pub fn Run.follow(edit self, hops: [Hop], now: Moment) {
+  for hop in hops {
+    @moves.push(PlannedMove { stage: hop.stage, from: hop.path.from, to: hop.path.to })
+    if not @targets.has(hop.stage) { @targets[hop.stage] = hop.path.from }
+  }
+
+  if hops.is_empty() { @end(:complete, now) }
+}
+
+pub fn Run.end(edit self, take status: Status, now: Moment) {
+  @status = status
+  @ended_at = now
+}
