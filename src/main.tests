@@ -1,7 +1,7 @@
 // These tests run the real server on a simulated network, disk and clock.
 import json
 import tasks
-import server/scenarios { Reply, TestClient, anonymous, as_user, kill, start }
+import server/scenarios { Reply, TestClient, anonymous, as_user, kill, power_loss, start, wait }
 
 with scenarios
 
@@ -356,5 +356,97 @@ test "drift ends the run" {
     _ = begin("far")
     expect detector.poll(1) == "hold idle"
     expect latest_run() == `"drifted"` and latest_run("drifted.stage") == `"detector"`
+  })
+}
+
+// ## Moves
+
+// Starts the run "far", and parks the sample. The detector is then halfway through its move.
+fn halfway() -> (Motor, Motor, Reply) {
+  var (detector, sample) = crossing()
+  run = begin("far")
+  expect sample.poll(50) == "move 0" and sample.poll(0) == "hold waiting"
+  expect detector.poll(0) == "move 100" and detector.poll(70, moving: true) == "move 100"
+  (detector, sample, run)
+}
+
+test "the stages move one at a time until the run is complete" {
+  with_server(() => {
+    var (detector, sample) = crossing()
+    _ = begin("far")
+    expect detector.poll(0) == "hold waiting"
+    expect sample.poll(50) == "move 0"
+
+    // The sample is out of the way, but it hasn't stopped.
+    expect sample.poll(0, moving: true) == "move 0" and detector.poll(0) == "hold waiting"
+    expect sample.poll(0) == "hold waiting"
+    expect detector.poll(0) == "move 100" and sample.poll(0) == "hold waiting"
+    expect detector.poll(100) == "hold waiting"
+    expect sample.poll(0) == "move 50" and latest_run() == `"running"`
+    expect sample.poll(50) == "hold idle" and latest_run() == `"complete"`
+  })
+}
+
+test "a move whose reply was lost is sent again, until the stage has had 10 s to start" {
+  with_server(() => {
+    var (_, sample) = crossing()
+    _ = begin("far")
+    for _ in 0..4 {
+      expect sample.poll(50) == "move 0"
+      wait(3s)
+    }
+
+    expect sample.poll(50) == "hold idle" and latest_run("drifted.drift.expected") == "0"
+  })
+}
+
+test "a stage that stops short or leaves its path has drifted" {
+  (position, moving, order) = each(
+    (20, false, "hold idle"),
+    (51, false, "hold idle"),
+    (51, true, "hold lost"),
+    (-1, false, "hold lost"),
+  )
+  with_server(() => {
+    var (detector, sample) = crossing()
+    _ = begin("far")
+    expect sample.poll(50) == "move 0" and sample.poll(position, moving) == order
+    expect latest_run("drifted.drift.reported") == "{position}" and detector.poll(0) == "hold idle"
+  })
+}
+
+test "a moving stage is told to hold once another drifts" {
+  with_server(() => {
+    var (detector, sample, _) = halfway()
+    expect sample.poll(1) == "hold idle" and detector.poll(71, moving: true) == "hold idle"
+  })
+}
+
+test "a canceled move keeps its path until the stage has stopped, even through a power loss" {
+  with_server(() => {
+    var (detector, _, run) = halfway()
+    _ = cancel(run)
+    power_loss()
+    start([])
+    expect detector.poll(72, moving: true) == "hold idle"
+    expect stage("detector").json_at("path") == `{"from":0,"to":100}`
+    expect begin("far").json_at("blocked") == `{"reason":"still_moving","stages":["detector"]}`
+    expect engineer().put("/stages/detector", cube(0, 0, "z")).text_at("error") == "stage_moving"
+    expect engineer().delete("/stages/detector").text_at("error") == "stage_moving"
+
+    expect detector.poll(73) == "hold idle" and stage("detector").json_at("last_drift") == "null"
+    _ = begin("far")
+    expect detector.poll(73) == "move 100"
+  })
+}
+
+test "a repeated idempotency key doesn't bring back a move that was canceled" {
+  with_server(() => {
+    var (detector, _, run) = halfway()
+    detector.client = detector.client.with_header("idempotency-key", "k")
+    var repeat = copy detector
+    expect detector.poll(71, moving: true) == "move 100"
+    _ = cancel(run)
+    expect repeat.send(71, true).text_at("error") == "stale_poll"
   })
 }

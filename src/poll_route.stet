@@ -9,7 +9,8 @@ import ./state { database }
 
 pub fn add_routes(edit router: http.Router<Text>) { router.write("POST /stages/:name/poll", poll) }
 
-type OrderView = hold(Hold)
+type OrderView = move(Move) | hold(Hold)
+data Move { to: Int }
 data Hold { reason: HoldReason }
 OrderView is Json { tag = :member("order") }
 
@@ -22,6 +23,7 @@ fn poll(controller: Controller, report: Report) -> OrderView {
   })
 
   match order {
+    :move(to) => :move(Move { to })
     :hold(reason) => :hold(Hold { reason })
   }
 }

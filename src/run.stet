@@ -10,6 +10,8 @@ pub type BlockReason =
   | no_way_through    // No order of moves gets these stages past each other.
   | search_limit      // There may be one, but the planner gave up.
   | position_unknown  // These stages are lost.
+  | still_moving      // These haven't yet stopped since the last run.
+  | not_cleared       // The plan was at fault, and its next move would have touched these.
 
 pub data PlannedMove is Json { stage: Text, from: Position, to: Position }
 pub data DriftedStage { stage: Text, drift: Drift }
@@ -35,6 +37,17 @@ pub fn Run.follow(edit self, hops: [Hop], now: Moment) {
   }
 
   if hops.is_empty() { @end(:complete, now) }
+}
+
+pub fn Run.next_move(self) -> PlannedMove {
+  require @moves_done < @moves.size
+
+  @moves[@moves_done]
+}
+
+pub fn Run.finish_move(edit self, now: Moment) {
+  @moves_done += 1
+  if @moves_done == @moves.size { @end(:complete, now) }
 }
 
 pub fn Run.end(edit self, take status: Status, now: Moment) {

@@ -1,13 +1,24 @@
 // Decides what each controller is told to do.
 import error
-import ./run { DriftedStage, Status }
-import ./stage { Report }
+import ./clearance
+import ./geometry { Position, Stretch }
+import ./run { Blockage, DriftedStage, Status }
+import ./stage { Move, Report }
 import ./state { State }
 
-pub type Order = hold(HoldReason)
-pub type HoldReason = idle | lost
+pub type Order = move(Position) | hold(HoldReason)
+
+pub type HoldReason =
+  | idle     // There's no run.
+  | waiting  // It's another stage's turn.
+  | lost     // This stage has to report that it's at rest within its limits.
 
 pub fn poll(edit state: State, name: Str, report: Report, now: Moment) -> Order {
+  take_report(edit state, name, report, now)
+  next_order(edit state, name, now)
+}
+
+fn take_report(edit state: State, name: Str, report: Report, now: Moment) {
   var stage = error.found(state.stages.get(name))
 
   // A report that was held up in the network says where the stage used to be.
@@ -15,15 +26,45 @@ pub fn poll(edit state: State, name: Str, report: Report, now: Moment) -> Order 
     fail error.conflict("The sequence has to be above {stage.sequence}.", code: "stale_poll")
   }
 
-  if stage.hear(report, now) is some(drift) {
-    end_run(edit state, :drifted(DriftedStage { stage: name, drift }), now)
-  }
-
+  has_turn = state.active_run() is some((_, run)) and run.next_move().stage == name
+  news = stage.hear(report, has_turn, now)
   state.stages.put(name, stage)
-  :hold(if stage.whereabouts is :lost(_) { :lost } else { :idle })
+  match news {
+    :nothing => {}
+    :arrived => if has_turn { state.update_active_run(run => run.finish_move(now)) }
+    :drifted(drift) => end_run(edit state, :drifted(DriftedStage { stage: name, drift }), now)
+  }
 }
 
-fn end_run(edit state: State, take status: Status, now: Moment) {
-  (id, _) = state.active_run() else return
-  _ = state.runs.update(id, run => run.end(status, now))
+// A move is cleared again each time that it's repeated, as it is until the stage arrives.
+fn next_order(edit state: State, name: Str, now: Moment) -> Order {
+  var stage = state.stages.get(name) else panic("its report has just been taken")
+  if stage.whereabouts is :lost(_) { return :hold(:lost) }
+  (_, run) = state.active_run() else return :hold(:idle)
+  planned = run.next_move()
+  if planned.stage != name { return :hold(:waiting) }
+
+  move = match stage.whereabouts {
+    :lost(_) => return :hold(:lost)
+    :resting(position) => Move {
+      path: Stretch { from: position, to: planned.to },
+      position,
+      issued_at: now,
+    }
+    :underway(unfinished) => unfinished
+  }
+
+  in_the_way = clearance.obstructions(state.stages, name, stage.design, move.path)
+  if not in_the_way.is_empty() {
+    end_run(edit state, :blocked(Blockage { reason: :not_cleared, stages: in_the_way }), now)
+    return :hold(:idle)
+  }
+
+  stage.whereabouts = :underway(move)
+  state.stages.put(name, stage)
+  :move(move.path.to)
+}
+
+fn end_run(edit state: State, status: Status, now: Moment) {
+  state.update_active_run(run => run.end(status, now))
 }

@@ -1,6 +1,6 @@
 // What the service knows about one stage, and how its controller's reports change that.
 import json { Json }
-import ./geometry { Design, Position }
+import ./geometry { Design, Position, Stretch }
 
 // The name of a stage, an arrangement or a scientist.
 pub type Name = Text where is_name(it), "must be 1 to 64 lower-case letters, digits, - or _"
@@ -10,8 +10,11 @@ fn is_name(text: Str) -> Bool {
 }
 
 // A lost stage could be anywhere.
-pub type Whereabouts = lost(Loss) | resting(Position)
+pub type Whereabouts = lost(Loss) | resting(Position) | underway(Move)
 pub type Loss = not_reported | out_of_limits | runaway
+
+// A move that has been issued and hasn't finished. `position` is the last that was reported.
+pub data Move { path: Stretch, position: Position, issued_at: Moment } where path.has(position)
 
 // `reported` is whatever the controller sent, so it may be outside the limits.
 pub data Drift is Json { expected: Position, reported: Int, moving: Bool, at: Moment }
@@ -28,6 +31,7 @@ fn is_within_limits(design: Design, whereabouts: Whereabouts) -> Bool {
   match whereabouts {
     :lost(_) => true
     :resting(position) => design.travel.has(position)
+    :underway(move) => design.travel.has(move.path.from) and design.travel.has(move.path.to)
   }
 }
 
@@ -35,11 +39,23 @@ pub fn Stage.position(self) -> Position? {
   match @whereabouts {
     :lost(_) => none
     :resting(position) => position
+    :underway(move) => move.position
+  }
+}
+
+// Where the stage may be, or none if that's anywhere. Its progress doesn't shorten a move's path.
+pub fn Stage.occupied(self) -> Stretch? {
+  match @whereabouts {
+    :lost(_) => none
+    :resting(position) => Stretch.at(position)
+    :underway(move) => move.path
   }
 }
 
 // A new description may give the steps a new meaning, so the stage has to report again.
 pub fn Stage.described_as(self, design: Design) -> Stage {
+  require @whereabouts is not :underway(_)
+
   if design == @design { return self }
   whereabouts: Whereabouts = if @whereabouts is :lost(_) {
     @whereabouts
@@ -50,7 +66,9 @@ pub fn Stage.described_as(self, design: Design) -> Stage {
   Stage { ..self, design, whereabouts }
 }
 
-pub fn Stage.may_be_moving(self) -> Bool { @whereabouts is :lost(:runaway | :out_of_limits) }
+pub fn Stage.may_be_moving(self) -> Bool {
+  @whereabouts is :underway(_) | :lost(:runaway | :out_of_limits)
+}
 
 // ## Reports
 
@@ -60,26 +78,50 @@ pub type Sequence = Int where it >= 1
 // a refusal wouldn't do.
 pub data Report is Json { sequence: Sequence, position: Int, moving: Bool }
 
-// Takes in a report, and returns the drift that it shows.
-pub fn Stage.hear(edit self, report: Report, now: Moment) -> Drift? {
-  drift = @drift_in(report, now)
-  @whereabouts = whereabouts_in(@design, report)
+// A stage that's sent a move has this long to start it.
+pub const patience = 10s
+
+pub type News = nothing | arrived | drifted(Drift)
+
+// Takes in a report. `has_turn` says that a run is waiting for this stage's move.
+pub fn Stage.hear(edit self, report: Report, has_turn: Bool, now: Moment) -> News {
   @sequence = report.sequence
   @heard_at = now
-  if drift is not none { @last_drift = drift }
-  drift
+  if @whereabouts is :underway(move) and move.goes_on(report, has_turn, now) {
+    @whereabouts = :underway(Move { ..move, position: report.position })
+    return :nothing
+  }
+
+  news = @news_in(report, has_turn, now)
+  @whereabouts = whereabouts_in(@design, report)
+  if news is :drifted(drift) { @last_drift = drift }
+  news
 }
 
-fn Stage.drift_in(self, report: Report, now: Moment) -> Drift? {
+fn Move.goes_on(self, report: Report, has_turn: Bool, now: Moment) -> Bool {
+  // The reply that held the move may have been lost.
+  is_yet_to_start = report.position == @path.from and has_turn and now - @issued_at < patience
+  @path.has(report.position) and (report.moving or is_yet_to_start)
+}
+
+// What the report shows of a stage that isn't following a move.
+fn Stage.news_in(self, report: Report, has_turn: Bool, now: Moment) -> News {
   expected = match @whereabouts {
-    :lost(_) => return none
+    :lost(_) => return :nothing
     :resting(position) => {
-      if report.position == position and not report.moving { return none }
+      if report.position == position and not report.moving { return :nothing }
       position
+    }
+    :underway(move) => {
+      if report.position == move.path.to { return :arrived }
+
+      // It was told to hold, so it may stop anywhere on its path.
+      if move.path.has(report.position) and not has_turn { return :nothing }
+      move.path.to
     }
   }
 
-  Drift { expected, reported: report.position, moving: report.moving, at: now }
+  :drifted(Drift { expected, reported: report.position, moving: report.moving, at: now })
 }
 
 // Where the report puts a stage that isn't following a move.

@@ -4,7 +4,7 @@ import json { Json }
 import server/http { Request, Response }
 import server/verbs { Verbs }
 import ./access { Engineer, Scientist }
-import ./geometry { Design }
+import ./geometry { Design, Stretch }
 import ./refusal
 import ./stage { Drift, Loss, Name, Stage }
 import ./state { database, State }
@@ -22,12 +22,13 @@ data StageView {
   status: Status,
   lost_because: Loss?,
   position: Int?,
+  path: Stretch?,
   heard_at: Moment?,
   last_drift: Drift?,
 }
 
 StageView is Json { writes_null = true }
-type Status = lost | resting
+type Status = lost | resting | moving
 
 data StageList is Json { stages: List<StageView> }
 
@@ -38,9 +39,11 @@ fn view(name: Str, stage: Stage) -> StageView {
     status: match stage.whereabouts {
       :lost(_) => :lost
       :resting(_) => :resting
+      :underway(_) => :moving
     },
     lost_because: if stage.whereabouts is :lost(loss) { loss } else { none },
     position: stage.position(),
+    path: if stage.whereabouts is :underway(move) { move.path } else { none },
     heard_at: stage.heard_at,
     last_drift: stage.last_drift,
   }
@@ -60,6 +63,9 @@ fn describe(engineer: Engineer, request: Request, name: Name, design: Design) ->
   database.write(request, engineer.caller, (state, _) => {
     if reason_to_refuse(state, name, design) is some(response) { return response }
     known = state.stages.get(name)
+
+    // A lost stage may be described anew, since its limits may be what's wrong.
+    if known?.whereabouts is some(:underway(_)) { fail has_to_stop() }
     stage = known?.described_as(design) else Stage { design }
     state.stages.put(name, stage)
     http.json_of(if known is none { 201 } else { 200 }, view(name, stage))
@@ -68,15 +74,16 @@ fn describe(engineer: Engineer, request: Request, name: Name, design: Design) ->
 
 fn remove(engineer: Engineer, request: Request, name: Name) -> Response {
   database.write(request, engineer.caller, (state, _) => {
-    if error.found(state.stages.get(name)).may_be_moving() {
-      fail error.conflict("The stage has to report that it has stopped.", code: "stage_moving")
-    }
-
+    if error.found(state.stages.get(name)).may_be_moving() { fail has_to_stop() }
     if reason_to_refuse(state, name, none) is some(response) { return response }
     state.stages.remove(name)
     state.controller_keys.remove(name)
     http.empty(204)
   })
+}
+
+fn has_to_stop() -> error.Error {
+  error.conflict("The stage has to report that it has stopped.", code: "stage_moving")
 }
 
 // Says why a stage can't be given this design, or can't be removed if that's none.

@@ -39,6 +39,11 @@ pub fn State.active_run(self) -> (Text, Run)? {
   if run.status is :running { (id, run) } else { none }
 }
 
+pub fn State.update_active_run(edit self, change: fn(edit Run)) {
+  (id, _) = @active_run() else return
+  _ = @runs.update(id, change)
+}
+
 pub fn State.refuse_during_run(self) {
   if @active_run() is not none {
     fail error.conflict("Wait for the run to end, or cancel it.", code: "run_in_progress")

@@ -9,10 +9,11 @@ import ./state { State }
 pub type Survey = ready(List<Piece>) | blocked(Blockage)
 
 pub fn of(state: State, arrangement: Arrangement) -> Survey {
-  var pieces = List<Piece>(), lost = List<Text>()
+  var pieces = List<Piece>(), lost = List<Text>(), moving = List<Text>()
   for (name, stage) in state.stages.all().to_list() {
     match stage.whereabouts {
       :lost(_) => lost.push(name)
+      :underway(_) => moving.push(name)
       :resting(position) => {
         goal = arrangement.positions.get(name) else position
         pieces.push(Piece.movable(name, stage.design, position, goal))
@@ -22,6 +23,10 @@ pub fn of(state: State, arrangement: Arrangement) -> Survey {
 
   if not lost.is_empty() {
     return :blocked(Blockage { reason: :position_unknown, stages: lost })
+  }
+
+  if not moving.is_empty() {
+    return :blocked(Blockage { reason: :still_moving, stages: moving })
   }
 
   :ready(pieces)
