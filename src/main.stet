@@ -14,6 +14,7 @@ import ./poll_route
 import ./run_routes
 import ./stage_routes
 import ./state { database }
+import ./watchdog
 
 fn add_routes(edit router: http.Router<Text>) {
   stage_routes.add_routes(edit router)
@@ -21,6 +22,7 @@ fn add_routes(edit router: http.Router<Text>) {
   key_routes.add_routes(edit router)
   run_routes.add_routes(edit router)
   poll_route.add_routes(edit router)
+  router.background(watchdog.watch)
   router.health("/healthz", () => true)
 }
 

@@ -450,3 +450,72 @@ test "a repeated idempotency key doesn't bring back a move that was canceled" {
     expect repeat.send(71, true).text_at("error") == "stale_poll"
   })
 }
+
+// ## Silence
+
+test "a run is blocked once the stage that it's waiting for has been silent for 10 s" {
+  with_server(() => {
+    var (detector, _, _) = halfway()
+    wait(9s)
+    expect latest_run() == `"running"`
+    wait(2s)
+    expect latest_run("blocked") == `{"reason":"silent","stages":["detector"]}`
+    expect stage("detector").json_at("silent") == "true"
+    expect detector.poll(80, moving: true) == "hold idle"
+  })
+}
+
+test "a run doesn't resume after a long outage" {
+  with_server(() => {
+    var (detector, _, _) = halfway()
+    kill()
+    wait(1m)
+    start([])
+    expect detector.poll(80) == "hold idle" and latest_run("blocked.reason") == `"silent"`
+  })
+}
+
+test "a stage that goes silent while moving occupies its whole path" {
+  with_server(() => {
+    // The detector was last heard at 70, which is past the sample's path.
+    var (detector, sample, _) = halfway()
+    wait(11s)
+    _ = sample.poll(0)
+    _ = save("in", `{"sample":40}`)
+    expect begin("in").json_at("blocked")
+      == `{"reason":"no_way_through","stages":["detector","sample"]}`
+    expect begin("far").json_at("blocked") == `{"reason":"silent","stages":["detector"]}`
+
+    _ = detector.poll(100)
+    _ = begin("in")
+    expect sample.poll(0) == "move 40"
+  })
+}
+
+test "other stages move around a silent one, but wait if it's heard moving again" {
+  with_server(() => {
+    var (detector, sample, _) = halfway()
+    wait(11s)
+    _ = sample.poll(0)
+    _ = save("near", `{"sample":39}`)
+    expect begin("near").text_at("status") == "running"
+
+    is_back = each(false, true)
+    if is_back {
+      expect detector.poll(90, moving: true) == "hold waiting" and sample.poll(0) == "hold waiting"
+      expect detector.poll(91) == "hold waiting"
+    }
+
+    expect sample.poll(0) == "move 39" and sample.poll(39) == "hold idle"
+    expect latest_run() == `"complete"`
+  })
+}
+
+test "a stage that's silent at rest isn't parked" {
+  with_server(() => {
+    var (detector, _) = crossing()
+    wait(11s)
+    _ = detector.poll(0)
+    expect begin("far").json_at("blocked.stages") == `["detector","sample"]`
+  })
+}

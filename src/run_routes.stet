@@ -70,9 +70,10 @@ data Choice is Json { arrangement: Name }
 // Planning can take seconds, so it's done before the change, where it would hold up every poll.
 // Refusals are left to the change, so that a repeated request gets its first response.
 fn start(scientist: Scientist, request: Request, choice: Choice) -> Response {
+  now = Clock.now()
   planned = database.read(request, state => {
     if state.active_run() is not none { return none }
-    surveyed = survey.of(state, try state.arrangements.get(choice.arrangement))
+    surveyed = survey.of(state, try state.arrangements.get(choice.arrangement), now)
     some((surveyed, surveyed.plan()))
   })
 
@@ -80,7 +81,7 @@ fn start(scientist: Scientist, request: Request, choice: Choice) -> Response {
     arrangement = error.found(state.arrangements.get(choice.arrangement))
     state.refuse_during_run()
     (surveyed, plan) = planned else fail changed_meanwhile()
-    if surveyed != survey.of(state, arrangement) { fail changed_meanwhile() }
+    if surveyed != survey.of(state, arrangement, tx.now) { fail changed_meanwhile() }
 
     var run = Run {
       arrangement: choice.arrangement,

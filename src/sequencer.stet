@@ -14,6 +14,8 @@ pub type HoldReason =
   | lost     // This stage has to report that it's at rest within its limits.
 
 pub fn poll(edit state: State, name: Str, report: Report, now: Moment) -> Order {
+  // This comes first, so that a stage that's back from a silence doesn't take up its move again.
+  end_run_if_silent(edit state, now)
   take_report(edit state, name, report, now)
   next_order(edit state, name, now)
 }
@@ -43,6 +45,7 @@ fn next_order(edit state: State, name: Str, now: Moment) -> Order {
   (_, run) = state.active_run() else return :hold(:idle)
   planned = run.next_move()
   if planned.stage != name { return :hold(:waiting) }
+  if stage.whereabouts is :resting(_) and is_any_moving(state, now) { return :hold(:waiting) }
 
   move = match stage.whereabouts {
     :lost(_) => return :hold(:lost)
@@ -63,6 +66,26 @@ fn next_order(edit state: State, name: Str, now: Moment) -> Order {
   stage.whereabouts = :underway(move)
   state.stages.put(name, stage)
   :move(move.path.to)
+}
+
+// A silent stage doesn't count, or one dead controller would stop the whole beamline.
+fn is_any_moving(state: State, now: Moment) -> Bool {
+  state.stages.all()
+    .values()
+    .any(stage => stage.whereabouts is :underway(_) and not stage.is_silent(now))
+}
+
+// The stage that the run is waiting for, if it has gone silent.
+pub fn silent_mover(state: State, now: Moment) -> Text? {
+  (_, run) = try state.active_run()
+  name = run.next_move().stage
+  stage = state.stages.get(name) else panic("no stage is removed during a run")
+  if stage.is_silent(now) { name } else { none }
+}
+
+pub fn end_run_if_silent(edit state: State, now: Moment) {
+  name = silent_mover(state, now) else return
+  end_run(edit state, :blocked(Blockage { reason: :silent, stages: [name] }), now)
 }
 
 fn end_run(edit state: State, status: Status, now: Moment) {

@@ -78,8 +78,10 @@ pub type Sequence = Int where it >= 1
 // a refusal wouldn't do.
 pub data Report is Json { sequence: Sequence, position: Int, moving: Bool }
 
-// A stage that's sent a move has this long to start it.
+// A controller has this long to poll again, and to start a move that it's sent.
 pub const patience = 10s
+
+pub fn Stage.is_silent(self, now: Moment) -> Bool { now - (@heard_at else return true) >= patience }
 
 pub type News = nothing | arrived | drifted(Drift)
 

@@ -23,6 +23,7 @@ data StageView {
   lost_because: Loss?,
   position: Int?,
   path: Stretch?,
+  silent: Bool,
   heard_at: Moment?,
   last_drift: Drift?,
 }
@@ -32,7 +33,7 @@ type Status = lost | resting | moving
 
 data StageList is Json { stages: List<StageView> }
 
-fn view(name: Str, stage: Stage) -> StageView {
+fn view(name: Str, stage: Stage, now: Moment) -> StageView {
   StageView {
     name,
     design: stage.design,
@@ -44,23 +45,27 @@ fn view(name: Str, stage: Stage) -> StageView {
     lost_because: if stage.whereabouts is :lost(loss) { loss } else { none },
     position: stage.position(),
     path: if stage.whereabouts is :underway(move) { move.path } else { none },
+    silent: stage.is_silent(now),
     heard_at: stage.heard_at,
     last_drift: stage.last_drift,
   }
 }
 
 fn list(_: Scientist, request: Request) -> StageList {
+  now = Clock.now()
   database.read(request, state => {
-    StageList { stages: state.stages.all().to_list().map(((name, stage)) => view(name, stage)) }
+    StageList {
+      stages: state.stages.all().to_list().map(((name, stage)) => view(name, stage, now)),
+    }
   })
 }
 
 fn show(_: Scientist, name: Name) -> StageView {
-  view(name, error.found(database.state().stages.get(name)))
+  view(name, error.found(database.state().stages.get(name)), Clock.now())
 }
 
 fn describe(engineer: Engineer, request: Request, name: Name, design: Design) -> Response {
-  database.write(request, engineer.caller, (state, _) => {
+  database.write(request, engineer.caller, (state, tx) => {
     if reason_to_refuse(state, name, design) is some(response) { return response }
     known = state.stages.get(name)
 
@@ -68,7 +73,7 @@ fn describe(engineer: Engineer, request: Request, name: Name, design: Design) ->
     if known?.whereabouts is some(:underway(_)) { fail has_to_stop() }
     stage = known?.described_as(design) else Stage { design }
     state.stages.put(name, stage)
-    http.json_of(if known is none { 201 } else { 200 }, view(name, stage))
+    http.json_of(if known is none { 201 } else { 200 }, view(name, stage, tx.now))
   })
 }
 

@@ -1,35 +1,42 @@
 // Turns the stages and an arrangement into a problem for the planner.
 import ./arrangement { Arrangement }
+import ./geometry { Position }
 import ./planner
-import ./run { Blockage }
+import ./run { Blockage, BlockReason }
 import ./search { Hop, Piece }
+import ./stage { Stage }
 import ./state { State }
 
 // All that a plan depends on. While this stays the same, so does the plan.
 pub type Survey = ready(List<Piece>) | blocked(Blockage)
 
-pub fn of(state: State, arrangement: Arrangement) -> Survey {
-  var pieces = List<Piece>(), lost = List<Text>(), moving = List<Text>()
+pub fn of(state: State, arrangement: Arrangement, now: Moment) -> Survey {
+  var pieces = List<Piece>(), hindrances = List<(BlockReason, Text)>()
   for (name, stage) in state.stages.all().to_list() {
-    match stage.whereabouts {
-      :lost(_) => lost.push(name)
-      :underway(_) => moving.push(name)
-      :resting(position) => {
-        goal = arrangement.positions.get(name) else position
-        pieces.push(Piece.movable(name, stage.design, position, goal))
-      }
+    match role_of(name, stage, arrangement.positions.get(name), now) {
+      :piece(piece) => pieces.push(piece)
+      :hindrance(reason) => hindrances.push((reason, name))
     }
   }
 
-  if not lost.is_empty() {
-    return :blocked(Blockage { reason: :position_unknown, stages: lost })
-  }
+  (reason, _) = hindrances.first() else return :ready(pieces)
+  stages = hindrances.filter(hindrance => hindrance.0 == reason).map(hindrance => hindrance.1)
+  :blocked(Blockage { reason, stages })
+}
 
-  if not moving.is_empty() {
-    return :blocked(Blockage { reason: :still_moving, stages: moving })
-  }
+// A hindrance blocks the run, wherever the other stages are.
+type Role = piece(Piece) | hindrance(BlockReason)
 
-  :ready(pieces)
+fn role_of(name: Str, stage: Stage, target: Position?, now: Moment) -> Role {
+  stretch = stage.occupied() else return :hindrance(:position_unknown)
+  if stage.is_silent(now) {
+    has_to_move = target is some(position) and stage.whereabouts != :resting(position)
+    if has_to_move { :hindrance(:silent) } else { :piece(Piece.fixed(name, stage.design, stretch)) }
+  } else if stage.whereabouts is :resting(position) {
+    :piece(Piece.movable(name, stage.design, position, target else position))
+  } else {
+    :hindrance(:still_moving)
+  }
 }
 
 pub type Plan = moves(List<Hop>) | blocked(Blockage)
