@@ -14,6 +14,20 @@ pub type HoldReason =
   | lost     // This stage has to report that it's at rest within its limits.
 
 pub fn poll(edit state: State, name: Str, report: Report, now: Moment) -> Order {
+  // **No collision.** A move is on record before it's sent. It's within the stage's limits, its
+  // path takes in where the stage says it is, and nothing else can be on that path.
+  claim if succeeds and result is :move(to) {
+    state.stages.row(name) is some(stage)
+      and stage.whereabouts is :underway(move)
+      and move.path.to == to
+      and stage.design.travel.min <= to <= stage.design.travel.max
+      and min(move.path.from, to) <= report.position <= max(move.path.from, to)
+      and clearance.is_clear(state.stages, name, stage.design, move.path)
+  }
+
+  // A poll changes nothing that's known of any other stage.
+  claim state.stages.differs_only_at((old state).stages, name)
+
   // This comes first, so that a stage that's back from a silence doesn't take up its move again.
   end_run_if_silent(edit state, now)
   take_report(edit state, name, report, now)

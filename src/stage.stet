@@ -87,6 +87,31 @@ pub type News = nothing | arrived | drifted(Drift)
 
 // Takes in a report. `has_turn` says that a run is waiting for this stage's move.
 pub fn Stage.hear(edit self, report: Report, has_turn: Bool, now: Moment) -> News {
+  // **No early release.** A stage that's still moving keeps its whole path, or else is lost.
+  claim if report.moving and old @whereabouts is :underway(move) {
+    @whereabouts is :lost(_) or (@whereabouts is :underway(kept) and kept.path == move.path)
+  }
+
+  // A stage is only taken to be at rest where it says that it is.
+  claim if @whereabouts is :resting(position) { not report.moving and position == report.position }
+
+  // **No hidden drift.** Nor is there any while a stage stays put, or moves along its path.
+  claim if old @whereabouts is :resting(position) {
+    (result is :drifted(_)) == (report.moving or report.position != position)
+  }
+
+  claim if old @whereabouts is :underway(move) {
+    is_on_path =
+      min(move.path.from, move.path.to) <= report.position <= max(move.path.from, move.path.to)
+    (is_on_path or result is :drifted(_))
+      and (result is :nothing or not (is_on_path and report.moving))
+  }
+
+  claim if result is :drifted(drift) { @last_drift == drift and drift.reported == report.position }
+  claim if result is :arrived {
+    old @whereabouts is :underway(move) and @whereabouts == :resting(move.path.to)
+  }
+
   @sequence = report.sequence
   @heard_at = now
   if @whereabouts is :underway(move) and move.goes_on(report, has_turn, now) {
