@@ -7,6 +7,7 @@ import ./access
 import ./arrangement { Arrangement }
 import ./geometry { Design }
 import ./run { Run }
+import ./safety
 import ./stage { Stage }
 
 pub const max_stages = 100
@@ -77,61 +78,103 @@ pub State is saved_state.Stored {
     if @holder_of(hash) is none { fail error.new(401, code: "key_revoked") }
   }
 
+  // This runs after every change, whichever route made it. If a rule is broken, nothing is saved.
   fn rules(before: State, after: State, edit tx: Tx) {
     // A new table won't compile until it's listed here.
-    State { stages, arrangements, runs, scientist_keys, controller_keys } = after
+    State { stages, arrangements: _, runs: _, scientist_keys: _, controller_keys: _ } = after
 
-    same_designs = stages.all_changes(before.stages, (_, was, now) => was?.design == now?.design)
-    tx.guard_rule("only an engineer describes stages", same_designs or tx.role == access.engineer)
-    tx.guard_rule("no stage is changed during a run", same_designs or after.active_run() is none)
+    is_clear = safety.new_moves_are_clear(before.stages, stages)
+    kept_clear = tx.keeps_rule("every move is clear", is_clear)
+    proved require kept_clear
 
-    own_reports = stages.all_changes(before.stages, (name, was, now) => {
-      now is none
-        or now?.position() is none
-        or was?.whereabouts == now?.whereabouts
-        or access.is_controller_of(name, tx.user_id, tx.role)
-    })
-
-    tx.guard_rule("only a stage's controller says where it is", own_reports)
-
-    saved_within_limits = arrangements.all_new_values(
-      before.arrangements,
-      saved => saved.positions,
-      positions => positions.all((name, position) => {
-        stages.get(name) is some(stage) and stage.design.travel.has(position)
-      }),
-    )
-    still_within_limits = stages.all_changes(before.stages, (name, was, now) => {
-      was?.design == now?.design or after.arrangements_against(name, now?.design).is_empty()
-    })
-
-    tx.guard_rule("arrangements are within limits", saved_within_limits and still_within_limits)
-
-    one_run = runs.all_changes(before.runs, (_, was, _) => {
-      was is not none or before.active_run() is none
-    })
-
-    tx.guard_rule("a run starts only once the last has ended", one_run)
-
-    endings_are_final = runs.all_changes(before.runs, (_, was, now) => {
-      was is none or was?.status == :running or now is none
-    })
-
-    tx.guard_rule("a run that has ended stays as it is", endings_are_final)
-
-    same_keys = scientist_keys.all_changes(before.scientist_keys, (_, _, _) => false)
-      and controller_keys.all_changes(before.controller_keys, (_, _, _) => false)
-    tx.guard_rule("only an engineer issues keys", same_keys or tx.role == access.engineer)
-
-    tx.guard_rule(
-      "there are at most 100 stages",
-      stages.size() <= max_stages,
-      message: "There can be at most 100 stages.",
-    )
-    tx.guard_rule(
-      "there are at most 1,000 arrangements",
-      arrangements.size() <= max_arrangements,
-      message: "There can be at most 1,000 arrangements.",
-    )
+    guard_motion(before, after, edit tx)
+    guard_runs(before, after, edit tx)
+    guard_access(before, after, edit tx)
+    guard_limits(before, after, edit tx)
   }
+}
+
+fn guard_motion(before: State, after: State, edit tx: Tx) {
+  is_alone = safety.new_moves_are_alone(before.stages, after.stages, tx.now)
+  tx.guard_rule("stages move one at a time", is_alone)
+
+  keeps_paths = after.stages.all_changes(before.stages, (name, was, now) => {
+    safety.keeps_its_path(was, now, access.is_controller_of(name, tx.user_id, tx.role))
+  })
+
+  tx.guard_rule("an unfinished move keeps its path", keeps_paths)
+}
+
+fn guard_runs(before: State, after: State, edit tx: Tx) {
+  has_drift = safety.has_new_drift(before.stages, after.stages)
+  tx.guard_rule("drift stops the run", not has_drift or after.active_run() is none)
+
+  truly_complete = after.runs.all_changes(before.runs, (_, _, now) => {
+    run = now else return true
+    run.status is not :complete or safety.is_at_targets(after.stages, run)
+  })
+
+  tx.guard_rule("a run is complete only when every stage is in place", truly_complete)
+
+  one_run = after.runs.all_changes(before.runs, (_, was, _) => {
+    was is not none or before.active_run() is none
+  })
+
+  tx.guard_rule("a run starts only once the last has ended", one_run)
+
+  endings_are_final = after.runs.all_changes(before.runs, (_, was, now) => {
+    was is none or was?.status == :running or now is none
+  })
+
+  tx.guard_rule("a run that has ended stays as it is", endings_are_final)
+
+  stages_stay = has_same_designs(before, after) or after.active_run() is none
+  tx.guard_rule("no stage is changed during a run", stages_stay)
+}
+
+fn guard_access(before: State, after: State, edit tx: Tx) {
+  is_engineer = tx.role == access.engineer
+  tx.guard_rule("only an engineer describes stages", is_engineer or has_same_designs(before, after))
+
+  same_keys = after.scientist_keys.all_changes(before.scientist_keys, (_, _, _) => false)
+    and after.controller_keys.all_changes(before.controller_keys, (_, _, _) => false)
+  tx.guard_rule("only an engineer issues keys", is_engineer or same_keys)
+
+  own_reports = after.stages.all_changes(before.stages, (name, was, now) => {
+    now?.position() is none
+      or was?.whereabouts == now?.whereabouts
+      or access.is_controller_of(name, tx.user_id, tx.role)
+  })
+
+  tx.guard_rule("only a stage's controller says where it is", own_reports)
+}
+
+fn guard_limits(before: State, after: State, edit tx: Tx) {
+  saved_within_limits = after.arrangements.all_new_values(
+    before.arrangements,
+    saved => saved.positions,
+    positions => positions.all((name, position) => {
+      after.stages.get(name) is some(stage) and stage.design.travel.has(position)
+    }),
+  )
+  still_within_limits = after.stages.all_changes(before.stages, (name, was, now) => {
+    was?.design == now?.design or after.arrangements_against(name, now?.design).is_empty()
+  })
+
+  tx.guard_rule("arrangements are within limits", saved_within_limits and still_within_limits)
+
+  tx.guard_rule(
+    "there are at most 100 stages",
+    after.stages.size() <= max_stages,
+    message: "There can be at most 100 stages.",
+  )
+  tx.guard_rule(
+    "there are at most 1,000 arrangements",
+    after.arrangements.size() <= max_arrangements,
+    message: "There can be at most 1,000 arrangements.",
+  )
+}
+
+fn has_same_designs(before: State, after: State) -> Bool {
+  after.stages.all_changes(before.stages, (_, was, now) => was?.design == now?.design)
 }

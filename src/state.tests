@@ -1,15 +1,133 @@
-fn finished_run() -> Run {
+// Most of these tests break a rule on purpose. The routes never do, so nothing else would notice
+// if one were weakened or removed.
+import ./geometry { Position, Stretch, Travel }
+import ./run { PlannedMove, Status }
+import ./samples { cube }
+import ./stage { Drift, Move, Whereabouts }
+
+fn run_that_is(status: Status) -> Run {
   Run {
     arrangement: "far",
     started_by: "erin",
     started_at: Moment.epoch(),
-    targets: Map(),
-    status: :canceled,
+    targets: Map.of_pairs([("detector", 100)]),
+    moves: [PlannedMove { stage: "detector", from: 0, to: 100 }],
+    status,
   }
+}
+
+fn underway(from: Position, to: Position) -> Whereabouts {
+  :underway(Move { path: Stretch { from, to }, position: from, issued_at: Moment.epoch() })
+}
+
+fn State.place(edit self, name: Str, whereabouts: Whereabouts) {
+  expect @stages.update(name, stage => stage.whereabouts = whereabouts)
+}
+
+// The two stages' paths cross where each is from 40 to 60.
+fn crossing(sample: Whereabouts, run: Status = :running) -> State {
+  var state = State {}
+  heard_at = some(Moment.epoch())
+  state.stages.put("detector", Stage {
+    design: cube(0, 50, :x),
+    whereabouts: :resting(0),
+    heard_at,
+  })
+
+  state.stages.put("sample", Stage { design: cube(50, 0, :y), whereabouts: sample, heard_at })
+  state.arrangements.put("far", Arrangement { positions: Map.of_pairs([("detector", 100)]) })
+  state.add_run("1", run_that_is(run))
+  state
+}
+
+type Author = engineer | scientist | detector
+
+// The first rule that the edit breaks, or "".
+fn broken_by(author: Author, before: State, make_edit: fn(edit State)) -> Text {
+  var tx = match author {
+    :engineer => saved_state.fake_tx("erin", Moment.epoch(), access.engineer)
+    :scientist => saved_state.fake_tx("scientist:sam", Moment.epoch(), access.scientist)
+    :detector => saved_state.fake_tx("controller:detector", Moment.epoch(), access.controller)
+  }
+
+  var after = copy before
+  make_edit(edit after)
+  saved_state.run_rules(before, after, edit tx)
+  if tx.broken_rule is some(broken) { broken.text() } else { "" }
+}
+
+fn broken_by_move(sample: Whereabouts) -> Text {
+  broken_by(:detector, crossing(sample), state => state.place("detector", underway(0, 100)))
+}
+
+test "a move has to be clear, and alone" {
+  expect broken_by_move(:resting(39)) == ""
+  expect broken_by_move(:resting(40)) == "every move is clear"
+  expect broken_by_move(underway(0, 100)) == "every move is clear"
+  expect broken_by_move(underway(0, 39)) == "stages move one at a time"
+}
+
+test "an unfinished move keeps its path" {
+  before = crossing(underway(0, 100), :canceled)
+  rule = "an unfinished move keeps its path"
+  expect broken_by(:engineer, before, state => state.stages.remove("sample")) == rule
+  expect broken_by(:detector, before, state => state.place("sample", :resting(0))) == rule
+}
+
+test "drift stops the run" {
+  drift = Drift { expected: 0, reported: 1, moving: false, at: Moment.epoch() }
+  broken = broken_by(:detector, crossing(:resting(0)), state => {
+    _ = state.stages.update("detector", stage => stage.last_drift = drift)
+  })
+
+  expect broken == "drift stops the run"
+}
+
+test "runs end honestly, for good, and before the next starts" {
+  (running, canceled) = (crossing(:resting(0)), crossing(:resting(0), :canceled))
+  expect broken_by(:detector, running, state => state.runs.put("1", run_that_is(:complete)))
+    == "a run is complete only when every stage is in place"
+  expect broken_by(:scientist, running, state => state.add_run("2", run_that_is(:running)))
+    == "a run starts only once the last has ended"
+  expect broken_by(:scientist, canceled, state => state.runs.put("1", run_that_is(:running)))
+    == "a run that has ended stays as it is"
+  expect broken_by(:engineer, running, state => state.stages.remove("sample"))
+    == "no stage is changed during a run"
+}
+
+test "each kind of caller changes only what's theirs" {
+  before = crossing(:resting(0), :canceled)
+  expect broken_by(:engineer, before, state => state.stages.remove("sample")) == ""
+  expect broken_by(:scientist, before, state => state.stages.remove("sample"))
+    == "only an engineer describes stages"
+  expect broken_by(:scientist, before, state => state.controller_keys.put("sample", "hash"))
+    == "only an engineer issues keys"
+  expect broken_by(each(Author.all), before, state => state.place("sample", :resting(1)))
+    == "only a stage's controller says where it is"
+}
+
+test "arrangements stay within the travel limits" {
+  before = crossing(:resting(0), :canceled)
+  rule = "arrangements are within limits"
+  too_far = Arrangement { positions: Map.of_pairs([("detector", 101)]) }
+  shorter = Stage { design: Design { ..cube(0, 50, :x), travel: Travel { min: 0, max: 99 } } }
+  expect broken_by(:engineer, before, state => state.arrangements.put("far", too_far)) == rule
+  expect broken_by(:engineer, before, state => state.stages.put("detector", shorter)) == rule
+  expect broken_by(:engineer, before, state => state.stages.remove("detector")) == rule
+}
+
+test "there are at most 1,000 arrangements" {
+  count = each(1_000, 1_001)
+  saved = Arrangement { positions: Map.of_pairs([("detector", 0)]) }
+  broken = broken_by(:engineer, crossing(:resting(0)), state => {
+    for i in 1..count { state.arrangements.put("{i}", saved) }
+  })
+
+  expect broken.is_empty() == (count == 1_000)
 }
 
 test "the oldest run makes room for the 1,001st" {
   var state = State {}
-  for i in 0..1_001 { state.add_run(i.zero_pad(4), finished_run()) }
+  for i in 0..1_001 { state.add_run(i.zero_pad(4), run_that_is(:canceled)) }
   expect state.runs.size() == 1_000 and not state.runs.has("0000") and state.runs.has("0001")
 }

@@ -1,0 +1,45 @@
+// What every change to the stages and runs has to satisfy, whichever route makes it. `State.rules`
+// applies these, so that a fault in the sequencer saves nothing and sends no move.
+import ./clearance { Stages }
+import ./geometry { Stretch }
+import ./run { Run }
+import ./stage { Stage }
+
+fn path_of(stage: Stage?) -> Stretch? {
+  if stage?.whereabouts is some(:underway(move)) { move.path } else { none }
+}
+
+// The path of the move that a change has issued to a stage, if there is one.
+fn new_path(was: Stage?, now: Stage?) -> Stretch? {
+  if path_of(was) == path_of(now) { none } else { path_of(now) }
+}
+
+pub fn new_moves_are_clear(before: Stages, after: Stages) -> Bool {
+  after.all_changes(before, (name, was, now) => {
+    stage = now else return true
+    path = new_path(was, now) else return true
+    clearance.obstructions(after, name, stage.design, path).is_empty()
+  })
+}
+
+pub fn new_moves_are_alone(before: Stages, after: Stages, time: Moment) -> Bool {
+  after.all_changes(before, (name, was, now) => {
+    new_path(was, now) is none or after.all().to_list().all(((other_name, other)) => {
+      other_name == name or path_of(other) is none or other.is_silent(time)
+    })
+  })
+}
+
+// Only a report from its controller can end a move, and its stage can't be changed meanwhile.
+pub fn keeps_its_path(was: Stage?, now: Stage?, is_by_controller: Bool) -> Bool {
+  path_of(was) is none
+    or (was?.design == now?.design and (is_by_controller or path_of(was) == path_of(now)))
+}
+
+pub fn has_new_drift(before: Stages, after: Stages) -> Bool {
+  not after.all_changes(before, (_, was, now) => now is none or was?.last_drift == now?.last_drift)
+}
+
+pub fn is_at_targets(stages: Stages, run: Run) -> Bool {
+  run.targets.all((name, target) => stages.get(name)?.whereabouts == some(:resting(target)))
+}
