@@ -1,5 +1,6 @@
 // These tests run the real server on a simulated network, disk and clock.
 import json
+import random
 import tasks
 import server/scenarios { Reply, TestClient, anonymous, as_user, kill, power_loss, start, wait }
 
@@ -517,5 +518,146 @@ test "a stage that's silent at rest isn't parked" {
     wait(11s)
     _ = detector.poll(0)
     expect begin("far").json_at("blocked.stages") == `["detector","sample"]`
+  })
+}
+
+// ## A simulated beamline
+// These motors have real positions, which the server only knows from their polls. They follow the
+// rules for controllers in README.md, and nothing but the server's orders keeps them apart.
+
+type Rig { motors: List<Motor>, positions: List<Int>, targets: List<Int> }
+
+// One of the sample's parking positions is in the slit's path, and the other is in the detector's.
+fn Rig.new() -> Rig {
+  motors: List<Motor> = [
+    install("detector", cube(0, 50, "x", [0, 100]), 0),
+    install("sample", cube(50, 0, "y", [0, 50]), 50),
+    install("slit", cube(0, 0, "x", [100]), 50),
+  ]
+  for i, (detector, sample, slit) in arrangements {
+    positions = json.object().put("detector", detector).put("sample", sample).put("slit", slit)
+    expect save("a{i}", positions.finish()).status() == 201
+  }
+
+  Rig { motors, positions: [0, 50, 50], targets: [0, 50, 50] }
+}
+
+const arrangements: List<(Int, Int, Int)> = [(100, 50, 50), (50, 0, 0), (0, 100, 45), (39, 60, 0)]
+
+fn Rig.slide(edit self, motor: Int, steps: Int) {
+  for _ in 0..steps {
+    @positions[motor] += (@targets[motor] - @positions[motor]).sign()
+    (detector, sample, slit) = (@positions[0], @positions[1], @positions[2])
+    expect @positions.all(position => 0 <= position <= 100)
+    expect not (40 <= detector <= 60 and 40 <= sample <= 60)
+    expect not (40 <= slit <= 60 and sample <= 10)
+  }
+}
+
+fn Rig.is_moving(self, motor: Int) -> Bool { @positions[motor] != @targets[motor] }
+
+// A motor that's told to hold, or gets no order, takes a few steps to stop.
+fn Rig.poll(edit self, motor: Int) {
+  (position, moving) = (@positions[motor], @is_moving(motor))
+  reply = @motors[motor].send(position, moving)
+  @targets[motor] = if reply.end is :status(200) and reply.text_at("order") == "move" {
+    reply.int_at("to")
+  } else {
+    @targets[motor].clamp(position - 5, position + 5)
+  }
+}
+
+fn Rig.run_for(edit self, rounds: Int) {
+  for _ in 0..rounds {
+    for motor in 0..3 {
+      @poll(motor)
+      @slide(motor, 60)
+    }
+  }
+}
+
+// Whatever has happened, the stages can still be brought to an arrangement.
+fn Rig.expect_to_recover(edit self, choice: Int) {
+  @run_for(25)
+  _ = begin("a{choice}")
+  @run_for(25)
+  expect latest_run() == `"complete"`
+  expect (@positions[0], @positions[1], @positions[2]) == arrangements[choice]
+}
+
+test "no stages collide, whichever polls are lost or late and whenever runs are canceled" {
+  var rng = random.new(u64(each(0..20)))
+  with_server(() => {
+    var rig = Rig(), run = begin("a0"), delayed = List<(Motor, Int, Bool)>()
+    for _ in 0..400 {
+      motor = rng.below(3)
+      (position, moving) = (rig.positions[motor], rig.is_moving(motor))
+      match rng.below(100) {
+        0..=39 => rig.poll(motor)
+        40..=69 => rig.slide(motor, rng.below(60))
+        70..=74 => _ = rig.motors[motor].send(position, moving)  // Its reply is lost.
+        75..=79 => {
+          delayed.push((rig.motors[motor], position, moving))
+          rig.motors[motor].sequence += 1
+        }
+        80..=84 => if delayed.pop() is some((sender, old_position, was_moving)) {
+          var late = copy sender
+          _ = late.send(old_position, was_moving)
+        }
+        85..=94 => {
+          started = begin("a{rng.below(4)}")
+          if started.status() == 201 { run = started }
+        }
+        95..=96 => _ = cancel(run)
+        97..=98 => wait(6s)
+        else => {
+          power_loss()
+          start([])
+        }
+      }
+    }
+
+    rig.expect_to_recover(rng.below(4))
+  })
+}
+
+test "no stages collide if the server crashes or its disk fails as it issues a move" {
+  with_server(() => {
+    var rig = Rig()
+    _ = begin("a0")
+    simulate(() => rig.run_for(3))
+    rig.expect_to_recover(1)
+  })
+}
+
+test "a cancel that races a poll either stops the move or leaves its path taken" {
+  with_server(() => {
+    (_, sample) = crossing()
+    run = begin("far")
+    replies = simulate(only: [], () => tasks.map_index(2, i => {
+      var motor = copy sample
+      if i == 0 { motor.send(50, false) } else { cancel(run) }
+    }))
+
+    was_sent = replies[0].text_at("order") == "move"
+    expect stage("sample").text_at("status") == if was_sent { "moving" } else { "resting" }
+    expect latest_run() == `"canceled"`
+  })
+}
+
+test "a run that races a drift never follows a plan from the old position" {
+  with_server(() => {
+    (detector, _) = crossing()
+    replies = simulate(only: [], () => tasks.map_index(2, i => {
+      var motor = copy detector
+      if i == 0 { motor.send(5, false) } else { begin("far") }
+    }))
+
+    if replies[1].status() == 409 {
+      expect replies[1].text_at("error") == "changed"
+    } else {
+      expect latest_run()
+        == if replies[1].int_at("moves.1.from") == 5 { `"running"` } else { `"drifted"` }
+    }
   })
 }
