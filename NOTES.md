@@ -21,3 +21,24 @@
 6. A run is complete only when every stage is where it should be. A run that's blocked names the
    stages that block it.
 7. Only a stage's own controller can say where it is, and only an engineer can describe it.
+
+## Other rules
+- A stage that an arrangement leaves out may be parked, and is then brought back to where it was.
+- A moving stage has also drifted if it stops short while the run wants its move, or hasn't left
+  its start 10 s after the move was issued. One that was told to hold may stop anywhere on its path.
+- A drifted stage is taken to be where it says. A run that has ended never resumes, and doesn't bring
+  parked stages back. A new one is planned from where the stages are.
+- A silent stage is never moved. If it's at rest at its target, it counts as in place.
+- If a silent stage is heard moving again, it's told to hold, and no new move starts until it stops.
+- A run that's blocked from the start is still recorded, and gets 201. If the stages change while a
+  run is being planned, it gets 409 `changed` and isn't recorded.
+- No stage is described or removed during a run or its own unfinished move. One that's outside its
+  limits or moving by itself can be described anew, but not removed.
+- A stage whose description changes is lost until it next polls.
+- A stage can't be removed, or lose travel, while an arrangement needs it. An arrangement whose own
+  stages would touch isn't saved. Changing or removing one doesn't affect a run that has started.
+- A controller's new key starts its `sequence` again from 1. Any scientist may cancel any run.
+- Names are 1 to 64 lower-case letters, digits, `-` or `_`, and any other gets 404 in a path.
+- There are at most 100 stages, with 8 parking positions each, and 1,000 arrangements. The latest
+  1,000 runs are kept, and each stage's latest drift.
+- Positions fit in 32 bits, a step is at most 1 mm, and a box at step 0 is within 1 km of the origin.

@@ -1,3 +1,107 @@
 # Beamline Stage Move Sequencer
 
-An HTTP service that brings motorized stages to a saved arrangement, one cleared move at a time.
+An HTTP service that brings one beamline's motorized stages to a saved arrangement, one cleared move
+at a time. Engineers describe the stages and save arrangements, scientists start runs, and each
+stage's controller polls with its position and is told to move or hold.
+
+## Running it
+
+    stet build
+    ENGINEER_TOKENS=erin:a-long-token-for-erin tmp/main
+
+`ENGINEER_TOKENS` lists `name:token` pairs, separated by commas. `HOST` (127.0.0.1), `PORT` (8080)
+and `DATA` (the folder data/) are optional. Each write is logged, including each poll.
+
+Here a sample is in a detector's path, so it's parked and then brought back:
+
+```sh
+call() { curl -s -X "$2" "127.0.0.1:8080$3" -H "Authorization: Bearer $1" ${4:+--json "$4"}; echo; }
+key() { call $erin POST "$1/key" | cut -d '"' -f 8; }
+erin=a-long-token-for-erin
+
+call $erin PUT /stages/detector '{"axis": "x", "mm_per_step": 0.01, "travel": {"min": 0, "max": 10000},
+  "box": {"x": {"min": 0, "max": 10}, "y": {"min": 50, "max": 60}, "z": {"min": 0, "max": 10}}}'
+call $erin PUT /stages/sample '{"axis": "y", "mm_per_step": 0.01, "travel": {"min": 0, "max": 10000},
+  "box": {"x": {"min": 50, "max": 60}, "y": {"min": 0, "max": 10}, "z": {"min": 0, "max": 10}},
+  "parking": [0]}'
+call $erin PUT /arrangements/far '{"positions": {"detector": 10000}}'
+detector=$(key /stages/detector) sample=$(key /stages/sample) sam=$(key /scientists/sam)
+
+call $detector POST /stages/detector/poll '{"sequence": 1, "position": 0, "moving": false}'
+call $sample POST /stages/sample/poll '{"sequence": 1, "position": 5000, "moving": false}'
+call $sam POST /runs '{"arrangement": "far"}'  # sample to 0, detector to 10000, sample to 5000
+call $sample POST /stages/sample/poll '{"sequence": 2, "position": 5000, "moving": false}'
+# {"order":"move","to":0}
+```
+
+## Routes
+
+| Route | Who | What it does |
+|-|-|-|
+| `PUT`, `DELETE /stages/:name` | engineer | Describes or removes a stage |
+| `POST /stages/:name/key` | engineer | Issues its controller's key, in place of the last |
+| `POST`, `DELETE /scientists/:name/key`, `GET /scientists` | engineer | Issues, revokes or lists scientists' keys |
+| `PUT`, `DELETE /arrangements/:name` | engineer | Saves or removes an arrangement |
+| `GET /stages`, `/stages/:name` | scientist, engineer | Shows `status`, `position`, `path`, `silent` and `last_drift` |
+| `GET /arrangements`, `/arrangements/:name` | scientist, engineer | Lists or shows arrangements |
+| `POST /runs` | scientist, engineer | Plans a run and starts it |
+| `POST /runs/:id/cancel` | scientist, engineer | Ends it, so that the moving stage is told to hold |
+| `GET /runs?limit=&from=`, `/runs/:id` | scientist, engineer | Shows runs, newest first |
+| `POST /stages/:name/poll` | its controller | Reports a position, and gets an order |
+| `GET /healthz` | anyone | Says that the server is up |
+
+A stage's `box` is where it is at step 0, in millimeters with up to nine places. A negative
+`mm_per_step` runs against the axis. `travel`, `parking` and all positions are whole steps.
+
+A run's `status` is `running`, `complete`, `canceled`, `drifted` or `blocked`. `drifted` names the
+stage, with its expected and reported positions. `blocked` has `stages` and one of these reasons:
+
+| Reason | Those stages |
+|-|-|
+| `no_way_through` | Can't get past each other by stopping at their starts, goals and parking positions |
+| `search_limit` | Are so entangled that the planner gave up, though there may be a way |
+| `position_unknown` | Haven't reported yet, are outside their limits, or are moving by themselves |
+| `silent` | Have to move, but haven't polled for 10 s |
+| `still_moving` | Haven't yet stopped since the last run |
+| `not_cleared` | Were in the way of a planned move, which means a bug in the planner |
+
+## What a controller has to do
+
+The service can only keep stages apart if their controllers follow these rules. It doesn't replace
+limit switches or an emergency stop.
+
+- Poll well within every 10 s, with a higher `sequence` each time, even for a retry. A poll that
+  arrives after a later one gets 409 `stale_poll`, which says what number to exceed.
+- Act only on the reply to the latest poll.
+- On `{"order":"move","to":N}`, go straight to step N without overshooting or backing up past the
+  start. The order is repeated until the stage arrives.
+- On `{"order":"hold","reason":…}` or an error, stop. With no reply, either stop or finish the move.
+- Say `"moving": false` only if the stage is still and will stay so until it gets a new move.
+
+## What's proved, and what isn't
+
+**Proved**
+- The collision test is exact. It passes two stages just when their boxes share no point, wherever
+  each is along its path, even between steps.
+- When a poll is answered with a move, that move is on record, ends within the stage's limits, and
+  can't touch any other stage's box at its recorded position, or any part of its unfinished move. No
+  move is given while a stage is lost. No route can save a new move that isn't clear in that way.
+- A report that a stage is still moving never frees any of its path. A stage is only taken to be at
+  rest where it said that it was, and a poll changes nothing about any other stage.
+- A resting stage that reports any other position or any motion, or a moving one that's off its
+  path, has that recorded as drift.
+
+These trust the library's store. Turning an order into JSON is only tested.
+
+**Checked on every change,** which is refused otherwise: recorded positions, parking positions and
+arrangements are within limits; stages move one at a time, apart from silent ones; only its
+controller can end a stage's move or say where it is; drift stops the run; a run is complete only
+with its stages in place; and only engineers describe stages and issue keys.
+
+**Only tested**
+- That runs get anywhere. On 10,000 small random beamlines the planner agrees with a brute-force
+  model on whether there's a plan and on the fewest moves, and names no stage that isn't needed to
+  block it. A very large tangle may get a longer plan, extra names or `search_limit`.
+- That simulated motors never collide through lost and late polls, cancels, silences, power losses
+  and disk faults.
+- Timeouts, sign-in and roles, and the built server with 100 stages.
