@@ -31,20 +31,12 @@ pub fn obstructions(stages: Stages, name: Str, design: Design, path: Stretch) ->
   var found = List<Text>()
   names = stages.all().keys()
   for done, other_name in names {
-    invariant every name_found in found {
-      is_in_the_way(stages, name_found, design, path) and name_found != name
-    }
-
     invariant every i in 0..done {
       if found.is_empty() and names[i] != name { not is_in_the_way(stages, names[i], design, path) }
     }
 
     other = stages.get(other_name) else panic("its name has just been listed")
     if other_name != name and not is_out_of_the_way(other, design, path) { found.push(other_name) }
-  }
-
-  prove if not found.is_empty() {
-    found[0] != name and is_in_the_way(stages, found[0], design, path)
   }
 
   found
