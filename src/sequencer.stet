@@ -3,7 +3,7 @@ import error
 import ./clearance
 import ./geometry { Position, Stretch }
 import ./run { Blockage, DriftedStage, Status }
-import ./stage { Move, Report }
+import ./stage { Move, Report, Stage }
 import ./state { State }
 
 pub type Order = move(Position) | hold(HoldReason)
@@ -25,6 +25,11 @@ pub fn poll(edit state: State, name: Str, report: Report, now: Moment) -> Order 
       and clearance.is_clear(state.stages, name, stage.design, move.path)
   }
 
+  // What `Stage.hear` claims also holds of the stage that's saved, after any order is given.
+  claim if succeeds and (old state).stages.row(name) is some(was) {
+    state.stages.row(name) is some(stage) and follows_report(was, report, stage)
+  }
+
   // A poll changes nothing that's known of any other stage.
   claim state.stages.differs_only_at((old state).stages, name)
 
@@ -32,6 +37,26 @@ pub fn poll(edit state: State, name: Str, report: Report, now: Moment) -> Order 
   end_run_if_silent(edit state, now)
   take_report(edit state, name, report, now)
   next_order(edit state, name, now)
+}
+
+spec fn follows_report(was: Stage, report: Report, stage: Stage) -> Bool {
+  has_drift = stage.last_drift is some(drift) and drift.reported == report.position
+  is_believed = if stage.whereabouts is :resting(at) {
+    not report.moving and at == report.position
+  } else {
+    true
+  }
+
+  stage.design == was.design and is_believed and match was.whereabouts {
+    :lost(_) => true
+    :resting(at) => has_drift or (report.position == at and not report.moving)
+    :underway(Move { path, .. }) => {
+      is_on_path = min(path.from, path.to) <= report.position <= max(path.from, path.to)
+      keeps_path = stage.whereabouts is :underway(kept) and kept.path == path
+      (is_on_path or has_drift)
+        and (not report.moving or keeps_path or stage.whereabouts is :lost(_))
+    }
+  }
 }
 
 fn take_report(edit state: State, name: Str, report: Report, now: Moment) {

@@ -1,6 +1,6 @@
 import ./run { PlannedMove, Run }
 import ./samples { cube }
-import ./stage { Stage, Whereabouts }
+import ./stage { Whereabouts }
 
 // Has the detector poll in a run that sends it across the sample's path, as a faulty planner might.
 fn order_despite(sample: Whereabouts) -> (Order, Status?) {
