@@ -63,6 +63,32 @@ test "a stage that blocks a parking position is named too" {
   }
 }
 
+// ## Parking that doesn't clear the way
+
+// `a` has to pass `count` blades, each of which is in its way from step 40 to step 60.
+fn blades(count: Int, parking: List<Int>) -> List<Piece> {
+  thin = Design {
+    box: Outline { x: extent(0, 1), y: extent(50, 60), z: extent(0, 10) },
+    axis: :x,
+    mm_per_step: 1,
+    travel: Travel { min: 0, max: 2_000 },
+  }
+
+  var pieces: List<Piece> = [Piece.movable("a", thin, 0, 2_000)]
+  for i in 0..count {
+    box = Outline { x: extent(10 + 10 * i, 15 + 10 * i), y: extent(0, 10), z: extent(0, 10) }
+    pieces.push(Piece.movable("b{i}", Design { ..cube(0, 0, :y, parking), box }, 50, 50))
+  }
+
+  pieces
+}
+
+test "parking positions that don't clear the way add no moves" {
+  count = each(4, 8, 12, 99)
+  parking: List<Int> = each([45, 46, 47, 48, 49, 51, 52, 0], [45, 55, 0])
+  expect plan(blades(count, parking)).size == 2 * count + 1
+}
+
 // ## A plain model
 // Small stages on a millimeter grid, which it moves a step at a time. It shares no code with the
 // planner or with geometry.stet.

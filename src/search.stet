@@ -83,9 +83,10 @@ fn is_better(a: Branch, b: Branch) -> Bool { a.rank < b.rank }
 // that would still be needed after that.
 fn for_each_clear_move(pieces: [Piece], spots: [u8], visit: fn(Size, u8, Int)) {
   spaces = List.filled_by(pieces.size, i => pieces[i].spots[spots[i]].space)
+  goals = pieces.map(piece => piece.goal_space())
   is_home = List.filled_by(pieces.size, i => spots[i] == pieces[i].goal)
   ways_home = List.filled_by(pieces.size, i => way_home(pieces[i], spots[i]))
-  crossings = List.filled_by(pieces.size, i => count_crossings(ways_home, i, spaces[i]))
+  crossings = List.filled_by(pieces.size, i => count_crossings(ways_home, i, spaces[i], goals[i]))
 
   for mover, piece in pieces {
     for index, spot in piece.spots {
@@ -94,10 +95,12 @@ fn for_each_clear_move(pieces: [Piece], spots: [u8], visit: fn(Size, u8, Int)) {
       if any other, space in spaces { other != mover and space.meets(sweep) } { continue }
 
       new_way = way_home(piece, u8(index))
-      var moves_left = least_moves(new_way is none, count_crossings(ways_home, mover, spot.space))
+      new_crossings = count_crossings(ways_home, mover, spot.space, goals[mover])
+      var moves_left = least_moves(new_way is none, new_crossings)
       for other, space in spaces {
         if other == mover { continue }
-        change = crossing(new_way, space) - crossing(ways_home[mover], space)
+        goal = goals[other]
+        change = crossing(new_way, space, goal) - crossing(ways_home[mover], space, goal)
         moves_left += least_moves(is_home[other], crossings[other] + change)
       }
 
@@ -111,18 +114,20 @@ fn way_home(piece: Piece, spot: u8) -> Space? {
   if spot == piece.goal { none } else { piece.spots[spot].space.joined(piece.goal_space()) }
 }
 
-fn crossing(way: Space?, space: Space) -> Int {
-  if way is some(sweep) and sweep.meets(space) { 1 } else { 0 }
+// 1 if a piece is in another's way both where it is and at its goal, and otherwise 0.
+fn crossing(way: Space?, space: Space, goal: Space) -> Int {
+  if way is some(sweep) and sweep.meets(space) and sweep.meets(goal) { 1 } else { 0 }
 }
 
-// How many other pieces still have to pass through a piece's space.
-fn count_crossings(ways_home: [Space?], piece: Int, space: Space) -> Int {
-  ways_home.sum(way => crossing(way, space)) - crossing(ways_home[piece], space)
+// How many other pieces can't get home until this one is parked somewhere else.
+fn count_crossings(ways_home: [Space?], piece: Int, space: Space, goal: Space) -> Int {
+  ways_home.sum(way => crossing(way, space, goal)) - crossing(ways_home[piece], space, goal)
 }
 
-// A piece that's at its goal but in another's way has to leave and come back.
+// A piece that has yet to be parked needs two moves, whether or not it has left its goal. So a move
+// to a parking position that's still in the way never looks like progress.
 fn least_moves(is_home: Bool, crossings: Int) -> Int {
-  if not is_home { 1 } else if crossings > 0 { 2 } else { 0 }
+  if crossings > 0 { 2 } else if is_home { 0 } else { 1 }
 }
 
 fn hops_to(end: Layout, visited: [Layout], pieces: [Piece]) -> List<Hop> {
