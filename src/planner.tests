@@ -1,6 +1,11 @@
 import random
-import ./geometry { Axis, Design, Outline, Position, Stretch, Travel }
+import ./arrangement { Arrangement }
+import ./geometry { Design, Outline, Position, Stretch, Travel }
 import ./samples { cube, extent }
+import ./stage { Move, Stage, Whereabouts }
+import ./state { State }
+import ./survey
+import ./toys { Toy, fewest_moves }
 
 fn moves(pieces: [Piece]) -> Text {
   plan(pieces).map(hop => "{hop.stage} {hop.path.to}").join(", ")
@@ -89,120 +94,45 @@ test "parking positions that don't clear the way add no moves" {
   expect plan(blades(count, parking)).size == 2 * count + 1
 }
 
-// ## A plain model
-// Small stages on a millimeter grid, which it moves a step at a time. It shares no code with the
-// planner or with geometry.stet.
+// ## Against a plain model
 
-data Toy {
-  corner: [Int; 2],
-  length: [Int; 2],
-  axis: Size,
-  sign: Int,
-  stops: List<Position>,
-  goal: Position,
-}
+// These go through the survey, which is what decides how a silent stage is treated.
+fn pieces_of(beamline: [Toy]) -> List<Piece> {
+  (long_ago, now) = (Moment.epoch(), Moment.epoch() + 10s)
+  var state = State {}
 
-fn Toy.low(self, axis: Int, steps: Int) -> Int {
-  @corner[axis] + if axis == @axis { @sign * steps } else { 0 }
-}
-
-fn touch(a: Toy, a_steps: Int, b: Toy, b_steps: Int) -> Bool {
-  every axis in 0..2 {
-    a.low(axis, a_steps) <= b.low(axis, b_steps) + b.length[axis]
-      and b.low(axis, b_steps) <= a.low(axis, a_steps) + a.length[axis]
-  }
-}
-
-fn can_slide(toys: [Toy], layout: [Int], mover: Int, to: Int) -> Bool {
-  every steps in min(layout[mover], to)..=max(layout[mover], to) {
-    every other, toy in toys {
-      other == mover or not touch(toys[mover], steps, toy, layout[other])
-    }
-  }
-}
-
-fn starts(toys: [Toy]) -> List<Int> { toys.map(toy => Int(toy.stops[0])) }
-fn goals(toys: [Toy]) -> List<Int> { toys.map(toy => Int(toy.goal)) }
-
-// Tries every layout, breadth first.
-fn fewest_moves(toys: [Toy]) -> Int? {
-  var distances = Map.of_pairs([(starts(toys), 0)]), queue = Deque<List<Int>>()
-  queue.push_back(starts(toys))
-  while queue.pop_front() is some(layout) {
-    for mover, toy in toys {
-      for stop in toy.stops {
-        var next = copy layout
-        next[mover] = stop
-        if distances.has(next) or not can_slide(toys, layout, mover, stop) { continue }
-        distances[next] = distances[layout] + 1
-        queue.push_back(next)
-      }
-    }
-  }
-
-  distances.get(goals(toys))
-}
-
-fn random_toy(edit rng: random.Rng) -> Toy {
-  stops: List<Position> = List.filled_by(1 + rng.below(4), _ => rng.below(13) - 6)
-  Toy {
-    corner: [rng.below(9), rng.below(9)],
-    length: [rng.below(2), rng.below(2)],
-    axis: rng.below(2),
-    sign: rng.below(2) * 2 - 1,
-    goal: stops[rng.below(stops.size)],
-    stops,
-  }
-}
-
-// Up to six stages, which touch neither at the start nor at the end.
-fn random_toys(seed: u64) -> List<Toy> {
-  var rng = random.new(seed), toys = List<Toy>()
-  for _ in 0..2 + rng.below(5) {
-    new = random_toy(edit rng)
-    if toys.any(
-      toy => touch(toy, toy.stops[0], new, new.stops[0]) or touch(toy, toy.goal, new, new.goal)
-    ) {
-      continue
+  // An arrangement can't be empty, and it may be that no toy has to move.
+  var positions: Map<Text, Position> = Map.of_pairs([("placeholder", 0)])
+  for i, toy in beamline {
+    // A stage that went silent was last heard at the end of its path, but it may be anywhere on it.
+    whereabouts: Whereabouts = if toy.silence is some(:on_way_to(to)) {
+      :underway(Move { path: Stretch { from: toy.start(), to }, position: to, issued_at: long_ago })
+    } else {
+      :resting(toy.start())
     }
 
-    toys.push(new)
+    heard_at = if toy.silence is none { now } else { long_ago }
+    state.stages.put("{i}", Stage { design: toy.design(), whereabouts, heard_at })
+    if toy.goal != toy.start() { positions["{i}"] = toy.goal }
   }
 
-  toys
-}
-
-fn pieces_of(toys: [Toy]) -> List<Piece> {
-  List.filled_by(toys.size, i => {
-    toy = toys[i]
-    design = Design {
-      box: Outline {
-        x: extent(toy.corner[0], toy.corner[0] + toy.length[0]),
-        y: extent(toy.corner[1], toy.corner[1] + toy.length[1]),
-        z: extent(0, 1),
-      },
-      axis: Axis.all[toy.axis],
-      mm_per_step: if toy.sign > 0 { 1 } else { -1 },
-      travel: Travel { min: -6, max: 6 },
-      parking: toy.stops[1..],
-    }
-
-    Piece.movable("{i}", design, toy.stops[0], toy.goal)
-  })
+  :ready(pieces) = survey.of(state, Arrangement { positions }, now)
+    else panic("no toy is lost, and no silent one has to move")
+  pieces
 }
 
 fn number_of(stage: Str) -> Int { stage.to_int() else panic("toys are named by number") }
 
-fn expect_to_arrive(toys: [Toy], hops: [Hop]) {
-  var layout = starts(toys)
+fn expect_to_arrive(beamline: [Toy], hops: [Hop]) {
+  var layout = toys.starts(beamline)
   for hop in hops {
     mover = number_of(hop.stage)
-    expect hop.path.from == layout[mover] and toys[mover].stops.has(hop.path.to)
-    expect can_slide(toys, layout, mover, hop.path.to)
+    expect hop.path.from == layout[mover] and beamline[mover].destinations().has(hop.path.to)
+    expect toys.can_slide(beamline, layout, mover, hop.path.to)
     layout[mover] = hop.path.to
   }
 
-  expect layout == goals(toys)
+  expect layout == toys.goals(beamline)
 }
 
 // These stages have no plan, and would have one without any of them.
@@ -211,24 +141,59 @@ fn expect_all_to_block(named: [Toy]) {
   for i in 0..named.size { expect fewest_moves(named[..i] + named[i + 1..]) is not none }
 }
 
-test "a plan is found whenever there is one, and has the fewest moves" {
-  var parked = 0, blocked = 0
-  for seed in 0..10_000 {
-    toys = random_toys(u64(seed))
-    hops = plan(pieces_of(toys)) catch blockage {
-      expect blockage.reason is :no_way_through and fewest_moves(toys) is none
-      expect_all_to_block(blockage.stages.map(stage => toys[number_of(stage)]))
-      blocked += 1
-      continue
-    }
+// The stages that a plan parks, or that are named as blocking it.
+data Involved { parked: List<Toy> = [], named: List<Toy> = [] }
 
-    expect_to_arrive(toys, hops)
-    expect hops.size == fewest_moves(toys)
-    :found(quick) = try_search(pieces_of(toys), :quickest) else panic("it tries everything")
-    expect_to_arrive(toys, quick)
-    if hops.size > toys.count(toy => toy.goal != toy.stops[0]) { parked += 1 }
+fn expect_to_match_model(beamline: [Toy]) -> Involved {
+  pieces = pieces_of(beamline)
+  hops = plan(pieces) catch blockage {
+    expect blockage.reason is :no_way_through and fewest_moves(beamline) is none
+    named = blockage.stages.map(stage => beamline[number_of(stage)])
+    expect_all_to_block(named)
+    return Involved { named }
+  }
+
+  expect_to_arrive(beamline, hops)
+  expect hops.size == fewest_moves(beamline)
+  :found(quick) = try_search(pieces, :quickest) else panic("it tries everything")
+  expect_to_arrive(beamline, quick)
+  Involved {
+    parked: hops.filter_map(hop => {
+      toy = beamline[number_of(hop.stage)]
+      if hop.path.to == toy.goal { none } else { toy }
+    }),
+  }
+}
+
+test "a plan is found whenever there is one, and has the fewest moves" {
+  set_time_limit(120s)
+  (kind, count) = each((toys.Kind.flat, 10_000), (:roomy, 10_000), (:crowded, 4_000))
+  var seen = List<(Int, Involved)>()
+  for seed in 0..count {
+    var rng = random.new(u64(seed))
+    beamline = toys.draw(edit rng, kind)
+    seen.push((beamline.size, expect_to_match_model(beamline)))
   }
 
   // The samples do reach the hard cases.
-  expect parked >= 100 and blocked >= 100
+  with_parking = seen.filter(((_, involved)) => not involved.parked.is_empty())
+  expect with_parking.size >= 100
+  expect seen.count(((_, involved)) => not involved.named.is_empty()) >= 100
+  if kind is :flat { return }
+
+  parked = seen.flat_map(((_, involved)) => involved.parked)
+  named = seen.flat_map(((_, involved)) => involved.named)
+  expect parked.count(toy => toy.axis == 2) >= 10
+  expect parked.count(toy => toy.stops.size == kind.parking + 1) >= 10
+  expect named.count(toy => toy.silence == :at_rest) >= 10
+  expect named.count(toy => toy.silence is some(:on_way_to(_))) >= 10
+  if kind is :crowded {
+    expect with_parking.count(((stages, _)) => stages >= 8) >= 10
+  }
+}
+
+// `stet test --for` gives this one new seeds for as long as it runs.
+test "the planner matches the model from any seed" (seed: u64, kind: toys.Kind) {
+  var rng = random.new(seed)
+  _ = expect_to_match_model(toys.draw(edit rng, kind))
 }
