@@ -94,6 +94,65 @@ test "parking positions that don't clear the way add no moves" {
   expect plan(blades(count, parking)).size == 2 * count + 1
 }
 
+fn long_detector(parking: List<Int> = []) -> Piece {
+  travel = Travel { min: 0, max: 12_000 }
+  design = Design { ..cube(0, 50, :x), travel, parking: parking.map(spot => spot) }
+  Piece.movable("detector", design, 0, 12_000)
+}
+
+// A screen is in the detector's way from step 40 to 60. Its slit is across the screen's way below
+// step 36, while the slit is from 40 to 60.
+fn screen(number: Int, parking: List<Int>) -> Piece {
+  Piece.movable("screen-{number}", cube(200 + number * 200, 0, :y, parking), 50, 50)
+}
+
+fn slit(number: Int, parking: List<Int>) -> Piece {
+  Piece.movable("slit-{number}", cube(150 + number * 200, 25, :x, parking), 50, 50)
+}
+
+// Every screen has to wait for its slit, and only two of a slit's parking positions help.
+fn screens_behind_slits(count: Int) -> List<Piece> {
+  List.filled_by(count, i => screen(i, [45, 0, 1, 2, 10, 20, 25, 30]))
+    + List.filled_by(count, i => slit(i, [45, 46, 55, 60, 40, 41, 70, 30]))
+}
+
+test "parking positions that don't clear the way to another's parking add no moves" {
+  count = each(1, 4, 8, 20)
+  expect plan([long_detector()] + screens_behind_slits(count)).size == 4 * count + 1
+}
+
+// These are too large for the model below. But one screen has nothing to do with the next, so each
+// should get what it gets with the detector alone.
+test "screens with drawn parking positions are planned as well together as apart" {
+  var rng = random.new(u64(each(0..40)))
+  var pieces: List<Piece> = [long_detector()], moves_apart = 1, stuck: Blockage? = none
+  may_stick = rng.below(3) == 0
+  for i in 0..1 + rng.below(40) {
+    pair: List<Piece> = [
+      screen(i, List.filled_by(1 + rng.below(8), _ => rng.below(61))),
+      slit(i, List.filled_by(1 + rng.below(8), _ => 30 + rng.below(41))),
+    ]
+    alone = plan([long_detector()] + pair) catch blockage {
+      if may_stick and stuck is none {
+        stuck = blockage
+        pieces += pair
+      }
+
+      continue
+    }
+
+    moves_apart += alone.size - 1
+    pieces += pair
+  }
+
+  hops = plan(pieces) catch blockage {
+    expect stuck == blockage
+    return
+  }
+
+  expect stuck is none and hops.size == moves_apart
+}
+
 // ## Against a plain model
 
 // These go through the survey, which is what decides how a silent stage is treated.

@@ -24,9 +24,16 @@ pub fn Piece.fixed(name: Str, design: Design, stretch: Stretch) -> Piece {
 pub fn Piece.start_space(self) -> Space { @spots[0].space }
 pub fn Piece.goal_space(self) -> Space { @spots[@goal].space }
 
+// All the space that the piece could ever take up.
+pub fn Piece.reach(self) -> Space {
+  var reach = @start_space()
+  for spot in @spots { reach = reach.joined(spot.space) }
+  reach
+}
+
 pub data Hop { stage: Text, path: Stretch, sweep: Space }
 
-// `impossible` means that every order was tried.
+// `impossible` means that every order was ruled out.
 pub type Outcome = found(List<Hop>) | impossible | too_hard
 
 // A spot for each piece, and the move that led to it from an earlier layout.
@@ -35,9 +42,9 @@ data Layout { spots: List<u8>, arrived_by: Branch? }
 // A move from a layout that has been visited. The search visits the lowest `rank` next.
 data Branch { layout: Size, piece: Size, spot: u8, moves: Int, rank: (Int, Int) }
 
-// `shortest` is A*, which finds the fewest moves but tries every order of the ones that don't
+// `shortest` is A*, which finds the fewest moves but tries every combination of choices that don't
 // matter. `quickest` heads for the goal, and avoids those by preferring a move that it hasn't yet
-// tried at that distance from it. Both try everything in the end.
+// tried at that distance from it. Both find a plan in the end, if there is one.
 pub type Strategy = shortest | quickest
 
 // `work_left` is counted in tests of one box against another, so that the outcome doesn't depend on
@@ -79,20 +86,22 @@ const branch_overhead = 100
 
 fn is_better(a: Branch, b: Branch) -> Bool { a.rank < b.rank }
 
-// Calls `visit` with each piece and each spot that it can reach in one move, and a number of moves
-// that would still be needed after that.
+// Calls `visit` with each piece that's involved and each spot that it can reach in one move, and a
+// number of moves that would still be needed after that.
 fn for_each_clear_move(pieces: [Piece], spots: [u8], visit: fn(Size, u8, Int)) {
   spaces = List.filled_by(pieces.size, i => pieces[i].spots[spots[i]].space)
   goals = pieces.map(piece => piece.goal_space())
   is_home = List.filled_by(pieces.size, i => spots[i] == pieces[i].goal)
   ways_home = List.filled_by(pieces.size, i => way_home(pieces[i], spots[i]))
   crossings = List.filled_by(pieces.size, i => count_crossings(ways_home, i, spaces[i], goals[i]))
+  is_involved = involved(pieces, spots, spaces)
 
   for mover, piece in pieces {
+    if not is_involved[mover] { continue }
     for index, spot in piece.spots {
       if index == spots[mover] { continue }
       sweep = spaces[mover].joined(spot.space)
-      if any other, space in spaces { other != mover and space.meets(sweep) } { continue }
+      if obstacle(spaces, mover, sweep) is not none { continue }
 
       new_way = way_home(piece, u8(index))
       new_crossings = count_crossings(ways_home, mover, spot.space, goals[mover])
@@ -107,6 +116,44 @@ fn for_each_clear_move(pieces: [Piece], spots: [u8], visit: fn(Size, u8, Int)) {
       visit(mover, u8(index), moves_left)
     }
   }
+}
+
+// Marks one piece that has to move, and those that its moves depend on, and so on. The rest can
+// neither open nor obstruct a marked piece's move. So any plan can be reordered to begin with a
+// marked piece, and the search needn't try every order of moves that are unrelated.
+fn involved(pieces: [Piece], spots: [u8], spaces: [Space]) -> List<Bool> {
+  reaches = pieces.map(piece => piece.reach())
+  var is_marked = List.filled(pieces.size, false), waiting = List<Int>()
+
+  // A piece that's only parked comes last, since bringing it back early would undo its move.
+  away = List.filled_by(pieces.size, i => i).filter(i => spots[i] != pieces[i].goal)
+  if away.min_by(i => pieces[i].goal == 0) is some(first) { waiting.push(first) }
+
+  while waiting.pop() is some(mover) {
+    if replace(edit is_marked[mover], true) { continue }
+    for index, spot in pieces[mover].spots {
+      if index == spots[mover] { continue }
+      sweep = spaces[mover].joined(spot.space)
+      if obstacle(spaces, mover, sweep) is some(other) {
+        waiting.push(other)
+      } else {
+        for other, reach in reaches {
+          if not is_marked[other] and reach.meets(sweep) { waiting.push(other) }
+        }
+      }
+    }
+  }
+
+  is_marked
+}
+
+// The first other piece that's in the way of a move.
+fn obstacle(spaces: [Space], mover: Int, sweep: Space) -> Int? {
+  for other, space in spaces {
+    if other != mover and space.meets(sweep) { return other }
+  }
+
+  none
 }
 
 // The space that a piece still has to sweep, or none if it's at its goal.
