@@ -87,7 +87,9 @@ fn narrow_down(pieces: [Piece], first_reason: BlockReason) -> Blockage {
     }
   }
 
-  Blockage { reason, stages: suspects.map(piece => piece.name) }
+  // Suspects that were only too hard for their small allowance may well have a plan.
+  named = if reason is :search_limit { pieces } else { suspects[..] }
+  Blockage { reason, stages: named.map(piece => piece.name) }
 }
 
 fn try_search(pieces: [Piece], strategy: search.Strategy) -> search.Outcome {

@@ -153,6 +153,23 @@ test "screens with drawn parking positions are planned as well together as apart
   expect stuck is none and hops.size == moves_apart
 }
 
+// ## Where the search gives out
+// README.md quotes these two. If the planner gets better at them, find harder ones.
+
+test "a tangle of nine stages can get a few more moves than it needs" {
+  detector = long_detector([300, 500, 700, 900, 1_100, 1_500, 3_100, 5_100])
+  expect plan([detector] + screens_behind_slits(4)).size == 20
+}
+
+test "the stages that are named at the search limit get no plan by themselves either" {
+  tangle = [long_detector()] + screens_behind_slits(49)
+  bystander = Piece.movable("bystander", cube(0, 500, :x), 0, 100)
+  names = tangle.map(piece => piece.name).sorted()
+  pieces = each(tangle + [bystander], tangle)
+  expect survey.Survey.ready(pieces).plan()
+    == :blocked(Blockage { reason: :search_limit, stages: names })
+}
+
 // ## Against a plain model
 
 // These go through the survey, which is what decides how a silent stage is treated.
