@@ -353,6 +353,22 @@ test "a run that has no plan names the stages that block it" {
   })
 }
 
+test "a stray stage stops the others, whatever an engineer does to it" {
+  (position, moving) = each((101, false), (20, true))
+  with_server(() => {
+    _ = crossing()
+    var stray = install("stray", cube(0, 200, "x"), 20)
+    _ = stray.poll(position, moving)
+    expect engineer().put("/stages/stray", cube(0, 400, "x")).status() == 200
+    stray = Motor { name: "stray", client: with_new_key("new", "/stages/stray/key") }
+    expect engineer().delete("/stages/stray").text_at("error") == "stage_moving"
+    expect begin("far").json_at("blocked") == `{"reason":"position_unknown","stages":["stray"]}`
+
+    _ = stray.poll(20)
+    expect engineer().delete("/stages/stray").status() == 204
+  })
+}
+
 test "drift ends the run" {
   with_server(() => {
     var (detector, _) = crossing()

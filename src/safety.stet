@@ -36,6 +36,13 @@ pub fn keeps_its_path(was: Stage?, now: Stage?, is_by_controller: Bool) -> Bool 
     or (was?.design == now?.design and (is_by_controller or path_of(was) == path_of(now)))
 }
 
+// A stage that's moving by itself, or is outside its limits, stops the others only for as long as
+// it's on record. Its loss has to stay the same too, since one that hasn't reported can be removed.
+pub fn stays_lost(was: Stage?, now: Stage?, is_by_controller: Bool) -> Bool {
+  was?.whereabouts is not some(:lost(:runaway | :out_of_limits))
+    or (now is not none and (is_by_controller or was?.whereabouts == now?.whereabouts))
+}
+
 pub fn has_new_drift(before: Stages, after: Stages) -> Bool {
   not after.all_changes(before, (_, was, now) => now is none or was?.last_drift == now?.last_drift)
 }

@@ -103,6 +103,12 @@ fn guard_motion(before: State, after: State, edit tx: Tx) {
   })
 
   tx.guard_rule("an unfinished move keeps its path", keeps_paths)
+
+  strays_stay = after.stages.all_changes(before.stages, (name, was, now) => {
+    safety.stays_lost(was, now, access.is_controller_of(name, tx.user_id, tx.role))
+  })
+
+  tx.guard_rule("a stray stage stays lost until it reports", strays_stay)
 }
 
 fn guard_runs(before: State, after: State, edit tx: Tx) {

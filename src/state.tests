@@ -3,7 +3,7 @@
 import ./geometry { Position, Stretch, Travel }
 import ./run { PlannedMove, Status }
 import ./samples { cube }
-import ./stage { Drift, Move, Whereabouts }
+import ./stage { Drift, Loss, Move, Whereabouts }
 
 fn run_that_is(status: Status) -> Run {
   Run {
@@ -22,6 +22,10 @@ fn underway(from: Position, to: Position) -> Whereabouts {
 
 fn State.place(edit self, name: Str, whereabouts: Whereabouts) {
   expect @stages.update(name, stage => stage.whereabouts = whereabouts)
+}
+
+fn State.redesign(edit self, name: Str) {
+  expect @stages.update(name, stage => stage.design = cube(0, 0, :z))
 }
 
 // The two stages' paths cross where each is from 40 to 60.
@@ -72,6 +76,19 @@ test "an unfinished move keeps its path" {
   rule = "an unfinished move keeps its path"
   expect broken_by(:engineer, before, state => state.stages.remove("sample")) == rule
   expect broken_by(:detector, before, state => state.place("sample", :resting(0))) == rule
+}
+
+test "only its own report clears a stage that's moving by itself or outside its limits" {
+  var before = crossing(:resting(0), :canceled)
+  before.arrangements.remove("far")
+  before.place("detector", :lost(each(Loss.runaway, :out_of_limits)))
+  rule = "a stray stage stays lost until it reports"
+  expect broken_by(each(Author.all), before, state => state.stages.remove("detector")) == rule
+  expect broken_by(:engineer, before, state => state.place("detector", :lost(:not_reported)))
+    == rule
+
+  expect broken_by(:engineer, before, state => state.redesign("detector")) == ""
+  expect broken_by(:detector, before, state => state.place("detector", :resting(0))) == ""
 }
 
 test "drift stops the run" {
