@@ -28,9 +28,13 @@ pub Controller is verbs.Caller<Text> {
     given: StagePath,
     edit _tx: verbs.NoDatabase,
   ) -> Controller {
-    if not is_controller_of(given.name, by.id, by.role) { fail error.forbidden() }
+    refuse_unless_controller(given.name, by.id, by.role)
     Controller { caller: by, stage: given.name }
   }
+}
+
+pub fn refuse_unless_controller(stage: Str, caller_id: Str, role: Int) {
+  if not is_controller_of(stage, caller_id, role) { fail error.forbidden() }
 }
 
 pub fn is_controller_of(stage: Str, caller_id: Str, role: Int) -> Bool {

@@ -511,6 +511,19 @@ test "a stage that goes silent while moving occupies its whole path" {
   })
 }
 
+test "a silent stage keeps its path through a cancel, a new key and a description" {
+  with_server(() => {
+    (_, _, run) = halfway()
+    wait(1h)
+    expect cancel(run).text_at("status") == "blocked"
+    _ = with_new_key("new", "/stages/detector/key")
+    expect engineer().delete("/arrangements/far").status() == 204
+    expect engineer().put("/stages/detector", cube(0, 0, "z")).text_at("error") == "stage_moving"
+    expect engineer().delete("/stages/detector").text_at("error") == "stage_moving"
+    expect stage("detector").json_at("path") == `{"from":0,"to":100}`
+  })
+}
+
 test "other stages move around a silent one, but wait if it's heard moving again" {
   with_server(() => {
     var (detector, sample, _) = halfway()

@@ -18,6 +18,9 @@ OrderView is Json { tag = :member("order") }
 // order that may no longer be safe.
 fn poll(controller: Controller, report: Report) -> OrderView {
   order = database.change(controller.caller, (state, tx) => {
+    // The rules' proofs can't see who was admitted. This is the only change that tests it, so
+    // they show that no other can move a stage or free its path, whoever calls it.
+    access.refuse_unless_controller(controller.stage, tx.user_id, tx.role)
     tx.allow_when_full()
     sequencer.poll(edit state, controller.stage, report, tx.now)
   })

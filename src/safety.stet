@@ -10,7 +10,7 @@ fn path_of(stage: Stage?) -> Stretch? {
 }
 
 // The path of the move that a change has issued to a stage, if there is one.
-fn new_path(was: Stage?, now: Stage?) -> Stretch? {
+pub fn new_path(was: Stage?, now: Stage?) -> Stretch? {
   if path_of(was) == path_of(now) { none } else { path_of(now) }
 }
 
@@ -24,9 +24,30 @@ pub fn new_moves_are_clear(before: Stages, after: Stages) -> Bool {
 
 pub fn new_moves_are_alone(before: Stages, after: Stages, time: Moment) -> Bool {
   after.all_changes(before, (name, was, now) => {
-    new_path(was, now) is none or after.all().to_list().all(((other_name, other)) => {
-      other_name == name or path_of(other) is none or other.is_silent(time)
-    })
+    new_path(was, now) is none or moves_alone(after, name, time)
+  })
+}
+
+pub spec fn is_heard_moving(stages: Stages, name: Str, time: Moment) -> Bool {
+  stages.row(name) is some(stage)
+    and stage.whereabouts is :underway(_)
+    and not stage.is_silent(time)
+}
+
+pub spec fn is_alone(stages: Stages, name: Str, time: Moment) -> Bool {
+  every other: Text { other == name or not is_heard_moving(stages, other, time) }
+}
+
+fn moves_alone(stages: Stages, name: Str, time: Moment) -> Bool {
+  claim result == is_alone(stages, name, time)
+
+  prove every (other_name, other) in stages.entries() {
+    is_heard_moving(stages, other_name, time)
+      == not (path_of(other) is none or other.is_silent(time))
+  }
+
+  stages.all().to_list().all(((other_name, other)) => {
+    other_name == name or path_of(other) is none or other.is_silent(time)
   })
 }
 

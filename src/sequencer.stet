@@ -3,6 +3,7 @@ import error
 import ./clearance
 import ./geometry { Position, Stretch }
 import ./run { Blockage, DriftedStage, Status }
+import ./safety
 import ./stage { Move, Report, Stage }
 import ./state { State }
 
@@ -23,6 +24,12 @@ pub fn poll(edit state: State, name: Str, report: Report, now: Moment) -> Order 
       and stage.design.travel.min <= to <= stage.design.travel.max
       and min(move.path.from, to) <= report.position <= max(move.path.from, to)
       and clearance.is_clear(state.stages, name, stage.design, move.path)
+  }
+
+  // **One at a time.** A move starts only if no other is unfinished, apart from silent stages'.
+  claim if succeeds
+      and safety.new_path((old state).stages.row(name), state.stages.row(name)) is not none {
+    safety.is_alone(state.stages, name, now)
   }
 
   // What `Stage.hear` claims also holds of the stage that's saved, after any order is given.
@@ -109,6 +116,8 @@ fn next_order(edit state: State, name: Str, now: Moment) -> Order {
 
 // A silent stage doesn't count, or one dead controller would stop the whole beamline.
 fn is_any_moving(state: State, now: Moment) -> Bool {
+  claim result == any name: Text { safety.is_heard_moving(state.stages, name, now) }
+
   state.stages.all()
     .values()
     .any(stage => stage.whereabouts is :underway(_) and not stage.is_silent(now))

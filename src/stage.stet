@@ -81,7 +81,12 @@ pub data Report is Json { sequence: Sequence, position: Int, moving: Bool }
 // A controller has this long to poll again, and to start a move that it's sent.
 pub const patience = 10s
 
-pub fn Stage.is_silent(self, now: Moment) -> Bool { now - (@heard_at else return true) >= patience }
+pub fn Stage.is_silent(self, now: Moment) -> Bool {
+  // The rule that stages move one at a time lets off whichever stages this calls silent.
+  claim result == not (@heard_at is some(heard) and now - heard < 10s)
+
+  now - (@heard_at else return true) >= patience
+}
 
 pub type News = nothing | arrived | drifted(Drift)
 

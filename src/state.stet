@@ -96,19 +96,22 @@ pub State is saved_state.Stored {
 
 fn guard_motion(before: State, after: State, edit tx: Tx) {
   is_alone = safety.new_moves_are_alone(before.stages, after.stages, tx.now)
-  tx.guard_rule("stages move one at a time", is_alone)
+  kept_alone = tx.keeps_rule("stages move one at a time", is_alone)
+  proved require kept_alone
 
   keeps_paths = after.stages.all_changes(before.stages, (name, was, now) => {
     safety.keeps_its_path(was, now, access.is_controller_of(name, tx.user_id, tx.role))
   })
 
-  tx.guard_rule("an unfinished move keeps its path", keeps_paths)
+  kept_paths = tx.keeps_rule("an unfinished move keeps its path", keeps_paths)
+  proved require kept_paths
 
   strays_stay = after.stages.all_changes(before.stages, (name, was, now) => {
     safety.stays_lost(was, now, access.is_controller_of(name, tx.user_id, tx.role))
   })
 
-  tx.guard_rule("a stray stage stays lost until it reports", strays_stay)
+  kept_strays = tx.keeps_rule("a stray stage stays lost until it reports", strays_stay)
+  proved require kept_strays
 }
 
 fn guard_runs(before: State, after: State, edit tx: Tx) {
@@ -152,7 +155,8 @@ fn guard_access(before: State, after: State, edit tx: Tx) {
       or access.is_controller_of(name, tx.user_id, tx.role)
   })
 
-  tx.guard_rule("only a stage's controller says where it is", own_reports)
+  kept_own_reports = tx.keeps_rule("only a stage's controller says where it is", own_reports)
+  proved require kept_own_reports
 }
 
 fn guard_limits(before: State, after: State, edit tx: Tx) {

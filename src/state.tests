@@ -44,7 +44,7 @@ fn crossing(sample: Whereabouts, run: Status = :running) -> State {
   state
 }
 
-type Author = engineer | scientist | detector
+type Author = engineer | scientist | detector | watchdog
 
 // The first rule that the edit breaks, or "".
 fn broken_by(author: Author, before: State, make_edit: fn(edit State)) -> Text {
@@ -52,6 +52,7 @@ fn broken_by(author: Author, before: State, make_edit: fn(edit State)) -> Text {
     :engineer => saved_state.fake_tx("erin", Moment.epoch(), access.engineer)
     :scientist => saved_state.fake_tx("scientist:sam", Moment.epoch(), access.scientist)
     :detector => saved_state.fake_tx("controller:detector", Moment.epoch(), access.controller)
+    :watchdog => saved_state.fake_tx("", Moment.epoch(), 0)
   }
 
   var after = copy before
@@ -75,7 +76,10 @@ test "an unfinished move keeps its path" {
   before = crossing(underway(0, 100), :canceled)
   rule = "an unfinished move keeps its path"
   expect broken_by(:engineer, before, state => state.stages.remove("sample")) == rule
-  expect broken_by(:detector, before, state => state.place("sample", :resting(0))) == rule
+  expect broken_by(:engineer, before, state => state.redesign("sample")) == rule
+
+  freed: Whereabouts = each(:resting(0), underway(0, 99), underway(1, 100), :lost(:not_reported))
+  expect broken_by(each(Author.all), before, state => state.place("sample", freed)) == rule
 }
 
 test "only its own report clears a stage that's moving by itself or outside its limits" {
