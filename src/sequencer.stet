@@ -37,8 +37,18 @@ pub fn poll(edit state: State, name: Str, report: Report, now: Moment) -> Order 
     state.stages.row(name) is some(stage) and follows_report(was, report, stage)
   }
 
-  // A poll changes nothing that's known of any other stage.
+  // **Drift stops the run.**
+  claim if succeeds
+      and state.stages.row(name)?.last_drift != (old state).stages.row(name)?.last_drift {
+    state.active_run() is none
+  }
+
+  // A poll changes nothing that's known of any other stage, and no run but the one that's running.
   claim state.stages.differs_only_at((old state).stages, name)
+  claim every id: Text {
+    (old state).runs.row(id)?.status == :running
+      or identical(state.runs.row(id), (old state).runs.row(id))
+  }
 
   // This comes first, so that a stage that's back from a silence doesn't take up its move again.
   end_run_if_silent(edit state, now)

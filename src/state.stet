@@ -58,6 +58,15 @@ pub fn State.add_run(edit self, id: Str, take run: Run) {
 
 // The arrangements that would make no sense if a stage had this design, or none once it's removed.
 pub fn State.arrangements_against(self, stage: Str, design: Design?) -> List<Text> {
+  // The routes and the rule on limits both ask this, so they'd share its mistakes.
+  claim if result.is_empty() {
+    every (_, saved) in @arrangements.entries() {
+      if saved.positions.get(stage) is some(position) {
+        design is some(known) and known.travel.min <= position <= known.travel.max
+      }
+    }
+  }
+
   @arrangements.all().to_list().filter_map(((name, saved)) => {
     if saved.allows(stage, design) { none } else { name }
   })
@@ -116,8 +125,10 @@ fn guard_motion(before: State, after: State, edit tx: Tx) {
 
 fn guard_runs(before: State, after: State, edit tx: Tx) {
   has_drift = safety.has_new_drift(before.stages, after.stages)
-  tx.guard_rule("drift stops the run", not has_drift or after.active_run() is none)
+  kept_drift = tx.keeps_rule("drift stops the run", not has_drift or after.active_run() is none)
+  proved require kept_drift
 
+  // These two depend on the planner, which isn't proved.
   truly_complete = after.runs.all_changes(before.runs, (_, _, now) => {
     run = now else return true
     run.status is not :complete or safety.is_at_targets(after.stages, run)
@@ -125,20 +136,30 @@ fn guard_runs(before: State, after: State, edit tx: Tx) {
 
   tx.guard_rule("a run is complete only when every stage is in place", truly_complete)
 
+  names_stages = after.runs.all_changes(before.runs, (_, _, now) => {
+    some(:blocked(blockage)) = now?.status else return true
+    not blockage.stages.is_empty() and blockage.stages.all(name => after.stages.has(name))
+  })
+
+  tx.guard_rule("a blocked run names stages", names_stages)
+
   one_run = after.runs.all_changes(before.runs, (_, was, _) => {
     was is not none or before.active_run() is none
   })
 
-  tx.guard_rule("a run starts only once the last has ended", one_run)
+  kept_one_run = tx.keeps_rule("a run starts only once the last has ended", one_run)
+  proved require kept_one_run
 
   endings_are_final = after.runs.all_changes(before.runs, (_, was, now) => {
     was is none or was?.status == :running or now is none
   })
 
-  tx.guard_rule("a run that has ended stays as it is", endings_are_final)
+  kept_endings = tx.keeps_rule("a run that has ended stays as it is", endings_are_final)
+  proved require kept_endings
 
   stages_stay = has_same_designs(before, after) or after.active_run() is none
-  tx.guard_rule("no stage is changed during a run", stages_stay)
+  kept_stages = tx.keeps_rule("no stage is changed during a run", stages_stay)
+  proved require kept_stages
 }
 
 fn guard_access(before: State, after: State, edit tx: Tx) {
@@ -171,7 +192,9 @@ fn guard_limits(before: State, after: State, edit tx: Tx) {
     was?.design == now?.design or after.arrangements_against(name, now?.design).is_empty()
   })
 
-  tx.guard_rule("arrangements are within limits", saved_within_limits and still_within_limits)
+  kept_limits =
+    tx.keeps_rule("arrangements are within limits", saved_within_limits and still_within_limits)
+  proved require kept_limits
 
   tx.guard_rule(
     "there are at most 100 stages",

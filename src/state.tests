@@ -1,7 +1,7 @@
 // Most of these tests break a rule on purpose. The routes never do, so nothing else would notice
 // if one were weakened or removed.
 import ./geometry { Position, Stretch, Travel }
-import ./run { PlannedMove, Status }
+import ./run { Blockage, PlannedMove, Status }
 import ./samples { cube }
 import ./stage { Drift, Loss, Move, Whereabouts }
 
@@ -116,6 +116,17 @@ test "runs end honestly, for good, and before the next starts" {
     == "no stage is changed during a run"
 }
 
+fn broken_by_naming(stages: List<Text>) -> Text {
+  blocked = run_that_is(:blocked(Blockage { reason: :no_way_through, stages }))
+  broken_by(:watchdog, crossing(:resting(0)), state => state.runs.put("1", blocked))
+}
+
+test broken_by_naming {
+  ["detector", "sample"] => ""
+  ["detector", "ghost"]  => "a blocked run names stages"
+  []                     => "a blocked run names stages"
+}
+
 test "each kind of caller changes only what's theirs" {
   before = crossing(:resting(0), :canceled)
   expect broken_by(:engineer, before, state => state.stages.remove("sample")) == ""
@@ -151,4 +162,5 @@ test "the oldest run makes room for the 1,001st" {
   var state = State {}
   for i in 0..1_001 { state.add_run(i.zero_pad(4), run_that_is(:canceled)) }
   expect state.runs.size() == 1_000 and not state.runs.has("0000") and state.runs.has("0001")
+  expect broken_by(:scientist, state, after => after.add_run("1001", run_that_is(:running))) == ""
 }
