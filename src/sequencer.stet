@@ -1,6 +1,6 @@
 // Decides what each controller is told to do.
 import error
-import ./clearance
+import ./clearance { Stages }
 import ./geometry { Position, Stretch }
 import ./run { Blockage, DriftedStage, Status }
 import ./safety
@@ -26,6 +26,24 @@ pub fn poll(edit state: State, name: Str, report: Report, now: Moment) -> Order 
       and clearance.is_clear(state.stages, name, stage.design, move.path)
   }
 
+  // **No move out of turn.** So every stage is told to hold once a run has ended, however it did.
+  claim if succeeds and result is :move(_) { planned_stop(state, name) is not none }
+
+  // **No needless hold.** Holding every stage for ever would meet all of the other claims.
+  claim if succeeds
+      and planned_stop(old state, name) is some(to)
+      and is_ready((old state).stages, name, report, to, now) {
+    result == :move(to)
+  }
+
+  // Just the polls that are stale are refused, and each other one makes those before it stale.
+  claim succeeds == ((old state).stages.row(name) is some(was) and report.sequence > was.sequence)
+  claim if succeeds {
+    state.stages.row(name) is some(stage)
+      and stage.sequence == report.sequence
+      and stage.heard_at == now
+  }
+
   // **One at a time.** A move starts only if no other is unfinished, apart from silent stages'.
   claim if succeeds
       and safety.new_path((old state).stages.row(name), state.stages.row(name)) is not none {
@@ -34,7 +52,7 @@ pub fn poll(edit state: State, name: Str, report: Report, now: Moment) -> Order 
 
   // What `Stage.hear` claims also holds of the stage that's saved, after any order is given.
   claim if succeeds and (old state).stages.row(name) is some(was) {
-    state.stages.row(name) is some(stage) and follows_report(was, report, stage)
+    state.stages.row(name) is some(stage) and follows_report(was, report, stage, now)
   }
 
   // **Drift stops the run.**
@@ -53,27 +71,58 @@ pub fn poll(edit state: State, name: Str, report: Report, now: Moment) -> Order 
   // This comes first, so that a stage that's back from a silence doesn't take up its move again.
   end_run_if_silent(edit state, now)
   take_report(edit state, name, report, now)
+
+  // Without this step, proving that drift stops the run takes a minute.
+  prove state.stages.row(name)?.last_drift == (old state).stages.row(name)?.last_drift
+    or state.active_run() is none
   next_order(edit state, name, now)
 }
 
-spec fn follows_report(was: Stage, report: Report, stage: Stage) -> Bool {
-  has_drift = stage.last_drift is some(drift) and drift.reported == report.position
+// Where the run in progress wants a stage to go, if it's that stage's turn.
+spec fn planned_stop(state: State, name: Str) -> Position? {
+  (_, run) = try state.active_run()
+  move = try run.moves.get(run.moves_done)
+  if run.status is :running and move.stage == name { move.to } else { none }
+}
+
+// Whether a stage is polling from where it should be, with a clear path and no other one moving.
+spec fn is_ready(stages: Stages, name: Str, report: Report, to: Position, now: Moment) -> Bool {
+  stages.row(name) is some(stage)
+    and stage.whereabouts is :resting(from)
+    and report.position == from
+    and not report.moving
+    and not stage.is_silent(now)
+    and safety.is_alone(stages, name, now)
+    and clearance.is_clear(stages, name, stage.design, Stretch { from, to })
+}
+
+spec fn follows_report(was: Stage, report: Report, stage: Stage, now: Moment) -> Bool {
+  has_drift =
+    stage.last_drift is some(drift) and drift.reported == report.position and drift.at == now
   is_believed = if stage.whereabouts is :resting(at) {
     not report.moving and at == report.position
   } else {
     true
   }
 
-  stage.design == was.design and is_believed and match was.whereabouts {
-    :lost(_) => true
-    :resting(at) => has_drift or (report.position == at and not report.moving)
-    :underway(Move { path, .. }) => {
-      is_on_path = min(path.from, path.to) <= report.position <= max(path.from, path.to)
-      keeps_path = stage.whereabouts is :underway(kept) and kept.path == path
-      (is_on_path or has_drift)
-        and (not report.moving or keeps_path or stage.whereabouts is :lost(_))
+  // Unlike a stage that hasn't reported, a stray one can't be removed.
+  is_stray = stage.whereabouts is :lost(:runaway | :out_of_limits)
+  is_within_limits = was.design.travel.min <= report.position <= was.design.travel.max
+
+  stage.design == was.design
+    and is_believed
+    and (is_within_limits or is_stray)
+    and match was.whereabouts {
+      :lost(_) => not report.moving or is_stray
+      :resting(at) => (has_drift or (report.position == at and not report.moving))
+        and (not report.moving or is_stray)
+      :underway(Move { path, .. }) => {
+        is_on_path = min(path.from, path.to) <= report.position <= max(path.from, path.to)
+        keeps_path = stage.whereabouts is :underway(kept) and kept.path == path
+        (is_on_path or has_drift)
+          and (not report.moving or if is_on_path { keeps_path } else { is_stray })
+      }
     }
-  }
 }
 
 fn take_report(edit state: State, name: Str, report: Report, now: Moment) {
@@ -147,5 +196,7 @@ pub fn end_run_if_silent(edit state: State, now: Moment) {
 }
 
 fn end_run(edit state: State, status: Status, now: Moment) {
+  claim status is :running or state.active_run() is none
+
   state.update_active_run(run => run.end(status, now))
 }

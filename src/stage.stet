@@ -112,6 +112,17 @@ pub fn Stage.hear(edit self, report: Report, has_turn: Bool, now: Moment) -> New
       and (result is :nothing or not (is_on_path and report.moving))
   }
 
+  // Stopping short is drift just when a run wants the move, once the stage has had 10 s to start.
+  claim if old @whereabouts is :underway(move)
+      and not report.moving
+      and move.path.has(report.position) {
+    may_yet_start = report.position == move.path.from and now - move.issued_at < 10s
+    (result is :drifted(_)) == (has_turn and report.position != move.path.to and not may_yet_start)
+  }
+
+  // Whatever is reported, the stage passes the test of its travel limits in `Stage`'s `where`.
+  claim never panics
+
   claim if result is :drifted(drift) { @last_drift == drift and drift.reported == report.position }
   claim if result is :arrived {
     old @whereabouts is :underway(move) and @whereabouts == :resting(move.path.to)

@@ -36,6 +36,12 @@ pub const database = saved_state.Database<State>.new()
 
 // Only the latest run can be running.
 pub fn State.active_run(self) -> (Text, Run)? {
+  claim if @runs.entries().last() is some(latest) and latest.1.status is :running {
+    identical(result, some(latest))
+  } else {
+    result is none
+  }
+
   (id, run) = try @runs.all().reversed().limit(1).to_list().first()
   if run.status is :running { (id, run) } else { none }
 }
