@@ -5,6 +5,8 @@ import tasks
 import server/access_test { Customer }
 import server/request_search
 import server/scenarios { Reply, TestClient, anonymous, as_user, kill, power_loss, start, wait }
+import ./geometry { Travel }
+import ./toys { Toy }
 
 with scenarios
 
@@ -556,99 +558,205 @@ test "a stage that's silent at rest isn't parked" {
 // These motors have real positions, which the server only knows from their polls. They follow the
 // rules for controllers in README.md, and nothing but the server's orders keeps them apart.
 
-type Rig { motors: List<Motor>, positions: List<Int>, targets: List<Int> }
+// Each motor's last order took it from its origin toward its target.
+type Rig {
+  beamline: List<Toy>,
+  arrangements: List<List<Int>>,
+  motors: List<Motor>,
+  origins: List<Int>,
+  positions: List<Int>,
+  targets: List<Int>,
+}
 
 // One of the sample's parking positions is in the slit's path, and the other is in the detector's.
 fn Rig.new() -> Rig {
-  motors: List<Motor> = [
-    install("detector", cube(0, 50, "x", [0, 100]), 0),
-    install("sample", cube(50, 0, "y", [0, 50]), 50),
-    install("slit", cube(0, 0, "x", [100]), 50),
-  ]
-  for i, (detector, sample, slit) in arrangements {
-    positions = json.object().put("detector", detector).put("sample", sample).put("slit", slit)
-    expect save("a{i}", positions.finish()).status() == 201
+  detector = Toy {
+    corner: [0, 100, 0],
+    length: [20, 20, 20],
+    axis: 0,
+    cells_per_step: 2,
+    stops: [0, 0, 100],
+    goal: 0,
+    travel: Travel { min: 0, max: 100 },
   }
 
-  Rig { motors, positions: [0, 50, 50], targets: [0, 50, 50] }
+  sample = Toy { ..detector, corner: [100, 0, 0], axis: 1, stops: [50, 0, 50] }
+  slit = Toy { ..detector, corner: [0, 0, 0], stops: [50, 100] }
+  Rig.of([detector, sample, slit], [[100, 50, 50], [50, 0, 0], [0, 100, 45], [39, 60, 0]])
 }
 
-const arrangements: List<(Int, Int, Int)> = [(100, 50, 50), (50, 0, 0), (0, 100, 45), (39, 60, 0)]
+fn Rig.drawn(edit rng: random.Rng, kind: toys.Kind) -> Rig {
+  beamline = toys.draw_working(edit rng, kind)
+  Rig.of(beamline, List.filled_by(4, _ => toys.draw_layout(edit rng, beamline)))
+}
 
-fn Rig.slide(edit self, motor: Int, steps: Int) {
-  for _ in 0..steps {
-    @positions[motor] += (@targets[motor] - @positions[motor]).sign()
-    (detector, sample, slit) = (@positions[0], @positions[1], @positions[2])
-    expect @positions.all(position => 0 <= position <= 100)
-    expect not (40 <= detector <= 60 and 40 <= sample <= 60)
-    expect not (40 <= slit <= 60 and sample <= 10)
+fn Rig.of(beamline: List<Toy>, arrangements: List<List<Int>>) -> Rig {
+  starts = toys.starts(beamline)
+  motors =
+    List.filled_by(starts.size, i => install("s{i}", json.encode(beamline[i].design()), starts[i]))
+  for choice, layout in arrangements {
+    positions = Map.of_pairs(List.filled_by(layout.size, i => ("s{i}", layout[i])))
+    expect save("a{choice}", json.encode(positions)).status() == 201
   }
+
+  Rig { beamline, arrangements, motors, origins: starts, positions: starts, targets: starts }
 }
 
 fn Rig.is_moving(self, motor: Int) -> Bool { @positions[motor] != @targets[motor] }
+
+// Whether a motor can get to a step without touching another, or any of its unfinished move.
+fn Rig.is_clear(self, motor: Int, to: Int) -> Bool {
+  mover = @beamline[motor]
+  mover.travel.min <= to <= mover.travel.max and every other, toy in @beamline {
+    other == motor or not toys.may_touch(mover, (@positions[motor], to), toy, @taken_by(other))
+  }
+}
+
+fn Rig.taken_by(self, motor: Int) -> (Int, Int) {
+  (if @is_moving(motor) { @origins[motor] } else { @positions[motor] }, @targets[motor])
+}
+
+fn Rig.slide(edit self, motor: Int, steps: Int) {
+  to = @targets[motor].clamp(@positions[motor] - steps, @positions[motor] + steps)
+  expect @is_clear(motor, to)
+  @positions[motor] = to
+}
 
 // A motor that's told to hold, or gets no order, takes a few steps to stop.
 fn Rig.poll(edit self, motor: Int) {
   (position, moving) = (@positions[motor], @is_moving(motor))
   reply = @motors[motor].send(position, moving)
-  @targets[motor] = if reply.end is :status(200) and reply.text_at("order") == "move" {
-    reply.int_at("to")
+  if reply.end is :status(200) and reply.text_at("order") == "move" {
+    expect @is_clear(motor, reply.int_at("to"))
+    if not moving { @origins[motor] = position }
+    @targets[motor] = reply.int_at("to")
   } else {
-    @targets[motor].clamp(position - 5, position + 5)
+    @targets[motor] = @targets[motor].clamp(position - 5, position + 5)
   }
 }
 
-fn Rig.run_for(edit self, rounds: Int) {
+// A motor that's `stalled` neither polls nor gets any further.
+fn Rig.run_for(edit self, rounds: Int, stalled: Int? = none) {
   for _ in 0..rounds {
-    for motor in 0..3 {
+    for motor in 0..@motors.size {
+      if stalled == motor { continue }
       @poll(motor)
       @slide(motor, 60)
     }
   }
 }
 
-// Whatever has happened, the stages can still be brought to an arrangement.
+// The model's view of bringing the stages from where they really are to a layout.
+fn Rig.heading_for(self, layout: [Int]) -> List<Toy> {
+  List.filled_by(layout.size, i => {
+    var toy = Toy { ..@beamline[i], goal: layout[i] }
+    toy.stops[0] = @positions[i]
+    toy
+  })
+}
+
+// Starts a run, which has to do just as well as the model does.
+fn Rig.expect_run_like(edit self, model: [Toy], arrangement: Str, stalled: Int? = none) {
+  run = begin(arrangement)
+  fewest = toys.fewest_moves(model) else {
+    expect run.text_at("blocked.reason") == "no_way_through"
+    return
+  }
+
+  expect run.int_at("moves.size") == fewest
+  @run_for(3 * fewest, stalled)
+  expect latest_run() == `"complete"`
+  for motor, toy in model { expect stalled == motor or @positions[motor] == toy.goal }
+}
+
+// Whatever has happened, the stages can still be brought to any arrangement that they can reach.
 fn Rig.expect_to_recover(edit self, choice: Int) {
   @run_for(25)
-  _ = begin("a{choice}")
-  @run_for(25)
-  expect latest_run() == `"complete"`
-  expect (@positions[0], @positions[1], @positions[2]) == arrangements[choice]
+  @expect_run_like(@heading_for(@arrangements[choice]), "a{choice}")
+}
+
+fn Rig.suffer_mishaps(edit self, edit rng: random.Rng) {
+  var run = begin("a0"), delayed = List<(Motor, Int, Bool)>()
+  for _ in 0..400 {
+    motor = rng.below(@motors.size)
+    (position, moving) = (@positions[motor], @is_moving(motor))
+    match rng.below(102) {
+      0..=39 => @poll(motor)
+      40..=69 => @slide(motor, rng.below(@beamline[motor].travel.max * 3 / 5))
+      70..=74 => _ = @motors[motor].send(position, moving)  // Its reply is lost.
+      75..=79 => {
+        delayed.push((@motors[motor], position, moving))
+        @motors[motor].sequence += 1
+      }
+      80..=84 => if delayed.pop() is some((sender, old_position, was_moving)) {
+        var late = copy sender
+        _ = late.send(old_position, was_moving)
+      }
+      85..=94 => {
+        started = begin("a{rng.below(4)}")
+        if started.status() == 201 { run = started }
+      }
+      95..=96 => _ = cancel(run)
+      97..=98 => wait(6s)
+      99..=100 => {
+        name = @motors[motor].name
+        @motors[motor] = Motor { name, client: with_new_key(name, "/stages/{name}/key") }
+      }
+      else => {
+        power_loss()
+        start([])
+      }
+    }
+  }
 }
 
 test "no stages collide, whichever polls are lost or late and whenever runs are canceled" {
   var rng = random.new(u64(each(0..20)))
   with_server(() => {
-    var rig = Rig(), run = begin("a0"), delayed = List<(Motor, Int, Bool)>()
-    for _ in 0..400 {
-      motor = rng.below(3)
-      (position, moving) = (rig.positions[motor], rig.is_moving(motor))
-      match rng.below(100) {
-        0..=39 => rig.poll(motor)
-        40..=69 => rig.slide(motor, rng.below(60))
-        70..=74 => _ = rig.motors[motor].send(position, moving)  // Its reply is lost.
-        75..=79 => {
-          delayed.push((rig.motors[motor], position, moving))
-          rig.motors[motor].sequence += 1
-        }
-        80..=84 => if delayed.pop() is some((sender, old_position, was_moving)) {
-          var late = copy sender
-          _ = late.send(old_position, was_moving)
-        }
-        85..=94 => {
-          started = begin("a{rng.below(4)}")
-          if started.status() == 201 { run = started }
-        }
-        95..=96 => _ = cancel(run)
-        97..=98 => wait(6s)
-        else => {
-          power_loss()
-          start([])
-        }
+    var rig = Rig()
+    rig.suffer_mishaps(edit rng)
+    choice = rng.below(4)
+    rig.expect_to_recover(choice)
+    expect rig.positions == rig.arrangements[choice]
+  })
+}
+
+test "no stages collide on a drawn beamline either" {
+  set_time_limit(120s)
+  var rng = random.new(u64(each(0..15)))
+  kind = each(toys.Kind.all)
+  with_server(() => {
+    var rig = Rig.drawn(edit rng, kind)
+    rig.suffer_mishaps(edit rng)
+    rig.expect_to_recover(rng.below(4))
+  })
+}
+
+test "on a drawn beamline, a stage that goes silent while moving blocks its path and no more" {
+  set_time_limit(120s)
+  var rng = random.new(u64(each(0..15)))
+  kind = each(toys.Kind.all)
+  with_server(() => {
+    var rig = Rig.drawn(edit rng, kind)
+    _ = begin("a0")
+    for motor in 0..rig.motors.size { rig.poll(motor) }
+    stalled = List.filled_by(rig.motors.size, i => rig.is_moving(i)).find(true) else return
+
+    // It's last heard one step from the end.
+    rig.slide(stalled, (rig.targets[stalled] - rig.positions[stalled]).abs() - 1)
+    rig.poll(stalled)
+    wait(11s)
+    for motor in 0..rig.motors.size {
+      if motor == stalled { continue }
+      for goal in [rig.beamline[motor].travel.min, rig.beamline[motor].travel.max] {
+        var model = rig.heading_for(rig.positions)
+        model[motor].goal = goal
+        model[stalled] = Toy { ..rig.beamline[stalled], silence: :on_way_to(rig.targets[stalled]) }
+        _ = save("aside", json.object().put("s{motor}", goal).finish())
+        rig.run_for(1, stalled)
+        rig.expect_run_like(model, "aside", stalled)
       }
     }
-
-    rig.expect_to_recover(rng.below(4))
   })
 }
 
@@ -658,6 +766,7 @@ test "no stages collide if the server crashes or its disk fails as it issues a m
     _ = begin("a0")
     simulate(() => rig.run_for(3))
     rig.expect_to_recover(1)
+    expect rig.positions == rig.arrangements[1]
   })
 }
 

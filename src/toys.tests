@@ -3,8 +3,8 @@
 import random
 import ./geometry { Axis, Design, Extent, Millimeters, Outline, Position, Travel }
 
-// Every toy travels from this many steps below 0 to this many above.
-pub const travel = 6
+// A drawn toy travels from this many steps below 0 to this many above.
+const reach = 6
 
 // It starts at the first of its `stops`, and the others are its parking positions.
 pub data Toy {
@@ -14,6 +14,7 @@ pub data Toy {
   cells_per_step: Int,
   stops: List<Position>,
   goal: Position,
+  travel: Travel = Travel { min: -reach, max: reach },
   silence: Silence? = none,
 }
 
@@ -31,7 +32,7 @@ pub fn Toy.design(self) -> Design {
     box: Outline { x: extents[0], y: extents[1], z: extents[2] },
     axis: Axis.all[@axis],
     mm_per_step: millimeters(@cells_per_step),
-    travel: Travel { min: -travel, max: travel },
+    travel: @travel,
     parking: @stops[1..],
   }
 }
@@ -157,4 +158,26 @@ fn draw_toy(edit rng: random.Rng, kind: Kind) -> Toy {
   }
 }
 
-pub fn draw_position(edit rng: random.Rng) -> Position { rng.below(2 * travel + 1) - travel }
+fn draw_position(edit rng: random.Rng) -> Position { rng.below(2 * reach + 1) - reach }
+
+// Stages that could really be built: none is silent, and no two touch at the start.
+pub fn draw_working(edit rng: random.Rng, kind: Kind) -> List<Toy> {
+  var toys = List<Toy>()
+  for drawn in draw(edit rng, kind) {
+    new = Toy { ..drawn, goal: drawn.start(), silence: none }
+    if toys.all(toy => fit_together(toy, new)) { toys.push(new) }
+  }
+
+  toys
+}
+
+// Where the stages are after some clear moves to any steps, which a plan may not be able to repeat.
+pub fn draw_layout(edit rng: random.Rng, toys: [Toy]) -> List<Int> {
+  var layout = starts(toys)
+  for _ in 0..4 * toys.size {
+    (mover, to) = (rng.below(toys.size), draw_position(edit rng))
+    if can_slide(toys, layout, mover, to) { layout[mover] = to }
+  }
+
+  layout
+}
