@@ -216,6 +216,21 @@ test "a report that arrives late is refused, and a new key starts the count agai
   })
 }
 
+test "a poll that races its key's replacement doesn't count after it" {
+  with_server(() => {
+    detector = install("detector", cube(0, 50, "x"), 20)
+    replies = simulate(only: [], () => tasks.map_index(2, i => {
+      var motor = copy detector
+      if i == 0 { engineer().post("/stages/detector/key", "") } else { motor.send(20, false) }
+    }))
+
+    expect replies[1].status() is 200 | 401
+    client = as_user("new").with_header("authorization", "Bearer {replies[0].text_at("key")}")
+    var replacement = Motor { name: "detector", client }
+    expect replacement.poll(20) == "hold idle"
+  })
+}
+
 test "a stage has to report again once its description changes" {
   with_server(() => {
     _ = install("detector", cube(0, 50, "x"), 20)
@@ -408,6 +423,20 @@ test "the stages move one at a time until the run is complete" {
   })
 }
 
+test "a run keeps to its arrangement as it was at the start" {
+  with_server(() => {
+    var (detector, sample, _) = halfway()
+    if each(true, false) {
+      expect engineer().delete("/arrangements/far").status() == 204
+    } else {
+      expect save("far", `{"detector":0,"sample":1}`).status() == 200
+    }
+
+    expect detector.poll(100) == "hold waiting" and sample.poll(0) == "move 50"
+    expect sample.poll(50) == "hold idle" and latest_run() == `"complete"`
+  })
+}
+
 test "a move whose reply was lost is sent again, until the stage has had 10 s to start" {
   with_server(() => {
     var (_, sample) = crossing()
@@ -551,6 +580,16 @@ test "a stage that's silent at rest isn't parked" {
     wait(11s)
     _ = detector.poll(0)
     expect begin("far").json_at("blocked.stages") == `["detector","sample"]`
+  })
+}
+
+test "a silent stage is in place only if it came to rest at its target" {
+  (moving, status) = each((false, "complete"), (true, "blocked"))
+  with_server(() => {
+    var (detector, _, _) = halfway()
+    _ = detector.poll(100, moving)
+    wait(11s)
+    expect begin("far").text_at("status") == status
   })
 }
 

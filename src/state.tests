@@ -3,6 +3,7 @@
 import ./geometry { Position, Stretch, Travel }
 import ./run { Blockage, PlannedMove, Status }
 import ./samples { cube }
+import ./search { Hop }
 import ./stage { Drift, Loss, Move, Whereabouts }
 
 fn run_that_is(status: Status) -> Run {
@@ -114,6 +115,18 @@ test "runs end honestly, for good, and before the next starts" {
     == "a run that has ended stays as it is"
   expect broken_by(:engineer, running, state => state.stages.remove("sample"))
     == "no stage is changed during a run"
+}
+
+test "a run isn't complete while a stage that it parked is still away" {
+  var run = run_that_is(:complete)
+  path = Stretch { from: 50, to: 0 }
+  run.follow([Hop { stage: "sample", path, sweep: cube(50, 0, :y).sweep(path) }], Moment.epoch())
+
+  sample_at = each(0, 50)
+  var before = crossing(:resting(sample_at))
+  before.place("detector", :resting(100))
+  expect broken_by(:detector, before, state => state.runs.put("1", run))
+    == if sample_at == 50 { "" } else { "a run is complete only when every stage is in place" }
 }
 
 fn broken_by_naming(stages: List<Text>) -> Text {
