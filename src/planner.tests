@@ -268,6 +268,19 @@ test "a plan is found whenever there is one, and has the fewest moves" {
   }
 }
 
+// Above, hardly any plan parks more than one stage.
+test "a plan that parks several stages has the fewest moves too" {
+  set_time_limit(120s)
+  kind = each(toys.Kind.flat, :roomy)
+  var intricate = 0
+  for seed in 0..500 {
+    var rng = random.new(u64(seed))
+    if expect_to_match_model(toys.draw_tangle(edit rng, kind)).parked.size >= 3 { intricate += 1 }
+  }
+
+  expect intricate >= 50
+}
+
 // `stet test --for` gives this one new seeds for as long as it runs.
 test "the planner matches the model from any seed" (seed: u64, kind: toys.Kind) {
   var rng = random.new(seed)

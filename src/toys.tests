@@ -181,3 +181,21 @@ pub fn draw_layout(edit rng: random.Rng, toys: [Toy]) -> List<Int> {
 
   layout
 }
+
+// Grows a beamline from one stage, keeping only the stages that call for more parking.
+pub fn draw_tangle(edit rng: random.Rng, kind: Kind) -> List<Toy> {
+  first = draw_toy(edit rng, :flat)
+  var toys: List<Toy> = [Toy { ..first, goal: if first.start() < 0 { reach } else { -reach } }]
+  var moves = 1
+  for _ in 0..150 {
+    if toys.size == 5 { break }
+    new = draw_toy(edit rng, kind)
+    if not toys.all(toy => fit_together(toy, new)) { continue }
+    if fewest_moves(toys + [new]) is some(needed) and needed >= moves + 2 {
+      toys.insert(rng.below(toys.size + 1), new)
+      moves = needed
+    }
+  }
+
+  toys
+}
