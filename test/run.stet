@@ -87,8 +87,10 @@ fn main() {
   api = client(engineer_token)
   var motors: List<Motor> = [install(api, "detector", cube(0, 50, "x", []), 0)]
   parking: List<Int> = [0, 1, 2, 3, 97, 98, 99, 100]
+  mostly_useless: List<Int> = [45, 46, 47, 48, 49, 51, 52, 0]
   for i in 0..screens {
-    motors.push(install(api, "screen-{i}", cube(200 + i * 20, 0, "y", parking), 50))
+    design = cube(200 + i * 20, 0, "y", if i % 2 == 0 { parking } else { mostly_useless })
+    motors.push(install(api, "screen-{i}", design, 50))
   }
 
   // At first one screen has nowhere to park.
