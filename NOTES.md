@@ -6,6 +6,9 @@
 - **What about a position that's reported outside the travel limits?** The spec says that there are
   none, but a controller can send one. It's never taken as the stage's position. The stage counts as
   lost, and nothing moves until it reports a position within its limits.
+- **How is a stage retired if its controller dies while it's moving, or outside its limits?** Here
+  it can't be removed until a report says that it's at rest. An engineer who has made it safe can
+  issue it a new key and send that report.
 - **Is there a tolerance for drift, or a safety margin?** The spec gives neither. One step is drift,
   and boxes that just touch collide, so engineers put their margin in the box.
 - **May scientists save arrangements?** The spec has them choose one. Here only engineers save them.
@@ -21,6 +24,8 @@
 6. A run is complete only when every stage is where it should be. A run that's blocked names the
    stages that block it.
 7. Only a stage's own controller can say where it is, and only an engineer can describe it.
+8. A stage that's moving by itself or outside its limits stays on record as lost, and so stops the
+   others, until its controller reports it at rest within its limits.
 
 ## Other rules
 - A stage that an arrangement leaves out may be parked, and is then brought back to where it was.
@@ -33,7 +38,7 @@
 - A run that's blocked from the start is still recorded, and gets 201. If the stages change while a
   run is being planned, it gets 409 `changed` and isn't recorded.
 - No stage is described or removed during a run or its own unfinished move. One that's outside its
-  limits or moving by itself can be described anew, but not removed.
+  limits or moving by itself can be described anew.
 - A stage whose description changes is lost until it next polls.
 - A stage can't be removed, or lose travel, while an arrangement needs it. An arrangement whose own
   stages would touch isn't saved. Changing or removing one doesn't affect a run that has started.

@@ -59,7 +59,7 @@ stage, with its expected and reported positions. `blocked` has `stages` and one 
 | Reason | Those stages |
 |-|-|
 | `no_way_through` | Can't get past each other by stopping at their starts, goals and parking positions |
-| `search_limit` | Are so entangled that the planner gave up, though there may be a way |
+| `search_limit` | Are all of a tangle that the planner gave up on, though there may be a way |
 | `position_unknown` | Haven't reported yet, are outside their limits, or are moving by themselves |
 | `silent` | Have to move, but haven't polled for 10 s |
 | `still_moving` | Haven't yet stopped since the last run |
@@ -80,28 +80,54 @@ limit switches or an emergency stop.
 
 ## What's proved, and what isn't
 
-**Proved**
-- The collision test is exact. It passes two stages just when their boxes share no point, wherever
-  each is along its path, even between steps.
-- When a poll is answered with a move, that move is on record, ends within the stage's limits, and
-  can't touch any other stage's box at its recorded position, or any part of its unfinished move. No
-  move is given while a stage is lost. No route can save a new move that isn't clear in that way.
+**Proved of the collision test:** it passes two stages just when their boxes share no point,
+wherever each is along its path, even between steps.
+
+**Proved of every poll**
+- A move that's sent is on record, ends within the stage's limits, and can't touch any other stage's
+  box at its recorded position, or any part of its unfinished move. None is sent while a stage is
+  lost. This holds because each move is checked as it's sent, whatever the planner proposed.
+- A stage only gets a move when it's its turn in a run that's running. It does get its planned move
+  if it has kept polling, is at rest where it was, has a clear path and no other is heard moving.
+- A poll is stale just when its `sequence` isn't above the last that was taken with its key.
 - A report that a stage is still moving never frees any of its path. A stage is only taken to be at
-  rest where it said that it was, and a poll changes nothing about any other stage.
+  rest where it said that it was. One that's outside its limits, or moving other than along a move
+  that it was sent, is lost. A poll changes nothing about any other stage.
 - A resting stage that reports any other position or any motion, or a moving one that's off its
   path, has that recorded as drift.
 
-These trust the library's store. Turning an order into JSON is only tested.
+**Proved of every change,** including cancels, the silence timer, new keys, descriptions and removals
+- Only a stage's own controller can say where it is, or start, shorten or end its move. Until then
+  the stage keeps its whole path and its description, and can't be removed, however long it's silent.
+- A stage that's moving by itself or outside its limits can't be removed, and stays lost until its
+  own controller reports.
+- A move starts only if it's clear, and every other unfinished move's stage has been silent for 10 s.
+- Newly recorded drift leaves no run running. A run starts only once the last has ended, one that
+  has ended is never edited, and no stage is added, removed or given another design during one.
+- No arrangement is saved or left with a stage that's missing or a position outside its limits.
 
-**Checked on every change,** which is refused otherwise: recorded positions, parking positions and
-arrangements are within limits; stages move one at a time, apart from silent ones; only its
-controller can end a stage's move or say where it is; drift stops the run; a run is complete only
-with its stages in place; and only engineers describe stages and issue keys.
+**Where the proofs stop.** They're about what's on record, so they rely on controllers following the
+rules above. They trust the library's store, its clock and that later runs get higher ids. They don't
+cover which caller a key stands for, or reading a report and writing an order as JSON. Stopping short,
+or not starting within 10 s, is proved to be drift if it's the stage's turn, but telling whose turn
+it is for that purpose is only tested.
+
+**Checked on every change,** which is refused otherwise: recorded positions, paths and parking
+positions are within limits; a run is complete only with its stages in place; a blocked run names at
+least one stage, and only real ones; only engineers describe stages and issue keys; and there are at
+most 100 stages and 1,000 arrangements.
 
 **Only tested**
-- That runs get anywhere. On 10,000 small random beamlines the planner agrees with a brute-force
-  model on whether there's a plan and on the fewest moves, and names no stage that isn't needed to
-  block it. A very large tangle may get a longer plan, extra names or `search_limit`.
-- That simulated motors never collide through lost and late polls, cancels, silences, power losses
-  and disk faults.
-- Timeouts, sign-in and roles, and the built server with 100 stages.
+- The planner. On 25,000 drawn beamlines it agrees with a brute-force model on whether there's a
+  plan and on the fewest moves, and names no stage that isn't needed to block it. They have up to 16
+  stages, up to 8 parking positions, all three axes, and stages that are silent at rest or on the
+  move. Larger tests have one stage cross up to 99 others, with parking that mostly doesn't help.
+- That a run goes on to its next move when a stage arrives, and ends when that stage is silent.
+- That simulated motors, on one fixed and 45 drawn beamlines, never collide through lost and late
+  polls, cancels, silences, new keys and power losses. Disk faults are tried on the fixed one alone.
+- Sign-in and roles, races between callers, and the built server with 100 stages.
+
+**The planner's work is bounded,** so a plan isn't always the shortest, and isn't always found. That
+shows when several stages can only be parked once others have been, and each has many parking
+positions. One such tangle of 9 stages gets 20 moves where 17 do, and one of 99 gets `search_limit`
+though it has a plan. Smaller ones may too, and removing parking positions that aren't needed helps.
