@@ -2,8 +2,8 @@ import ./run { PlannedMove, Run }
 import ./samples { cube }
 import ./stage { Whereabouts }
 
-// Has the detector poll in a run that sends it across the sample's path, as a faulty planner might.
-fn order_despite(sample: Whereabouts) -> (Order, Status?) {
+// A run sends the detector from 0 to 100, across the sample's path, whether or not that's clear.
+fn run_despite(sample: Whereabouts) -> State {
   now = Moment.epoch()
   var state = State {}
   state.stages.put("detector", Stage {
@@ -22,7 +22,13 @@ fn order_despite(sample: Whereabouts) -> (Order, Status?) {
     moves,
   })
 
-  order = poll(edit state, "detector", Report { sequence: 1, position: 0, moving: false }, now)
+  state
+}
+
+fn order_despite(sample: Whereabouts) -> (Order, Status?) {
+  var state = run_despite(sample)
+  report = Report { sequence: 1, position: 0, moving: false }
+  order = poll(edit state, "detector", report, Moment.epoch())
   (order, state.runs.get("1")?.status)
 }
 
@@ -36,4 +42,51 @@ test "a planned move that isn't clear is never issued" {
 
 test "a planned move that's clear by one step is issued" {
   expect order_despite(:resting(39)).0 == :move(100)
+}
+
+// ## Every course that a move can take
+
+// A report, and how long after the move was issued it came.
+data Sighting { after: Duration, position: Int, moving: Bool }
+
+type Verdict = goes_on | arrived | drifted
+
+// What NOTES.md makes of the move from 0 to 100. Unlike the service, this sees all of its reports.
+fn verdict_on(history: [Sighting]) -> Verdict {
+  latest = history.last() else panic("the move was sent in reply to a report")
+  if latest.position < 0 or latest.position > 100 { return :drifted }
+  if history.all(seen => seen.position == 0) { return :goes_on }
+  if latest.moving { :goes_on } else if latest.position == 100 { :arrived } else { :drifted }
+}
+
+// Sends the last of these reports, and then each that could follow for as long as the move goes on.
+fn expect_verdicts(before: State, history: List<Sighting>) {
+  latest = history.last() else panic("there's a report to send")
+  var state = copy before
+  report = Report { sequence: history.size, position: latest.position, moving: latest.moving }
+  order = poll(edit state, "detector", report, Moment.epoch() + latest.after)
+  status = state.runs.get("1")?.status
+  detector = state.stages.get("detector") else panic("it's never removed")
+
+  Log.line("{history.map(seen => (seen.after, seen.position, seen.moving))}")
+  verdict = verdict_on(history)
+  expect (order == :move(100)) == (verdict is :goes_on)
+  expect (status == :complete) == (verdict is :arrived)
+  expect (status is some(:drifted(_))) == (verdict is :drifted)
+  expect (detector.last_drift is not none) == (verdict is :drifted)
+  if latest.moving and 0 <= latest.position <= 100 {
+    expect detector.occupied() == Stretch { from: 0, to: 100 }
+  }
+
+  if verdict is not :goes_on or history.size == 5 { return }
+  for position in [-1, 0, 1, 100, 101] {
+    for moving in [false, true] {
+      next = Sighting { after: latest.after + 1s, position, moving }
+      expect_verdicts(state, history + [next])
+    }
+  }
+}
+
+test "a move goes on, arrives or drifts just as all of its reports so far imply" {
+  expect_verdicts(run_despite(:resting(0)), [Sighting { after: 0s, position: 0, moving: false }])
 }

@@ -116,7 +116,8 @@ pub fn Stage.hear(edit self, report: Report, has_turn: Bool, now: Moment) -> New
   claim if old @whereabouts is :underway(move)
       and not report.moving
       and move.path.has(report.position) {
-    may_yet_start = report.position == move.path.from and now - move.issued_at < 10s
+    is_unmoved = move.position == move.path.from and report.position == move.path.from
+    may_yet_start = is_unmoved and now - move.issued_at < 10s
     (result is :drifted(_)) == (has_turn and report.position != move.path.to and not may_yet_start)
   }
 
