@@ -29,8 +29,9 @@
 
 ## Other rules
 - A stage that an arrangement leaves out may be parked, and is then brought back to where it was.
-- A moving stage has also drifted if it stops short while the run wants its move, or hasn't left
-  its start 10 s after the move was issued. One that was told to hold may stop anywhere on its path.
+- A moving stage has also drifted if, while the run wants its move, it stops short (even back at its
+  start) or hasn't left its start 10 s after the move was issued. One that was told to hold may stop
+  anywhere on its path.
 - A drifted stage is taken to be where it says. A run that has ended never resumes, and doesn't bring
   parked stages back. A new one is planned from where the stages are.
 - A silent stage is never moved. If it's at rest at its target, it counts as in place.

@@ -13,8 +13,15 @@ fn is_name(text: Str) -> Bool {
 pub type Whereabouts = lost(Loss) | resting(Position) | underway(Move)
 pub type Loss = not_reported | out_of_limits | runaway
 
-// A move that has been issued and hasn't finished. `position` is the last that was reported.
-pub data Move { path: Stretch, position: Position, issued_at: Moment } where path.has(position)
+// A move that has been issued and hasn't finished.
+pub data Move {
+  path: Stretch,
+  position: Position,      // the last that was reported
+  was_away: Bool = false,  // whether any before it was away from the start
+  issued_at: Moment,
+} where path.has(position)
+
+fn Move.has_left(self) -> Bool { @was_away or @position != @path.from }
 
 // `reported` is whatever the controller sent, so it may be outside the limits.
 pub data Drift is Json { expected: Position, reported: Int, moving: Bool, at: Moment }
@@ -116,9 +123,15 @@ pub fn Stage.hear(edit self, report: Report, has_turn: Bool, now: Moment) -> New
   claim if old @whereabouts is :underway(move)
       and not report.moving
       and move.path.has(report.position) {
-    is_unmoved = move.position == move.path.from and report.position == move.path.from
+    is_unmoved = not move.has_left() and report.position == move.path.from
     may_yet_start = is_unmoved and now - move.issued_at < 10s
     (result is :drifted(_)) == (has_turn and report.position != move.path.to and not may_yet_start)
+  }
+
+  // A stage has left its start just when one of its reports has put it anywhere else.
+  claim if old @whereabouts is :underway(move) and @whereabouts is :underway(kept) {
+    kept.has_left()
+      == (move.was_away or move.position != move.path.from or report.position != move.path.from)
   }
 
   // Whatever is reported, the stage passes the test of its travel limits in `Stage`'s `where`.
@@ -132,7 +145,7 @@ pub fn Stage.hear(edit self, report: Report, has_turn: Bool, now: Moment) -> New
   @sequence = report.sequence
   @heard_at = now
   if @whereabouts is :underway(move) and move.goes_on(report, has_turn, now) {
-    @whereabouts = :underway(Move { ..move, position: report.position })
+    @whereabouts = :underway(Move { ..move, position: report.position, was_away: move.has_left() })
     return :nothing
   }
 
@@ -144,7 +157,8 @@ pub fn Stage.hear(edit self, report: Report, has_turn: Bool, now: Moment) -> New
 
 fn Move.goes_on(self, report: Report, has_turn: Bool, now: Moment) -> Bool {
   // The reply that held the move may have been lost.
-  is_yet_to_start = report.position == @path.from and has_turn and now - @issued_at < patience
+  is_unmoved = not @has_left() and report.position == @path.from
+  is_yet_to_start = is_unmoved and has_turn and now - @issued_at < patience
   @path.has(report.position) and (report.moving or is_yet_to_start)
 }
 
