@@ -450,6 +450,28 @@ test "a move whose reply was lost is sent again, until the stage has had 10 s to
   })
 }
 
+test "a stage that says it's moving but hasn't left its start after 10 s has drifted" {
+  with_server(() => {
+    var (_, sample) = crossing()
+    _ = begin("far")
+    expect sample.poll(50) == "move 0"
+    for _ in 0..3 {
+      wait(3s)
+      expect sample.poll(50, moving: true) == "move 0"
+    }
+
+    wait(3s)
+    expect sample.poll(50, moving: true) == "hold idle"
+    expect latest_run("drifted.drift.expected") == "0"
+      and latest_run("drifted.drift.reported") == "50"
+
+    // It may yet come free, so it keeps its path until it says that it has stopped.
+    expect sample.poll(50, moving: true) == "hold idle"
+    expect stage("sample").json_at("path") == `{"from":50,"to":0}`
+    expect sample.poll(48) == "hold idle" and stage("sample").int_at("last_drift.reported") == 50
+  })
+}
+
 test "a stage that stops short or leaves its path has drifted" {
   (position, moving, order) = each(
     (20, false, "hold idle"),
