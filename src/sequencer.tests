@@ -55,7 +55,10 @@ type Verdict = goes_on | arrived | drifted
 fn verdict_on(history: [Sighting]) -> Verdict {
   latest = history.last() else panic("the move was sent in reply to a report")
   if latest.position < 0 or latest.position > 100 { return :drifted }
-  if history.all(seen => seen.position == 0) { return :goes_on }
+  if history.all(seen => seen.position == 0) {
+    return if latest.after < 10s { :goes_on } else { :drifted }
+  }
+
   if latest.moving { :goes_on } else if latest.position == 100 { :arrived } else { :drifted }
 }
 
@@ -81,8 +84,9 @@ fn expect_verdicts(before: State, history: List<Sighting>) {
   if verdict is not :goes_on or history.size == 5 { return }
   for position in [-1, 0, 1, 100, 101] {
     for moving in [false, true] {
-      next = Sighting { after: latest.after + 1s, position, moving }
-      expect_verdicts(state, history + [next])
+      for gap in [1s, 9s] {
+        expect_verdicts(state, history + [Sighting { after: latest.after + gap, position, moving }])
+      }
     }
   }
 }

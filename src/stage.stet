@@ -107,25 +107,13 @@ pub fn Stage.hear(edit self, report: Report, has_turn: Bool, now: Moment) -> New
   // A stage is only taken to be at rest where it says that it is.
   claim if @whereabouts is :resting(position) { not report.moving and position == report.position }
 
-  // **No hidden drift.** Nor is there any while a stage stays put, or moves along its path.
+  // **No hidden drift,** and none that's made up.
   claim if old @whereabouts is :resting(position) {
     (result is :drifted(_)) == (report.moving or report.position != position)
   }
 
   claim if old @whereabouts is :underway(move) {
-    is_on_path =
-      min(move.path.from, move.path.to) <= report.position <= max(move.path.from, move.path.to)
-    (is_on_path or result is :drifted(_))
-      and (result is :nothing or not (is_on_path and report.moving))
-  }
-
-  // Stopping short is drift just when a run wants the move, once the stage has had 10 s to start.
-  claim if old @whereabouts is :underway(move)
-      and not report.moving
-      and move.path.has(report.position) {
-    is_unmoved = not move.has_left() and report.position == move.path.from
-    may_yet_start = is_unmoved and now - move.issued_at < 10s
-    (result is :drifted(_)) == (has_turn and report.position != move.path.to and not may_yet_start)
+    (result is :drifted(_)) == (is_off(move, report) or (has_turn and falters(move, report, now)))
   }
 
   // A stage has left its start just when one of its reports has put it anywhere else.
@@ -153,6 +141,17 @@ pub fn Stage.hear(edit self, report: Report, has_turn: Bool, now: Moment) -> New
   @whereabouts = whereabouts_in(@design, report)
   if news is :drifted(drift) { @last_drift = drift }
   news
+}
+
+pub spec fn is_off(move: Move, report: Report) -> Bool {
+  not (min(move.path.from, move.path.to) <= report.position <= max(move.path.from, move.path.to))
+}
+
+// Whether the stage has stopped short, or is still at its start after 10 s, moving or not.
+pub spec fn falters(move: Move, report: Report, now: Moment) -> Bool {
+  is_unmoved = not move.has_left() and report.position == move.path.from
+  has_arrived = report.position == move.path.to and not report.moving
+  not has_arrived and if is_unmoved { now - move.issued_at >= 10s } else { not report.moving }
 }
 
 fn Move.goes_on(self, report: Report, has_turn: Bool, now: Moment) -> Bool {
