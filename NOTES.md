@@ -30,10 +30,12 @@
 ## Other rules
 - A stage that an arrangement leaves out may be parked, and is then brought back to where it was.
 - A moving stage has also drifted if, while the run wants its move, it stops short (even back at its
-  start) or hasn't left its start 10 s after the move was issued. One that was told to hold may stop
-  anywhere on its path.
-- A drifted stage is taken to be where it says. A run that has ended never resumes, and doesn't bring
-  parked stages back. A new one is planned from where the stages are.
+  start) or hasn't left its start 10 s after the move was issued (even if it says it's moving). One
+  that was told to hold may stop anywhere on its path.
+- A drifted stage is taken to be where it says, but one that's stuck at its start keeps its whole
+  path until it says that it has stopped.
+- A run that has ended never resumes, and doesn't bring parked stages back. A new one is planned
+  from where the stages are.
 - A silent stage is never moved. If it's at rest at its target, it counts as in place.
 - If a silent stage is heard moving again, it's told to hold, and no new move starts until it stops.
 - A run that's blocked from the start is still recorded, and gets 201. If the stages change while a

@@ -75,6 +75,8 @@ limit switches or an emergency stop.
 - Act only on the reply to the latest poll.
 - On `{"order":"move","to":N}`, go straight to step N without overshooting or backing up past the
   start. The order is repeated until the stage arrives.
+- Report the position as it is now, even during a move. A stage that's still reported at its start
+  10 s after its move was issued has drifted.
 - On `{"order":"hold","reason":…}` or an error, stop. With no reply, either stop or finish the move.
 - Say `"moving": false` only if the stage is still and will stay so until it gets a new move.
 

@@ -132,14 +132,18 @@ pub fn Stage.hear(edit self, report: Report, has_turn: Bool, now: Moment) -> New
 
   @sequence = report.sequence
   @heard_at = now
-  if @whereabouts is :underway(move) and move.goes_on(report, has_turn, now) {
-    @whereabouts = :underway(Move { ..move, position: report.position, was_away: move.has_left() })
-    return :nothing
+  news = @news_in(report, has_turn, now)
+  if news is :drifted(drift) { @last_drift = drift }
+
+  // A stage that's still trying to move keeps its path even if it has drifted, as when it's stuck.
+  is_trying = report.moving or (has_turn and news is :nothing)
+  @whereabouts = match @whereabouts {
+    :underway(move) if is_trying and move.path.has(report.position) => {
+      :underway(Move { ..move, position: report.position, was_away: move.has_left() })
+    }
+    else => whereabouts_in(@design, report)
   }
 
-  news = @news_in(report, has_turn, now)
-  @whereabouts = whereabouts_in(@design, report)
-  if news is :drifted(drift) { @last_drift = drift }
   news
 }
 
@@ -154,14 +158,13 @@ pub spec fn falters(move: Move, report: Report, now: Moment) -> Bool {
   not has_arrived and if is_unmoved { now - move.issued_at >= 10s } else { not report.moving }
 }
 
-fn Move.goes_on(self, report: Report, has_turn: Bool, now: Moment) -> Bool {
-  // The reply that held the move may have been lost.
-  is_unmoved = not @has_left() and report.position == @path.from
-  is_yet_to_start = is_unmoved and has_turn and now - @issued_at < patience
-  @path.has(report.position) and (report.moving or is_yet_to_start)
+fn Move.is_going_well(self, report: Report, now: Moment) -> Bool {
+  if @has_left() or report.position != @path.from { return report.moving }
+
+  // The reply that held the move may have been lost, or the motor may be slow to start.
+  now - @issued_at < patience
 }
 
-// What the report shows of a stage that isn't following a move.
 fn Stage.news_in(self, report: Report, has_turn: Bool, now: Moment) -> News {
   expected = match @whereabouts {
     :lost(_) => return :nothing
@@ -170,10 +173,11 @@ fn Stage.news_in(self, report: Report, has_turn: Bool, now: Moment) -> News {
       position
     }
     :underway(move) => {
-      if report.position == move.path.to { return :arrived }
+      if report.position == move.path.to and not report.moving { return :arrived }
 
-      // It was told to hold, so it may stop anywhere on its path.
-      if move.path.has(report.position) and not has_turn { return :nothing }
+      // Without its turn it's told to hold, so it may stop anywhere on its path.
+      is_excused = not has_turn or move.is_going_well(report, now)
+      if move.path.has(report.position) and is_excused { return :nothing }
       move.path.to
     }
   }
