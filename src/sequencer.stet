@@ -36,6 +36,18 @@ pub fn poll(edit state: State, name: Str, report: Report, now: Moment) -> Order 
     result == :move(to)
   }
 
+  // **A move goes on until it arrives or drifts.** The claims above would let every stage be told
+  // to hold once it had started, or be excused for stopping as if it weren't its turn.
+  claim if succeeds and awaited_move(old state, name, now) is some(move) {
+    if move.is_off_path(report) or move.falters(report, now) {
+      result is :hold(_) and state.active_run() is none and has_drift_in(state, name, report, now)
+    } else if report.moving or report.position != move.path.to {
+      result == :move(move.path.to) or not is_still_clear((old state).stages, name, move)
+    } else {
+      true
+    }
+  }
+
   // Just the polls that are stale are refused, and each other one makes those before it stale.
   claim succeeds == ((old state).stages.row(name) is some(was) and report.sequence > was.sequence)
   claim if succeeds {
@@ -83,6 +95,23 @@ spec fn planned_stop(state: State, name: Str) -> Position? {
   (_, run) = try state.active_run()
   move = try run.moves.get(run.moves_done)
   if run.status is :running and move.stage == name { move.to } else { none }
+}
+
+// The stage's unfinished move, if the run is waiting for it and the stage has kept polling.
+spec fn awaited_move(state: State, name: Str, now: Moment) -> Move? {
+  mover = try state.stages.row(name)
+  :underway(move) = mover.whereabouts else return none
+  if planned_stop(state, name) is none or mover.is_silent(now) { none } else { move }
+}
+
+spec fn is_still_clear(stages: Stages, name: Str, move: Move) -> Bool {
+  stages.row(name) is some(mover) and clearance.is_clear(stages, name, mover.design, move.path)
+}
+
+spec fn has_drift_in(state: State, name: Str, report: Report, now: Moment) -> Bool {
+  state.stages.row(name)?.last_drift is some(drift)
+    and drift.reported == report.position
+    and drift.at == now
 }
 
 // Whether a stage is polling from where it should be, with a clear path and no other one moving.

@@ -113,7 +113,8 @@ pub fn Stage.hear(edit self, report: Report, has_turn: Bool, now: Moment) -> New
   }
 
   claim if old @whereabouts is :underway(move) {
-    (result is :drifted(_)) == (is_off(move, report) or (has_turn and falters(move, report, now)))
+    (result is :drifted(_))
+      == (move.is_off_path(report) or (has_turn and move.falters(report, now)))
   }
 
   // A stage has left its start just when one of its reports has put it anywhere else.
@@ -147,15 +148,15 @@ pub fn Stage.hear(edit self, report: Report, has_turn: Bool, now: Moment) -> New
   news
 }
 
-pub spec fn is_off(move: Move, report: Report) -> Bool {
-  not (min(move.path.from, move.path.to) <= report.position <= max(move.path.from, move.path.to))
+pub spec fn Move.is_off_path(self, report: Report) -> Bool {
+  not (min(@path.from, @path.to) <= report.position <= max(@path.from, @path.to))
 }
 
 // Whether the stage has stopped short, or is still at its start after 10 s, moving or not.
-pub spec fn falters(move: Move, report: Report, now: Moment) -> Bool {
-  is_unmoved = not move.has_left() and report.position == move.path.from
-  has_arrived = report.position == move.path.to and not report.moving
-  not has_arrived and if is_unmoved { now - move.issued_at >= 10s } else { not report.moving }
+pub spec fn Move.falters(self, report: Report, now: Moment) -> Bool {
+  is_unmoved = not @has_left() and report.position == @path.from
+  has_arrived = report.position == @path.to and not report.moving
+  not has_arrived and if is_unmoved { now - @issued_at >= 10s } else { not report.moving }
 }
 
 fn Move.is_going_well(self, report: Report, now: Moment) -> Bool {
