@@ -240,6 +240,16 @@ test "a stage has to report again once its description changes" {
   })
 }
 
+test "a late report is still refused after a new description" {
+  with_server(() => {
+    var detector = install("detector", cube(0, 50, "x"), 20)
+    var delayed = copy detector
+    _ = detector.poll(30)
+    expect engineer().put("/stages/detector", cube(0, 50, "y")).int_at("last_drift.reported") == 30
+    expect delayed.send(20, false).text_at("error") == "stale_poll"
+  })
+}
+
 // ## Arrangements
 
 fn save(name: Str, positions: Str) -> Reply {

@@ -64,6 +64,10 @@ pub fn stays_lost(was: Stage?, now: Stage?, is_by_controller: Bool) -> Bool {
     or (now is not none and (is_by_controller or was?.whereabouts == now?.whereabouts))
 }
 
+pub fn keeps_last_poll(was: Stage?, now: Stage?) -> Bool {
+  now is none or (was?.heard_at == now?.heard_at and was?.last_drift == now?.last_drift)
+}
+
 pub fn has_new_drift(before: Stages, after: Stages) -> Bool {
   not after.all_changes(before, (_, was, now) => now is none or was?.last_drift == now?.last_drift)
 }

@@ -184,6 +184,23 @@ fn guard_access(before: State, after: State, edit tx: Tx) {
 
   kept_own_reports = tx.keeps_rule("only a stage's controller says where it is", own_reports)
   proved require kept_own_reports
+
+  // Otherwise a stage that's moving could be made to look silent, and be worked around.
+  own_polls = after.stages.all_changes(before.stages, (name, was, now) => {
+    safety.keeps_last_poll(was, now) or access.is_controller_of(name, tx.user_id, tx.role)
+  })
+
+  kept_own_polls = tx.keeps_rule("only a poll changes what was heard", own_polls)
+  proved require kept_own_polls
+
+  // Otherwise a late poll could free a path. No proof can know that a random key is a new one.
+  stale_stays_stale = after.stages.all_changes(before.stages, (name, was, now) => {
+    (some(earlier), some(later)) = (was, now) else return true
+    later.sequence >= earlier.sequence
+      or before.controller_keys.get(name) != after.controller_keys.get(name)
+  })
+
+  tx.guard_rule("only a new key starts the sequence again", stale_stays_stale)
 }
 
 fn guard_limits(before: State, after: State, edit tx: Tx) {

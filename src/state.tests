@@ -151,11 +151,37 @@ test "each kind of caller changes only what's theirs" {
     == "only a stage's controller says where it is"
 }
 
+test "only a stage's own poll changes when it was heard, or its drift" {
+  drift = Drift { expected: 0, reported: 1, moving: false, at: Moment.epoch() }
+  is_drift = each(false, true)
+  broken = broken_by(each(Author.all), crossing(underway(0, 100), :canceled), state => {
+    expect state.stages.update("sample", stage => {
+      if is_drift { stage.last_drift = drift } else { stage.heard_at = none }
+    })
+  })
+
+  expect broken == "only a poll changes what was heard"
+}
+
+test "a stage's sequence goes back only with a new key" {
+  var before = crossing(:resting(0), :canceled)
+  expect before.stages.update("sample", stage => stage.sequence = 7)
+  before.controller_keys.put("sample", "old")
+  key = each("old", "new")
+  broken = broken_by(:engineer, before, state => {
+    expect state.stages.update("sample", stage => stage.sequence = 0)
+    state.controller_keys.put("sample", key)
+  })
+
+  expect broken == if key == "new" { "" } else { "only a new key starts the sequence again" }
+}
+
 test "arrangements stay within the travel limits" {
   before = crossing(:resting(0), :canceled)
   rule = "arrangements are within limits"
   too_far = Arrangement { positions: Map.of_pairs([("detector", 101)]) }
-  shorter = Stage { design: Design { ..cube(0, 50, :x), travel: Travel { min: 0, max: 99 } } }
+  design = Design { ..cube(0, 50, :x), travel: Travel { min: 0, max: 99 } }
+  shorter = Stage { design, heard_at: Moment.epoch() }
   expect broken_by(:engineer, before, state => state.arrangements.put("far", too_far)) == rule
   expect broken_by(:engineer, before, state => state.stages.put("detector", shorter)) == rule
   expect broken_by(:engineer, before, state => state.stages.remove("detector")) == rule
