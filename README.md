@@ -131,5 +131,5 @@ most 100 stages and 1,000 arrangements.
 
 **The planner's work is bounded,** so a plan isn't always the shortest, and isn't always found. That
 shows when several stages can only be parked once others have been, and each has many parking
-positions. One such tangle of 9 stages gets 20 moves where 17 do, and one of 99 gets `search_limit`
+positions. One such tangle of 7 stages gets 15 moves where 13 do, and one of 25 gets `search_limit`
 though it has a plan. Smaller ones may too, and removing parking positions that aren't needed helps.

@@ -154,11 +154,32 @@ test "screens with drawn parking positions are planned as well together as apart
 }
 
 // ## Where the search gives out
-// README.md quotes these two. If the planner gets better at them, find harder ones.
+// README.md quotes these. If the planner gets better at them, find harder ones.
 
-test "a tangle of nine stages can get a few more moves than it needs" {
-  detector = long_detector([300, 500, 700, 900, 1_100, 1_500, 3_100, 5_100])
-  expect plan([detector] + screens_behind_slits(4)).size == 20
+fn detector_with_parking() -> Piece {
+  long_detector([300, 500, 700, 900, 1_100, 1_500, 3_100, 5_100])
+}
+
+test "a tangle of seven or nine stages can get a few more moves than it needs" {
+  (screens, planned) = each((3, 15), (4, 20))
+  expect plan([detector_with_parking()] + screens_behind_slits(screens)).size == planned
+}
+
+test "a tangle of 25 stages can lose its plan when one is given parking that it doesn't need" {
+  // Each slit in turn has to wait for a stop.
+  others = List.filled_by(8, i => screen(i, [45, 0, 1, 2, 10, 20, 25, 30]))
+    + List.filled_by(8, i => slit(i, [45, 46, 55, 60, 40, 41, 70, 71]))
+    + List.filled_by(8, i => {
+      Piece.movable(
+        "stop-{i}",
+        cube(222 + i * 200, -25, :y, [45, 46, 55, 60, 40, 41, 10, 0]),
+        50,
+        50,
+      )
+    })
+
+  expect plan([long_detector()] + others).size == 49
+  expect plan([detector_with_parking()] + others) fails Blockage { reason: :search_limit, .. }
 }
 
 test "the stages that are named at the search limit get no plan by themselves either" {
