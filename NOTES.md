@@ -11,6 +11,21 @@
   issue it a new key and send that report.
 - **Is there a tolerance for drift, or a safety margin?** The spec gives neither. One step is drift,
   and boxes that just touch collide, so engineers put their margin in the box.
+- **Should a move have a time limit?** The spec gives no speeds. A stage that has left its start and
+  keeps saying that it's moving is waited for, even if it's stuck, until someone cancels the run.
+- **Is going backward drift?** Here it isn't, while the stage stays on its path. So a controller that
+  loses count after being told to hold, and says that it's resting at its start, is believed.
+- **Should a new description hide drift?** Here any change does, even to parking alone, since the
+  next report has no position to be compared with.
+- **Should a poll that can't be read stop the others?** Here it gets 400 and counts for nothing, even
+  if its position is a fraction or past 64 bits. The stage then goes silent where it last was.
+- **Should a silent stage that only needs parking have its own reason?** Here the run gets
+  `no_way_through` and names it, even if there would be a way once it polled.
+- **Must a plan be found whenever there is one?** The spec allows for a plan that can't be completed,
+  so the search is bounded. README.md says where it gives out.
+- **Can the machine's clock be stepped?** Here the 10 s limits follow it. If it's set back an hour, a
+  dead controller goes unnoticed for that long, though its stage keeps its path. If it's set forward
+  10 s or more, the run is blocked as `silent`.
 - **May scientists save arrangements?** The spec has them choose one. Here only engineers save them.
 
 ## Rules that must always hold
@@ -45,6 +60,8 @@
 - A stage whose description changes is lost until it next polls.
 - A stage can't be removed, or lose travel, while an arrangement needs it. An arrangement whose own
   stages would touch isn't saved. Changing or removing one doesn't affect a run that has started.
+- A new description may make a saved arrangement's stages touch. No move takes them there, but if
+  they're there already, its run is complete.
 - A controller's new key starts its `sequence` again from 1. Any scientist may cancel any run.
 - Names are 1 to 64 lower-case letters, digits, `-` or `_`, and any other gets 404 in a path.
 - There are at most 100 stages, with 8 parking positions each, and 1,000 arrangements. The latest

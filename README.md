@@ -58,12 +58,14 @@ stage, with its expected and reported positions. `blocked` has `stages` and one 
 
 | Reason | Those stages |
 |-|-|
-| `no_way_through` | Can't get past each other by stopping at their starts, goals and parking positions |
+| `no_way_through` | Can't get past each other by stopping at their starts, goals and parking positions. A silent stage isn't parked, so see whether any of them is `silent` |
 | `search_limit` | Are all of a tangle that the planner gave up on, though there may be a way |
 | `position_unknown` | Haven't reported yet, are outside their limits, or are moving by themselves |
-| `silent` | Have to move, but haven't polled for 10 s |
+| `silent` | Have a target or a planned move to reach, but haven't polled for 10 s |
 | `still_moving` | Haven't yet stopped since the last run |
 | `not_cleared` | Were in the way of a planned move, which means a bug in the planner |
+
+A run gives one reason, for one group of stages. Once that's dealt with, the next may find another.
 
 ## What a controller has to do
 
@@ -91,12 +93,14 @@ wherever each is along its path, even between steps.
   lost. This holds because each move is checked as it's sent, whatever the planner proposed.
 - A stage only gets a move when it's its turn in a run that's running. It does get its planned move
   if it has kept polling, is at rest where it was, has a clear path and no other is heard moving.
-- A poll is stale just when its `sequence` isn't above the last that was taken with its key.
+  The move is then repeated until the stage arrives, unless it drifts, goes silent or is obstructed.
+- A poll is stale just when its `sequence` isn't above the one on record, and otherwise replaces it.
 - A report that a stage is still moving never frees any of its path. A stage is only taken to be at
   rest where it said that it was. One that's outside its limits, or moving other than along a move
   that it was sent, is lost. A poll changes nothing about any other stage.
 - A resting stage that reports any other position or any motion, or a moving one that's off its
-  path, has that recorded as drift.
+  path, has that recorded as drift. So does one whose move the run is waiting for, if it stops short
+  or is still at its start after 10 s.
 
 **Proved of every change,** including cancels, the silence timer, new keys, descriptions and removals
 - Only a stage's own controller can say where it is, or start, shorten or end its move. Until then
@@ -104,20 +108,19 @@ wherever each is along its path, even between steps.
 - A stage that's moving by itself or outside its limits can't be removed, and stays lost until its
   own controller reports.
 - A move starts only if it's clear, and every other unfinished move's stage has been silent for 10 s.
+  Only a stage's own controller can change when it was last heard, or its recorded drift.
 - Newly recorded drift leaves no run running. A run starts only once the last has ended, one that
   has ended is never edited, and no stage is added, removed or given another design during one.
 - No arrangement is saved or left with a stage that's missing or a position outside its limits.
 
 **Where the proofs stop.** They're about what's on record, so they rely on controllers following the
 rules above. They trust the library's store, its clock and that later runs get higher ids. They don't
-cover which caller a key stands for, or reading a report and writing an order as JSON. Stopping short,
-or not starting within 10 s, is proved to be drift if it's the stage's turn, but telling whose turn
-it is for that purpose is only tested.
+cover which caller a key stands for, or reading a report and writing an order as JSON.
 
 **Checked on every change,** which is refused otherwise: recorded positions, paths and parking
 positions are within limits; a run is complete only with its stages in place; a blocked run names at
-least one stage, and only real ones; only engineers describe stages and issue keys; and there are at
-most 100 stages and 1,000 arrangements.
+least one stage, and only real ones; only engineers describe stages and issue keys; only a new key
+sets a stage's `sequence` back; and there are at most 100 stages and 1,000 arrangements.
 
 **Only tested**
 - The planner. On 25,000 drawn beamlines it agrees with a brute-force model on whether there's a
