@@ -99,8 +99,8 @@ wherever each is along its path, even between steps.
   rest where it said that it was. One that's outside its limits, or moving other than along a move
   that it was sent, is lost. A poll changes nothing about any other stage.
 - A resting stage that reports any other position or any motion, or a moving one that's off its
-  path, has that recorded as drift. So does one whose move the run is waiting for, if it stops short
-  or is still at its start after 10 s.
+  path, has that recorded as drift. So does one that has kept polling, if the run is waiting for its
+  move and it stops short or is still at its start after 10 s.
 
 **Proved of every change,** including cancels, the silence timer, new keys, descriptions and removals
 - Only a stage's own controller can say where it is, or start, shorten or end its move. Until then

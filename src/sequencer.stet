@@ -48,6 +48,17 @@ pub fn poll(edit state: State, name: Str, report: Report, now: Moment) -> Order 
     }
   }
 
+  // Those 10 s count from when the move was first sent, and sending it again forgets nothing.
+  claim if succeeds and state.stages.row(name)?.whereabouts is some(:underway(move)) {
+    match (old state).stages.row(name)?.whereabouts {
+      some(:underway(was)) if report.moving or report.position != was.path.to => {
+        move.issued_at == was.issued_at
+          and move.has_left() == (was.has_left() or report.position != was.path.from)
+      }
+      else => move.issued_at == now and not move.has_left()
+    }
+  }
+
   // Just the polls that are stale are refused, and each other one makes those before it stale.
   claim succeeds == ((old state).stages.row(name) is some(was) and report.sequence > was.sequence)
   claim if succeeds {

@@ -21,7 +21,7 @@ pub data Move {
   issued_at: Moment,
 } where path.has(position)
 
-fn Move.has_left(self) -> Bool { @was_away or @position != @path.from }
+pub fn Move.has_left(self) -> Bool { @was_away or @position != @path.from }
 
 // `reported` is whatever the controller sent, so it may be outside the limits.
 pub data Drift is Json { expected: Position, reported: Int, moving: Bool, at: Moment }
