@@ -635,6 +635,85 @@ test "a silent stage is in place only if it came to rest at its target" {
   })
 }
 
+// ## README.md's beamline
+
+// The same cube, with 10,000 steps of 0.01 mm.
+fn fine_cube(x: Int, y: Int, axis: Str, parking: List<Int> = []) -> Text {
+  cube(x, y, axis, parking)
+    .replace(`"mm_per_step":1`, `"mm_per_step":0.01`)
+    .replace(`"max":100`, `"max":10000`)
+}
+
+fn fine_crossing(sample_at: Int = 0, parking: List<Int> = [0]) -> (Motor, Motor) {
+  detector = install("detector", fine_cube(0, 50, "x"), 0)
+  sample = install("sample", fine_cube(50, 0, "y", parking), sample_at)
+  expect save("far", `{"detector":10000}`).status() == 201
+  (detector, sample)
+}
+
+// Starts the run "far", whose only move is then sent to the detector.
+fn detector_sent_far() -> (Motor, Motor, Reply) {
+  var (detector, sample) = fine_crossing()
+  run = begin("far")
+  expect detector.poll(0) == "move 10000"
+  (detector, sample, run)
+}
+
+// The positions that were expected and reported.
+fn last_drift(name: Str) -> (Int, Int)? {
+  shown = stage(name)
+  if shown.json_at("last_drift") == "null" { return none }
+  (shown.int_at("last_drift.expected"), shown.int_at("last_drift.reported"))
+}
+
+fn expect_detector_to_drift_on_its_path(reported: Int) {
+  expect latest_run() == `"drifted"` and latest_run("drifted.stage") == `"detector"`
+  expect latest_run("drifted.drift.expected") == "10000"
+  expect latest_run("drifted.drift.reported") == "{reported}"
+  expect stage("detector").json_at("path") == `{"from":0,"to":10000}`
+  expect begin("far").json_at("blocked") == `{"reason":"still_moving","stages":["detector"]}`
+}
+
+test "a stage that was told to hold has drifted if it goes backward to rest" {
+  (position, drift) = each((0, some((10_000, 0))), (5_000, none), (5_200, none))
+  with_server(() => {
+    var (detector, _, run) = detector_sent_far()
+    expect detector.poll(5_000, moving: true) == "move 10000"
+    _ = cancel(run)
+    expect detector.poll(position) == "hold idle"
+    expect stage("detector").text_at("status") == "resting"
+    expect stage("detector").int_at("position") == position
+    expect last_drift("detector") == drift
+  })
+}
+
+test "a moving stage that goes backward by one step has drifted, and keeps its path" {
+  with_server(() => {
+    var (detector, _, _) = detector_sent_far()
+    expect detector.poll(7_000, moving: true) == "move 10000"
+    expect detector.poll(6_999, moving: true) == "hold idle"
+    expect_detector_to_drift_on_its_path(6_999)
+  })
+}
+
+test "a stage that goes backward during a silence ends the run that's working around it" {
+  moving = each(false, true)
+  with_server(() => {
+    var (detector, sample, _) = detector_sent_far()
+    _ = detector.poll(7_000, moving: true)
+    wait(11s)
+    _ = sample.poll(0)
+    _ = save("near", `{"sample":3000}`)
+    _ = begin("near")
+    expect sample.poll(0) == "move 3000"
+
+    expect detector.poll(6_999, moving) == "hold idle"
+    expect last_drift("detector") == (10_000, 6_999)
+    expect latest_run("drifted.stage") == `"detector"`
+    expect sample.poll(100, moving: true) == "hold idle"
+  })
+}
+
 // ## A simulated beamline
 // These motors have real positions, which the server only knows from their polls. They follow the
 // rules for controllers in README.md, and nothing but the server's orders keeps them apart.
