@@ -39,13 +39,25 @@ pub fn poll(edit state: State, name: Str, report: Report, now: Moment) -> Order 
   // **A move goes on until it arrives or drifts.** The claims above would let every stage be told
   // to hold once it had started, or be excused for stopping as if it weren't its turn.
   claim if succeeds and awaited_move(old state, name, now) is some(move) {
-    if move.is_off_path(report) or move.falters(report, now) {
-      result is :hold(_) and state.active_run() is none and has_drift_in(state, name, report, now)
+    if move.goes_astray(report) or move.falters(report, now) {
+      result is :hold(_) and is_stopped_by_drift(state, name, move, report, now)
     } else if report.moving or report.position != move.path.to {
       result == :move(move.path.to) or not is_still_clear((old state).stages, name, move)
     } else {
       true
     }
+  }
+
+  // **No going backward,** or off the path, even after a hold or a silence.
+  claim if succeeds
+      and (old state).stages.row(name)?.whereabouts is some(:underway(move))
+      and move.goes_astray(report) {
+    result is :hold(_) and is_stopped_by_drift(state, name, move, report, now)
+  }
+
+  // The next report is judged against this one.
+  claim if succeeds and state.stages.row(name)?.whereabouts is some(:underway(move)) {
+    move.position == report.position
   }
 
   // Those 10 s count from when the move was first sent, and sending it again forgets nothing.
@@ -119,8 +131,16 @@ spec fn is_still_clear(stages: Stages, name: Str, move: Move) -> Bool {
   stages.row(name) is some(mover) and clearance.is_clear(stages, name, mover.design, move.path)
 }
 
-spec fn has_drift_in(state: State, name: Str, report: Report, now: Moment) -> Bool {
-  state.stages.row(name)?.last_drift is some(drift)
+spec fn is_stopped_by_drift(
+  state: State,
+  name: Str,
+  move: Move,
+  report: Report,
+  now: Moment,
+) -> Bool {
+  state.active_run() is none
+    and state.stages.row(name)?.last_drift is some(drift)
+    and drift.expected == move.path.to
     and drift.reported == report.position
     and drift.at == now
 }

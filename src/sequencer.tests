@@ -55,6 +55,7 @@ type Verdict = goes_on | arrived | drifted
 fn verdict_on(history: [Sighting]) -> Verdict {
   latest = history.last() else panic("the move was sent in reply to a report")
   if latest.position < 0 or latest.position > 100 { return :drifted }
+  if history.any(seen => seen.position > latest.position) { return :drifted }
   if history.all(seen => seen.position == 0) {
     return if latest.after < 10s { :goes_on } else { :drifted }
   }

@@ -114,7 +114,7 @@ pub fn Stage.hear(edit self, report: Report, has_turn: Bool, now: Moment) -> New
 
   claim if old @whereabouts is :underway(move) {
     (result is :drifted(_))
-      == (move.is_off_path(report) or (has_turn and move.falters(report, now)))
+      == (move.goes_astray(report) or (has_turn and move.falters(report, now)))
   }
 
   // A stage has left its start just when one of its reports has put it anywhere else.
@@ -148,8 +148,10 @@ pub fn Stage.hear(edit self, report: Report, has_turn: Bool, now: Moment) -> New
   news
 }
 
-pub spec fn Move.is_off_path(self, report: Report) -> Bool {
-  not (min(@path.from, @path.to) <= report.position <= max(@path.from, @path.to))
+// Whether the stage is anywhere but between its last report and the move's end. Then it has either
+// left its path or gone backward.
+pub spec fn Move.goes_astray(self, report: Report) -> Bool {
+  not (min(@position, @path.to) <= report.position <= max(@position, @path.to))
 }
 
 // Whether the stage has stopped short, or is still at its start after 10 s, moving or not.
