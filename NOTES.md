@@ -13,8 +13,6 @@
   and boxes that just touch collide, so engineers put their margin in the box.
 - **Should a move have a time limit?** The spec gives no speeds. A stage that has left its start and
   keeps saying that it's moving is waited for, even if it's stuck, until someone cancels the run.
-- **Is going backward drift?** Here it isn't, while the stage stays on its path. So a controller that
-  loses count after being told to hold, and says that it's resting at its start, is believed.
 - **Should a new description hide drift?** Here any change does, even to parking alone, since the
   next report has no position to be compared with.
 - **Should a poll that can't be read stop the others?** Here it gets 400 and counts for nothing, even
@@ -41,14 +39,17 @@
 7. Only a stage's own controller can say where it is, and only an engineer can describe it.
 8. A stage that's moving by itself or outside its limits stays on record as lost, and so stops the
    others, until its controller reports it at rest within its limits.
+9. A stage that goes backward during a move is reported as drifted, and stops the run.
 
 ## Other rules
 - A stage that an arrangement leaves out may be parked, and is then brought back to where it was.
+- During an unfinished move, a report that's nearer the start than the last one is drift, moving or
+  not, even after a hold or a silence. Any drift during a move has the move's end as `expected`.
 - A moving stage has also drifted if, while the run wants its move, it stops short (even back at its
   start) or hasn't left its start 10 s after the move was issued (even if it says it's moving). One
-  that was told to hold may stop anywhere on its path.
-- A drifted stage is taken to be where it says, but one that's stuck at its start keeps its whole
-  path until it says that it has stopped.
+  that was told to hold may stop anywhere on the rest of its path.
+- A drifted stage that's at rest is taken to be where it says. One that's on its path and says it's
+  moving is told to hold, and keeps its whole path until it says that it has stopped.
 - A run that has ended never resumes, and doesn't bring parked stages back. A new one is planned
   from where the stages are.
 - A silent stage is never moved. If it's at rest at its target, it counts as in place.

@@ -75,8 +75,8 @@ limit switches or an emergency stop.
 - Poll well within every 10 s, with a higher `sequence` each time, even for a retry. A poll that
   arrives after a later one gets 409 `stale_poll`, which says what number to exceed.
 - Act only on the reply to the latest poll.
-- On `{"order":"move","to":N}`, go straight to step N without overshooting or backing up past the
-  start. The order is repeated until the stage arrives.
+- On `{"order":"move","to":N}`, go straight to step N without overshooting or backing up. One step
+  backward is drift, even while stopping. The order is repeated until the stage arrives.
 - Report the position as it is now, even during a move. A stage that's still reported at its start
   10 s after its move was issued has drifted.
 - On `{"order":"hold","reason":…}` or an error, stop. With no reply, either stop or finish the move.
@@ -99,8 +99,9 @@ wherever each is along its path, even between steps.
   rest where it said that it was. One that's outside its limits, or moving other than along a move
   that it was sent, is lost. A poll changes nothing about any other stage.
 - A resting stage that reports any other position or any motion, or a moving one that's off its
-  path, has that recorded as drift. So does one that has kept polling, if the run is waiting for its
-  move and it stops short or is still at its start after 10 s.
+  path or has gone backward, has that recorded as drift, even after a hold or a silence.
+- So does one that has kept polling, if the run is waiting for its move and it stops short or is
+  still at its start after 10 s.
 
 **Proved of every change,** including cancels, the silence timer, new keys, descriptions and removals
 - Only a stage's own controller can say where it is, or start, shorten or end its move. Until then

@@ -497,10 +497,10 @@ test "a stage that stops short or leaves its path has drifted" {
   })
 }
 
-test "a stage that left its start and is found resting there again has drifted" {
+test "a stage that left its start and is found there again has drifted" {
   with_server(() => {
     var (detector, _, _) = halfway()
-    if each(false, true) { expect detector.poll(0, moving: true) == "move 100" }
+    if each(false, true) { expect detector.poll(0, moving: true) == "hold idle" }
     expect detector.poll(0) == "hold idle"
     expect latest_run("drifted.drift.expected") == "100"
       and latest_run("drifted.drift.reported") == "0"

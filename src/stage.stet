@@ -178,9 +178,10 @@ fn Stage.news_in(self, report: Report, has_turn: Bool, now: Moment) -> News {
     :underway(move) => {
       if report.position == move.path.to and not report.moving { return :arrived }
 
-      // Without its turn it's told to hold, so it may stop anywhere on its path.
+      // Without its turn it's told to hold, so it may stop anywhere on the rest of its path.
       is_excused = not has_turn or move.is_going_well(report, now)
-      if move.path.has(report.position) and is_excused { return :nothing }
+      rest_of_path = Stretch { from: move.position, to: move.path.to }
+      if rest_of_path.has(report.position) and is_excused { return :nothing }
       move.path.to
     }
   }
