@@ -714,6 +714,53 @@ test "a stage that goes backward during a silence ends the run that's working ar
   })
 }
 
+test "a stage that jams partway, or at its end, has drifted after 10 s, despite a restart" {
+  position = each(3_000, 10_000)
+  restarts = each(false, true)
+  with_server(() => {
+    var (detector, sample, _) = detector_sent_far()
+    for second in 0..10 {
+      if restarts and second == 5 {
+        kill()
+        start([])
+      }
+
+      expect detector.poll(position, moving: true) == "move 10000"
+      expect sample.poll(0) == "hold waiting"
+      wait(1s)
+    }
+
+    expect detector.poll(position, moving: true) == "hold idle"
+    expect_detector_to_drift_on_its_path(position)
+  })
+}
+
+test "a stage that advances one step every 8 s hasn't jammed" {
+  with_server(() => {
+    var (detector, sample, _) = detector_sent_far()
+    for position in 3_000..=3_005 {
+      expect detector.poll(position, moving: true) == "move 10000"
+      expect sample.poll(0) == "hold waiting"
+      wait(8s)
+    }
+
+    expect detector.poll(10_000) == "hold idle" and latest_run() == `"complete"`
+  })
+}
+
+test "a stage that was told to hold hasn't jammed, however long it takes to stop" {
+  with_server(() => {
+    var (detector, _, run) = detector_sent_far()
+    _ = cancel(run)
+    for _ in 0..5 {
+      expect detector.poll(3_000, moving: true) == "hold idle"
+      wait(8s)
+    }
+
+    expect last_drift("detector") is none
+  })
+}
+
 // ## A simulated beamline
 // These motors have real positions, which the server only knows from their polls. They follow the
 // rules for controllers in README.md, and nothing but the server's orders keeps them apart.

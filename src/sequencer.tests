@@ -44,6 +44,23 @@ test "a planned move that's clear by one step is issued" {
   expect order_despite(:resting(39)).0 == :move(100)
 }
 
+test "a move that an earlier release saved jams 10 s after its last poll, or at its start its issue" {
+  (position, deadline) = each((30, 15s), (100, 15s), (0, 10s))
+  issued_at = Moment.epoch()
+  var state = run_despite(:resting(0))
+  expect state.stages.update("detector", detector => {
+    detector.whereabouts =
+      :underway(Move { path: Stretch { from: 0, to: 100 }, position, issued_at })
+    detector.heard_at = issued_at + 5s
+  })
+
+  report = Report { sequence: 1, position, moving: true }
+  expect poll(edit state, "detector", report, issued_at + deadline - 1ms) == :move(100)
+  again = Report { ..report, sequence: 2 }
+  expect poll(edit state, "detector", again, issued_at + deadline) == :hold(:idle)
+  expect state.runs.get("1")?.status is some(:drifted(_))
+}
+
 // ## Every course that a move can take
 
 // A report, and how long after the move was issued it came.
