@@ -73,11 +73,12 @@ fn verdict_on(history: [Sighting]) -> Verdict {
   latest = history.last() else panic("the move was sent in reply to a report")
   if latest.position < 0 or latest.position > 100 { return :drifted }
   if history.any(seen => seen.position > latest.position) { return :drifted }
-  if history.all(seen => seen.position == 0) {
-    return if latest.after < 10s { :goes_on } else { :drifted }
+  if latest.position == 100 and not latest.moving { return :arrived }
+  if history.any(seen => seen.position == latest.position and latest.after - seen.after >= 10s) {
+    return :drifted
   }
 
-  if latest.moving { :goes_on } else if latest.position == 100 { :arrived } else { :drifted }
+  if latest.moving or latest.position == 0 { :goes_on } else { :drifted }
 }
 
 // Sends the last of these reports, and then each that could follow for as long as the move goes on.
@@ -100,7 +101,7 @@ fn expect_verdicts(before: State, history: List<Sighting>) {
   }
 
   if verdict is not :goes_on or history.size == 5 { return }
-  for position in [-1, 0, 1, 100, 101] {
+  for position in [-1, 0, 1, 2, 100, 101] {
     for moving in [false, true] {
       for gap in [1s, 9s] {
         expect_verdicts(state, history + [Sighting { after: latest.after + gap, position, moving }])
