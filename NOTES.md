@@ -11,8 +11,6 @@
   issue it a new key and send that report.
 - **Is there a tolerance for drift, or a safety margin?** The spec gives neither. One step is drift,
   and boxes that just touch collide, so engineers put their margin in the box.
-- **Should a move have a time limit?** The spec gives no speeds. A stage that has left its start and
-  keeps saying that it's moving is waited for, even if it's stuck, until someone cancels the run.
 - **Should a new description hide drift?** Here any change does, even to parking alone, since the
   next report has no position to be compared with.
 - **Should a poll that can't be read stop the others?** Here it gets 400 and counts for nothing, even
@@ -39,15 +37,19 @@
 7. Only a stage's own controller can say where it is, and only an engineer can describe it.
 8. A stage that's moving by itself or outside its limits stays on record as lost, and so stops the
    others, until its controller reports it at rest within its limits.
-9. A stage that goes backward during a move is reported as drifted, and stops the run.
+9. A stage that goes backward during a move, or stalls for 10 s while a run waits for it, is
+   reported as drifted and stops the run.
 
 ## Other rules
 - A stage that an arrangement leaves out may be parked, and is then brought back to where it was.
 - During an unfinished move, a report that's nearer the start than the last one is drift, moving or
   not, even after a hold or a silence. Any drift during a move has the move's end as `expected`.
-- A moving stage has also drifted if, while the run wants its move, it stops short (even back at its
-  start) or hasn't left its start 10 s after the move was issued (even if it says it's moving). One
-  that was told to hold may stop anywhere on the rest of its path.
+- While a run waits for its move, a stage has also drifted if it stops short, or says it's moving at
+  a position that it first reported 10 s or more ago, even the move's end. At its start, moving or
+  not, the 10 s count from when the move was issued. A restart doesn't reset them, and a move that
+  was saved before they were recorded counts from its last poll.
+- A stage that keeps advancing has no time limit. Nor has one that was told to hold, which may stop
+  anywhere on the rest of its path.
 - A drifted stage that's at rest is taken to be where it says. One that's on its path and says it's
   moving is told to hold, and keeps its whole path until it says that it has stopped.
 - A run that has ended never resumes, and doesn't bring parked stages back. A new one is planned

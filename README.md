@@ -77,8 +77,9 @@ limit switches or an emergency stop.
 - Act only on the reply to the latest poll.
 - On `{"order":"move","to":N}`, go straight to step N without overshooting or backing up. One step
   backward is drift, even while stopping. The order is repeated until the stage arrives.
-- Report the position as it is now, even during a move. A stage that's still reported at its start
-  10 s after its move was issued has drifted.
+- Report the position as it is now, even during a move. While a run waits for a stage, it has
+  drifted if it's still at its start 10 s after its move was issued, or still says it's moving 10 s
+  after it first reported any other position. That includes settling at the move's end.
 - On `{"order":"hold","reason":…}` or an error, stop. With no reply, either stop or finish the move.
 - Say `"moving": false` only if the stage is still and will stay so until it gets a new move.
 
@@ -100,8 +101,8 @@ wherever each is along its path, even between steps.
   that it was sent, is lost. A poll changes nothing about any other stage.
 - A resting stage that reports any other position or any motion, or a moving one that's off its
   path or has gone backward, has that recorded as drift, even after a hold or a silence.
-- So does one that has kept polling, if the run is waiting for its move and it stops short or is
-  still at its start after 10 s.
+- So does one that has kept polling, if the run is waiting for its move and it stops short, or stays
+  at one position for 10 s without arriving.
 
 **Proved of every change,** including cancels, the silence timer, new keys, descriptions and removals
 - Only a stage's own controller can say where it is, or start, shorten or end its move. Until then
@@ -129,6 +130,7 @@ sets a stage's `sequence` back; and there are at most 100 stages and 1,000 arran
   stages, up to 8 parking positions, all three axes, and stages that are silent at rest or on the
   move. Larger tests have one stage cross up to 99 others, with parking that mostly doesn't help.
 - That a run goes on to its next move when a stage arrives, and ends when that stage is silent.
+- That a stall's 10 s outlast a restart, and where they start for a move from an earlier release.
 - That simulated motors, on one fixed and 45 drawn beamlines, never collide through lost and late
   polls, cancels, silences, new keys and power losses. Disk faults are tried on the fixed one alone.
 - Sign-in and roles, races between callers, and the built server with 100 stages.

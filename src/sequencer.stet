@@ -39,7 +39,7 @@ pub fn poll(edit state: State, name: Str, report: Report, now: Moment) -> Order 
   // **A move goes on until it arrives or drifts.** The claims above would let every stage be told
   // to hold once it had started, or be excused for stopping as if it weren't its turn.
   claim if succeeds and awaited_move(old state, name, now) is some(move) {
-    if move.goes_astray(report) or move.falters(report, now) {
+    if move.goes_astray(report) or move.falters(report, last_poll(old state, name), now) {
       result is :hold(_) and is_stopped_by_drift(state, name, move, report, now)
     } else if report.moving or report.position != move.path.to {
       result == :move(move.path.to) or not is_still_clear((old state).stages, name, move)
@@ -60,7 +60,18 @@ pub fn poll(edit state: State, name: Str, report: Report, now: Moment) -> Order 
     move.position == report.position
   }
 
-  // Those 10 s count from when the move was first sent, and sending it again forgets nothing.
+  // A stall counts from the first report of that position, or at the start from the move's issue.
+  claim if succeeds and state.stages.row(name)?.whereabouts is some(:underway(move)) {
+    move.stuck_since(now) == match (old state).stages.row(name)?.whereabouts {
+      _ if report.position == move.path.from => move.issued_at
+      some(:underway(was)) if report.position == was.position => {
+        was.stuck_since(last_poll(old state, name))
+      }
+      else => now
+    }
+  }
+
+  // A move is issued when it's first sent, and sending it again forgets nothing.
   claim if succeeds and state.stages.row(name)?.whereabouts is some(:underway(move)) {
     match (old state).stages.row(name)?.whereabouts {
       some(:underway(was)) if report.moving or report.position != was.path.to => {
@@ -126,6 +137,8 @@ spec fn awaited_move(state: State, name: Str, now: Moment) -> Move? {
   :underway(move) = mover.whereabouts else return none
   if planned_stop(state, name) is none or mover.is_silent(now) { none } else { move }
 }
+
+spec fn last_poll(state: State, name: Str) -> Moment? { state.stages.row(name)?.heard_at }
 
 spec fn is_still_clear(stages: Stages, name: Str, move: Move) -> Bool {
   stages.row(name) is some(mover) and clearance.is_clear(stages, name, mover.design, move.path)

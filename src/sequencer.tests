@@ -44,7 +44,7 @@ test "a planned move that's clear by one step is issued" {
   expect order_despite(:resting(39)).0 == :move(100)
 }
 
-test "a move that an earlier release saved jams 10 s after its last poll, or at its start its issue" {
+test "an earlier release's move counts a stall from its last poll, unless it's at its start" {
   (position, deadline) = each((30, 15s), (100, 15s), (0, 10s))
   issued_at = Moment.epoch()
   var state = run_despite(:resting(0))

@@ -19,9 +19,20 @@ pub data Move {
   position: Position,      // the last that was reported
   was_away: Bool = false,  // whether any before it was away from the start
   issued_at: Moment,
+  reached_at: Moment? = none,  // when `position` was first reported
 } where path.has(position)
 
 pub fn Move.has_left(self) -> Bool { @was_away or @position != @path.from }
+
+// When the stage last made progress. A move that an earlier release saved has no `reached_at`, so
+// once it's away from its start it counts from the stage's last poll.
+pub fn Move.stuck_since(self, last_poll: Moment?) -> Moment {
+  if @position != @path.from and (@reached_at else last_poll) is some(reached) {
+    reached
+  } else {
+    @issued_at
+  }
+}
 
 // `reported` is whatever the controller sent, so it may be outside the limits.
 pub data Drift is Json { expected: Position, reported: Int, moving: Bool, at: Moment }
@@ -85,7 +96,7 @@ pub type Sequence = Int where it >= 1
 // a refusal wouldn't do.
 pub data Report is Json { sequence: Sequence, position: Int, moving: Bool }
 
-// A controller has this long to poll again, and to start a move that it's sent.
+// A controller has this long to poll again, and to make each step of a move that it's sent.
 pub const patience = 10s
 
 pub fn Stage.is_silent(self, now: Moment) -> Bool {
@@ -114,7 +125,7 @@ pub fn Stage.hear(edit self, report: Report, has_turn: Bool, now: Moment) -> New
 
   claim if old @whereabouts is :underway(move) {
     (result is :drifted(_))
-      == (move.goes_astray(report) or (has_turn and move.falters(report, now)))
+      == (move.goes_astray(report) or (has_turn and move.falters(report, old @heard_at, now)))
   }
 
   // A stage has left its start just when one of its reports has put it anywhere else.
@@ -131,8 +142,6 @@ pub fn Stage.hear(edit self, report: Report, has_turn: Bool, now: Moment) -> New
     old @whereabouts is :underway(move) and @whereabouts == :resting(move.path.to)
   }
 
-  @sequence = report.sequence
-  @heard_at = now
   news = @news_in(report, has_turn, now)
   if news is :drifted(drift) { @last_drift = drift }
 
@@ -140,11 +149,14 @@ pub fn Stage.hear(edit self, report: Report, has_turn: Bool, now: Moment) -> New
   is_trying = report.moving or (has_turn and news is :nothing)
   @whereabouts = match @whereabouts {
     :underway(move) if is_trying and move.path.has(report.position) => {
-      :underway(Move { ..move, position: report.position, was_away: move.has_left() })
+      reached_at = if report.position == move.position { move.stuck_since(@heard_at) } else { now }
+      :underway(Move { ..move, position: report.position, was_away: move.has_left(), reached_at })
     }
     else => whereabouts_in(@design, report)
   }
 
+  @sequence = report.sequence
+  @heard_at = now
   news
 }
 
@@ -154,18 +166,19 @@ pub spec fn Move.goes_astray(self, report: Report) -> Bool {
   not (min(@position, @path.to) <= report.position <= max(@position, @path.to))
 }
 
-// Whether the stage has stopped short, or is still at its start after 10 s, moving or not.
-pub spec fn Move.falters(self, report: Report, now: Moment) -> Bool {
+// Whether the stage has stopped short, or has been at one position for 10 s without arriving.
+pub spec fn Move.falters(self, report: Report, last_poll: Moment?, now: Moment) -> Bool {
   is_unmoved = not @has_left() and report.position == @path.from
   has_arrived = report.position == @path.to and not report.moving
-  not has_arrived and if is_unmoved { now - @issued_at >= 10s } else { not report.moving }
+  has_stalled = report.position == @position and now - @stuck_since(last_poll) >= 10s
+  not has_arrived and (has_stalled or not (report.moving or is_unmoved))
 }
 
-fn Move.is_going_well(self, report: Report, now: Moment) -> Bool {
-  if @has_left() or report.position != @path.from { return report.moving }
+fn Move.is_going_well(self, report: Report, last_poll: Moment?, now: Moment) -> Bool {
+  if report.position == @position and now - @stuck_since(last_poll) >= patience { return false }
 
   // The reply that held the move may have been lost, or the motor may be slow to start.
-  now - @issued_at < patience
+  report.moving or (not @has_left() and report.position == @path.from)
 }
 
 fn Stage.news_in(self, report: Report, has_turn: Bool, now: Moment) -> News {
@@ -179,7 +192,7 @@ fn Stage.news_in(self, report: Report, has_turn: Bool, now: Moment) -> News {
       if report.position == move.path.to and not report.moving { return :arrived }
 
       // Without its turn it's told to hold, so it may stop anywhere on the rest of its path.
-      is_excused = not has_turn or move.is_going_well(report, now)
+      is_excused = not has_turn or move.is_going_well(report, @heard_at, now)
       rest_of_path = Stretch { from: move.position, to: move.path.to }
       if rest_of_path.has(report.position) and is_excused { return :nothing }
       move.path.to
