@@ -761,6 +761,47 @@ test "a stage that was told to hold hasn't jammed, however long it takes to stop
   })
 }
 
+test "a description that only changes parking doesn't hide drift" {
+  with_server(() => {
+    var (_, sample) = fine_crossing(sample_at: 5_000)
+    described = engineer().put("/stages/sample", fine_cube(50, 0, "y", [0, 10_000]))
+    expect described.text_at("status") == "resting" and described.int_at("position") == 5_000
+    expect sample.poll(4_000) == "hold idle" and last_drift("sample") == (5_000, 4_000)
+  })
+}
+
+fn sample_with_travel(steps: Int) -> Text {
+  fine_cube(50, 0, "y", [0]).replace(`"max":10000`, "\"max\":{steps}")
+}
+
+test "a description whose travel still reaches a resting stage keeps its position" {
+  with_server(() => {
+    _ = fine_crossing(sample_at: 5_000)
+    described = engineer().put("/stages/sample", sample_with_travel(5_000))
+    expect described.text_at("status") == "resting" and described.int_at("position") == 5_000
+  })
+}
+
+test "any other new description leaves a stage lost until it reports, and that isn't drift" {
+  original = fine_cube(50, 0, "y", [0])
+  changed = each(
+    sample_with_travel(4_999),
+    original.replace("0.01", "0.02"),
+    fine_cube(50, 0, "z", [0]),
+    fine_cube(51, 0, "y", [0]),
+  )
+  with_server(() => {
+    var (_, sample) = fine_crossing(sample_at: 5_000)
+    for design in [changed, changed.replace("[0]", "[1]")] {
+      described = engineer().put("/stages/sample", design)
+      expect described.text_at("status") == "lost"
+      expect described.text_at("lost_because") == "not_reported"
+    }
+
+    expect sample.poll(4_000) == "hold idle" and last_drift("sample") is none
+  })
+}
+
 // ## A simulated beamline
 // These motors have real positions, which the server only knows from their polls. They follow the
 // rules for controllers in README.md, and nothing but the server's orders keeps them apart.
