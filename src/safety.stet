@@ -1,7 +1,7 @@
 // What every change to the stages and runs has to satisfy, whichever route makes it. `State.rules`
 // applies these, so that a fault in the sequencer saves nothing and sends no move.
 import ./clearance { Stages }
-import ./geometry { Stretch }
+import ./geometry { Design, Stretch }
 import ./run { Run }
 import ./stage { Stage }
 
@@ -62,6 +62,16 @@ pub fn keeps_its_path(was: Stage?, now: Stage?, is_by_controller: Bool) -> Bool 
 pub fn stays_lost(was: Stage?, now: Stage?, is_by_controller: Bool) -> Bool {
   was?.whereabouts is not some(:lost(:runaway | :out_of_limits))
     or (now is not none and (is_by_controller or was?.whereabouts == now?.whereabouts))
+}
+
+// Forgetting a resting stage's position would hide its drift. So that happens just when a
+// description changes more than its parking and travel, or leaves it outside that travel.
+pub fn keeps_its_position(was: Stage?, now: Stage?) -> Bool {
+  (some(earlier), some(later)) = (was, now) else return true
+  :resting(position) = earlier.whereabouts else return true
+  (travel, parking) = (later.design.travel, later.design.parking)
+  is_kept = later.design == Design { ..earlier.design, travel, parking } and travel.has(position)
+  later.whereabouts == if is_kept { :resting(position) } else { :lost(:not_reported) }
 }
 
 pub fn keeps_last_poll(was: Stage?, now: Stage?) -> Bool {

@@ -185,6 +185,14 @@ fn guard_access(before: State, after: State, edit tx: Tx) {
   kept_own_reports = tx.keeps_rule("only a stage's controller says where it is", own_reports)
   proved require kept_own_reports
 
+  keeps_positions = after.stages.all_changes(before.stages, (name, was, now) => {
+    safety.keeps_its_position(was, now) or access.is_controller_of(name, tx.user_id, tx.role)
+  })
+
+  kept_positions =
+    tx.keeps_rule("a position is kept just while it fits the design", keeps_positions)
+  proved require kept_positions
+
   // Otherwise a stage that's moving could be made to look silent, and be worked around.
   own_polls = after.stages.all_changes(before.stages, (name, was, now) => {
     safety.keeps_last_poll(was, now) or access.is_controller_of(name, tx.user_id, tx.role)

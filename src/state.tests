@@ -151,6 +151,26 @@ test "each kind of caller changes only what's theirs" {
     == "only a stage's controller says where it is"
 }
 
+test "a description keeps a position just when it means the same and is within the travel" {
+  (design, is_kept) = each(
+    (cube(50, 0, :y), true),
+    (cube(50, 0, :y, [100]), true),
+    (Design { ..cube(50, 0, :y), travel: Travel { min: 50, max: 50 } }, true),
+    (Design { ..cube(50, 0, :y), travel: Travel { min: 51, max: 100 } }, false),
+    (Design { ..cube(50, 0, :y), mm_per_step: -1 }, false),
+    (cube(50, 0, :z), false),
+    (cube(50, 1, :y), false),
+  )
+  keeps = each(false, true) and design.travel.has(50)
+  whereabouts: Whereabouts = if keeps { :resting(50) } else { :lost(:not_reported) }
+  broken = broken_by(:engineer, crossing(:resting(50), :canceled), state => {
+    state.stages.put("sample", Stage { design, whereabouts, heard_at: Moment.epoch() })
+  })
+
+  expect broken
+    == if keeps == is_kept { "" } else { "a position is kept just while it fits the design" }
+}
+
 test "only a stage's own poll changes when it was heard, or its drift" {
   drift = Drift { expected: 0, reported: 1, moving: false, at: Moment.epoch() }
   is_drift = each(false, true)
@@ -181,7 +201,7 @@ test "arrangements stay within the travel limits" {
   rule = "arrangements are within limits"
   too_far = Arrangement { positions: Map.of_pairs([("detector", 101)]) }
   design = Design { ..cube(0, 50, :x), travel: Travel { min: 0, max: 99 } }
-  shorter = Stage { design, heard_at: Moment.epoch() }
+  shorter = Stage { design, whereabouts: :resting(0), heard_at: Moment.epoch() }
   expect broken_by(:engineer, before, state => state.arrangements.put("far", too_far)) == rule
   expect broken_by(:engineer, before, state => state.stages.put("detector", shorter)) == rule
   expect broken_by(:engineer, before, state => state.stages.remove("detector")) == rule
