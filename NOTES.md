@@ -11,8 +11,6 @@
   issue it a new key and send that report.
 - **Is there a tolerance for drift, or a safety margin?** The spec gives neither. One step is drift,
   and boxes that just touch collide, so engineers put their margin in the box.
-- **Should a new description hide drift?** Here any change does, even to parking alone, since the
-  next report has no position to be compared with.
 - **Should a poll that can't be read stop the others?** Here it gets 400 and counts for nothing, even
   if its position is a fraction or past 64 bits. The stage then goes silent where it last was.
 - **Should a silent stage that only needs parking have its own reason?** Here the run gets
@@ -39,6 +37,7 @@
    others, until its controller reports it at rest within its limits.
 9. A stage that goes backward during a move, or stalls for 10 s while a run waits for it, is
    reported as drifted and stops the run.
+10. Changing only a stage's parking never hides drift.
 
 ## Other rules
 - A stage that an arrangement leaves out may be parked, and is then brought back to where it was.
@@ -60,7 +59,6 @@
   run is being planned, it gets 409 `changed` and isn't recorded.
 - No stage is described or removed during a run or its own unfinished move. One that's outside its
   limits or moving by itself can be described anew.
-- A stage whose description changes is lost until it next polls.
 - A stage can't be removed, or lose travel, while an arrangement needs it. An arrangement whose own
   stages would touch isn't saved. Changing or removing one doesn't affect a run that has started.
 - A new description may make a saved arrangement's stages touch. No move takes them there, but if

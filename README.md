@@ -53,6 +53,10 @@ call $sample POST /stages/sample/poll '{"sequence": 2, "position": 5000, "moving
 A stage's `box` is where it is at step 0, in millimeters with up to nine places. A negative
 `mm_per_step` runs against the axis. `travel`, `parking` and all positions are whole steps.
 
+A resting stage keeps its position through a new description with the same `axis`, `mm_per_step` and
+`box`, if it's within the new travel, and its next report is judged against that. After any other
+change it's lost until it next polls. A stage that's already lost stays so.
+
 A run's `status` is `running`, `complete`, `canceled`, `drifted` or `blocked`. `drifted` names the
 stage, with its expected and reported positions. `blocked` has `stages` and one of these reasons:
 
@@ -109,6 +113,8 @@ wherever each is along its path, even between steps.
   the stage keeps its whole path and its description, and can't be removed, however long it's silent.
 - A stage that's moving by itself or outside its limits can't be removed, and stays lost until its
   own controller reports.
+- A resting stage keeps its position until it reports another, so new parking can't hide drift. A
+  description makes it lost just when it changes the axis, step or box, or leaves it out of travel.
 - A move starts only if it's clear, and every other unfinished move's stage has been silent for 10 s.
   Only a stage's own controller can change when it was last heard, or its recorded drift.
 - Newly recorded drift leaves no run running. A run starts only once the last has ended, one that

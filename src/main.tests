@@ -231,7 +231,7 @@ test "a poll that races its key's replacement doesn't count after it" {
   })
 }
 
-test "a stage has to report again once its description changes" {
+test "a stage has to report again once its geometry changes" {
   with_server(() => {
     _ = install("detector", cube(0, 50, "x"), 20)
     expect engineer().put("/stages/detector", cube(0, 50, "x")).text_at("status") == "resting"

@@ -70,15 +70,17 @@ pub fn Stage.occupied(self) -> Stretch? {
   }
 }
 
-// A new description may give the steps a new meaning, so the stage has to report again.
+// The stage has to report again if its steps get a new meaning, or it's outside its new travel.
 pub fn Stage.described_as(self, design: Design) -> Stage {
   require @whereabouts is not :underway(_)
 
-  if design == @design { return self }
-  whereabouts: Whereabouts = if @whereabouts is :lost(_) {
-    @whereabouts
-  } else {
-    :lost(:not_reported)
+  has_same_geometry = design.axis == @design.axis
+    and design.mm_per_step == @design.mm_per_step
+    and design.box == @design.box
+  whereabouts: Whereabouts = match @whereabouts {
+    :resting(position) if not (has_same_geometry and design.travel.has(position)) =>
+      :lost(:not_reported)
+    else => @whereabouts
   }
 
   Stage { ..self, design, whereabouts }
