@@ -625,6 +625,23 @@ test "a stage that's silent at rest isn't parked" {
   })
 }
 
+test "just the silent stages that block a run and could be moved are named, in order" {
+  (parking, named): (List<Int>, Str) = each(([100], `["lower","upper"]`), ([], `["lower"]`))
+  with_server(() => {
+    // A slit stands at each of the sample's parking positions.
+    var (detector, sample) = crossing()
+    _ = engineer().put("/stages/sample", cube(50, 0, "y", [100, 0]))
+    _ = install("upper", cube(0, 100, "x", parking), 50)
+    _ = install("lower", cube(0, 0, "x", [100]), 50)
+    _ = install("bystander", cube(0, 200, "x", [100]), 50)
+    wait(10s)
+    _ = detector.poll(0)
+    _ = sample.poll(50)
+    run = begin("far")
+    expect run.text_at("blocked.reason") == "silent" and run.json_at("blocked.stages") == named
+  })
+}
+
 test "a silent stage is in place only if it came to rest at its target" {
   (moving, status) = each((false, "complete"), (true, "blocked"))
   with_server(() => {
@@ -799,6 +816,43 @@ test "any other new description leaves a stage lost until it reports, and that i
     }
 
     expect sample.poll(4_000) == "hold idle" and last_drift("sample") is none
+  })
+}
+
+test "a silent stage that could be parked is named alone, until it polls" {
+  with_server(() => {
+    var (detector, sample) = fine_crossing(sample_at: 5_000)
+    wait(10s)
+    _ = detector.poll(0)
+    expect begin("far").json_at("blocked") == `{"reason":"silent","stages":["sample"]}`
+    _ = sample.poll(5_000)
+    expect begin("far").int_at("moves.size") == 3
+  })
+}
+
+test "a stage with nowhere else to park leaves no way through, silent or not" {
+  parking: List<Int> = each([], [5_000])
+  silence = each(0s, 10s)
+  with_server(() => {
+    var (detector, _) = fine_crossing(sample_at: 5_000, parking)
+    wait(silence)
+    _ = detector.poll(0)
+    expect begin("far").json_at("blocked")
+      == `{"reason":"no_way_through","stages":["detector","sample"]}`
+  })
+}
+
+test "a silent stage whose unfinished move is in the way is named alone, and keeps its path" {
+  parking: List<Int> = each([0], [])
+  with_server(() => {
+    var (detector, sample) = fine_crossing(parking: parking)
+    _ = save("in", `{"sample":5000}`)
+    _ = begin("in")
+    expect sample.poll(0) == "move 5000"
+    wait(10s)
+    expect detector.poll(0) == "hold idle"
+    expect begin("far").json_at("blocked") == `{"reason":"silent","stages":["sample"]}`
+    expect stage("sample").json_at("path") == `{"from":0,"to":5000}`
   })
 }
 
