@@ -194,7 +194,7 @@ test "the stages that are named at the search limit get no plan by themselves ei
 // ## Against a plain model
 
 // These go through the survey, which is what decides how a silent stage is treated.
-fn pieces_of(beamline: [Toy]) -> List<Piece> {
+fn survey_of(beamline: [Toy]) -> survey.Survey {
   (long_ago, now) = (Moment.epoch(), Moment.epoch() + 10s)
   var state = State {}
 
@@ -213,9 +213,7 @@ fn pieces_of(beamline: [Toy]) -> List<Piece> {
     if toy.goal != toy.start() { positions["{i}"] = toy.goal }
   }
 
-  :ready(pieces) = survey.of(state, Arrangement { positions }, now)
-    else panic("no toy is lost, and no silent one has to move")
-  pieces
+  survey.of(state, Arrangement { positions }, now)
 }
 
 fn number_of(stage: Str) -> Int { stage.to_int() else panic("toys are named by number") }
@@ -238,15 +236,39 @@ fn expect_all_to_block(named: [Toy]) {
   for i in 0..named.size { expect fewest_moves(named[..i] + named[i + 1..]) is not none }
 }
 
+// A run names just the silent blockers that a poll might get out of the way, if there are any.
+fn expect_fair_reason(answer: survey.Plan, found: Blockage, beamline: [Toy]) {
+  // The layout is never blamed if the stages that are named would have a way once they all polled.
+  if answer is :blocked(Blockage { reason: :no_way_through, stages }) {
+    polling = stages.map(stage => Toy { ..beamline[number_of(stage)], silence: none })
+    expect fewest_moves(polling) is none
+  }
+
+  silent = found.stages.filter(stage => may_give_way(beamline[number_of(stage)])).sorted()
+  expect answer == :blocked(
+    if silent.is_empty() { found } else { Blockage { reason: :silent, stages: silent } }
+  )
+}
+
+fn may_give_way(toy: Toy) -> Bool {
+  match toy.silence {
+    none => false
+    some(:at_rest) => Set.of(toy.stops).size > 1
+    some(:on_way_to(_)) => true
+  }
+}
+
 // The stages that a plan parks, or that are named as blocking it.
 data Involved { parked: List<Toy> = [], named: List<Toy> = [] }
 
 fn expect_to_match_model(beamline: [Toy]) -> Involved {
-  pieces = pieces_of(beamline)
+  surveyed = survey_of(beamline)
+  :ready(pieces) = surveyed else panic("no toy is lost, and no silent one has to move")
   hops = plan(pieces) catch blockage {
     expect blockage.reason is :no_way_through and fewest_moves(beamline) is none
     named = blockage.stages.map(stage => beamline[number_of(stage)])
     expect_all_to_block(named)
+    expect_fair_reason(surveyed.plan(), blockage, beamline)
     return Involved { named }
   }
 
@@ -282,7 +304,8 @@ test "a plan is found whenever there is one, and has the fewest moves" {
   named = seen.flat_map(((_, involved)) => involved.named)
   expect parked.count(toy => toy.axis == 2) >= 10
   expect parked.count(toy => toy.stops.size == kind.parking + 1) >= 10
-  expect named.count(toy => toy.silence == :at_rest) >= 10
+  expect named.count(toy => toy.silence == :at_rest and may_give_way(toy)) >= 10
+  expect named.count(toy => toy.silence == :at_rest and not may_give_way(toy)) >= 10
   expect named.count(toy => toy.silence is some(:on_way_to(_))) >= 10
   if kind is :crowded {
     expect with_parking.count(((stages, _)) => stages >= 8) >= 10
