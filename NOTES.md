@@ -13,8 +13,6 @@
   and boxes that just touch collide, so engineers put their margin in the box.
 - **Should a poll that can't be read stop the others?** Here it gets 400 and counts for nothing, even
   if its position is a fraction or past 64 bits. The stage then goes silent where it last was.
-- **Should a silent stage that only needs parking have its own reason?** Here the run gets
-  `no_way_through` and names it, even if there would be a way once it polled.
 - **Must a plan be found whenever there is one?** The spec allows for a plan that can't be completed,
   so the search is bounded. README.md says where it gives out.
 - **Can the machine's clock be stepped?** Here the 10 s limits follow it. If it's set back an hour, a

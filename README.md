@@ -62,12 +62,16 @@ stage, with its expected and reported positions. `blocked` has `stages` and one 
 
 | Reason | Those stages |
 |-|-|
-| `no_way_through` | Can't get past each other by stopping at their starts, goals and parking positions. A silent stage isn't parked, so see whether any of them is `silent` |
+| `no_way_through` | Can't get past each other by stopping at their starts, goals and parking positions |
 | `search_limit` | Are all of a tangle that the planner gave up on, though there may be a way |
 | `position_unknown` | Haven't reported yet, are outside their limits, or are moving by themselves |
-| `silent` | Have a target or a planned move to reach, but haven't polled for 10 s |
+| `silent` | Haven't polled for 10 s, and have a target or a planned move to reach, or are in the way as below |
 | `still_moving` | Haven't yet stopped since the last run |
 | `not_cleared` | Were in the way of a planned move, which means a bug in the planner |
+
+If any stages that `no_way_through` would name are silent, and have an unfinished move or a parking
+position other than where they rest, the reason is `silent` and `stages` has just those, in order of
+name. There may still be no way through once they poll.
 
 A run gives one reason, for one group of stages. Once that's dealt with, the next may find another.
 
@@ -135,6 +139,8 @@ sets a stage's `sequence` back; and there are at most 100 stages and 1,000 arran
   plan and on the fewest moves, and names no stage that isn't needed to block it. They have up to 16
   stages, up to 8 parking positions, all three axes, and stages that are silent at rest or on the
   move. Larger tests have one stage cross up to 99 others, with parking that mostly doesn't help.
+- The choice between `silent` and `no_way_through`. On those beamlines, the stages that get
+  `no_way_through` would have no plan even if they all polled.
 - That a run goes on to its next move when a stage arrives, and ends when that stage is silent.
 - That a stall's 10 s outlast a restart, and where they start for a move from an earlier release.
 - That simulated motors, on one fixed and 45 drawn beamlines, never collide through lost and late

@@ -574,8 +574,7 @@ test "a stage that goes silent while moving occupies its whole path" {
     wait(11s)
     _ = sample.poll(0)
     _ = save("in", `{"sample":40}`)
-    expect begin("in").json_at("blocked")
-      == `{"reason":"no_way_through","stages":["detector","sample"]}`
+    expect begin("in").json_at("blocked") == `{"reason":"silent","stages":["detector"]}`
     expect begin("far").json_at("blocked") == `{"reason":"silent","stages":["detector"]}`
 
     _ = detector.poll(100)
@@ -621,7 +620,7 @@ test "a stage that's silent at rest isn't parked" {
     var (detector, _) = crossing()
     wait(11s)
     _ = detector.poll(0)
-    expect begin("far").json_at("blocked.stages") == `["detector","sample"]`
+    expect begin("far").json_at("blocked") == `{"reason":"silent","stages":["sample"]}`
   })
 }
 
@@ -961,7 +960,13 @@ fn Rig.heading_for(self, layout: [Int]) -> List<Toy> {
 fn Rig.expect_run_like(edit self, model: [Toy], arrangement: Str, stalled: Int? = none) {
   run = begin(arrangement)
   fewest = toys.fewest_moves(model) else {
-    expect run.text_at("blocked.reason") == "no_way_through"
+    named = json.decode<List<Text>>(run.json_at("blocked.stages"))
+    if stalled is some(motor) and named.has("s{motor}") {
+      expect run.text_at("blocked.reason") == "silent" and named.size == 1
+    } else {
+      expect run.text_at("blocked.reason") == "no_way_through"
+    }
+
     return
   }
 

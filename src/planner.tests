@@ -187,7 +187,9 @@ test "the stages that are named at the search limit get no plan by themselves ei
   bystander = Piece.movable("bystander", cube(0, 500, :x), 0, 100)
   names = tangle.map(piece => piece.name).sorted()
   pieces = each(tangle + [bystander], tangle)
-  expect survey.Survey.ready(pieces).plan()
+
+  // Silence only ever takes the place of `no_way_through`.
+  expect survey.Survey.ready(pieces, awaited: ["slit-0"]).plan()
     == :blocked(Blockage { reason: :search_limit, stages: names })
 }
 
@@ -263,7 +265,7 @@ data Involved { parked: List<Toy> = [], named: List<Toy> = [] }
 
 fn expect_to_match_model(beamline: [Toy]) -> Involved {
   surveyed = survey_of(beamline)
-  :ready(pieces) = surveyed else panic("no toy is lost, and no silent one has to move")
+  :ready(pieces, _) = surveyed else panic("no toy is lost, and no silent one has to move")
   hops = plan(pieces) catch blockage {
     expect blockage.reason is :no_way_through and fewest_moves(beamline) is none
     named = blockage.stages.map(stage => beamline[number_of(stage)])

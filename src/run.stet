@@ -10,7 +10,7 @@ pub type BlockReason =
   | no_way_through    // No order of moves gets these stages past each other.
   | search_limit      // There may be one, but the planner gave up.
   | position_unknown  // These stages are lost.
-  | silent            // These have to move, but their controllers aren't polling.
+  | silent            // These have to move or give way, but their controllers aren't polling.
   | still_moving      // These haven't yet stopped since the last run.
   | not_cleared       // The plan was at fault, and its next move would have touched these.
 
