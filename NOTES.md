@@ -1,30 +1,16 @@
 # Notes
 
 ## Open questions
-- **Should a stage that goes silent at rest stop the others?** The spec only speaks of silence while
-  moving. Here it's taken to stay where it last reported, and the others move around it.
-- **What about a position that's reported outside the travel limits?** The spec says that there are
-  none, but a controller can send one. It's never taken as the stage's position. The stage counts as
-  lost, and nothing moves until it reports a position within its limits.
-- **How is a stage retired if its controller dies while it's moving, or outside its limits?** Here
-  it can't be removed until a report says that it's at rest. An engineer who has made it safe can
-  issue it a new key and send that report.
-- **Is there a tolerance for drift, or a safety margin?** The spec gives neither. One step is drift,
-  and boxes that just touch collide, so engineers put their margin in the box.
-- **Should a poll that can't be read stop the others?** Here it gets 400 and counts for nothing, even
-  if its position is a fraction or past 64 bits. The stage then goes silent where it last was.
-- **Must a plan be found whenever there is one?** The spec allows for a plan that can't be completed,
-  so the search is bounded. README.md says where it gives out.
-- **Can the machine's clock be stepped?** Here the 10 s limits follow it. If it's set back an hour, a
-  dead controller goes unnoticed for that long, though its stage keeps its path. If it's set forward
-  10 s or more, the run is blocked as `silent`.
-- **May scientists save arrangements?** The spec has them choose one. Here only engineers save them.
+- **Should a run give up on a stage that was told to hold and never stops?** If a silent stage is
+  heard moving again during a later run, that run waits for it to stop. A stage that was told to hold
+  has no time limit, so here that's no stall, and the run stays `running` until someone cancels it.
 
 ## Rules that must always hold
 1. No move that's issued sweeps through another stage's box, or through the path of another stage's
    unfinished move.
 2. A stage that was sent a move occupies its whole path until its controller says that it has
-   stopped, whatever becomes of the run, the controller or this service.
+   stopped, whatever becomes of the run, the controller or this service. One that may still be moving
+   never frees any of its path, even if it has drifted.
 3. No stage is sent, parked or recorded outside its travel limits.
 4. Stages move one at a time. Only one that has gone silent is worked around.
 5. Drift is reported and stops the run, and nothing moves while any stage's position is unknown.
@@ -38,6 +24,16 @@
 10. Changing only a stage's parking never hides drift.
 
 ## Other rules
+- A stage that's silent at rest is taken to stay put, and the others move around it.
+- A position outside the limits is never taken as a stage's own. The stage is lost, and nothing moves.
+- A poll that can't be read gets 400 and counts as no poll.
+- A stage that died while moving is retired by a new key and a report of rest. That report is judged
+  like any other, so it may be drift.
+- One step is drift, and boxes that touch collide.
+- The search for a plan is bounded, so it may miss one.
+- The 10 s limits follow the machine's clock, which shouldn't be stepped.
+- Only engineers save arrangements.
+- The rules that are checked on every change needn't also be proved.
 - A stage that an arrangement leaves out may be parked, and is then brought back to where it was.
 - During an unfinished move, a report that's nearer the start than the last one is drift, moving or
   not, even after a hold or a silence. Any drift during a move has the move's end as `expected`.

@@ -91,6 +91,20 @@ limit switches or an emergency stop.
 - On `{"order":"hold","reason":…}` or an error, stop. With no reply, either stop or finish the move.
 - Say `"moving": false` only if the stage is still and will stay so until it gets a new move.
 
+## Limits to know
+
+- There's no tolerance. One step is drift, and boxes that touch collide, so put any margin in the box.
+- A stage that's silent at rest is taken to stay put, and the others move around it. One that reports
+  a position outside its limits stops everything, until it reports rest within them.
+- A drifted stage at rest is taken to be where it says, so check that before starting another run.
+- A poll that can't be read, as when its position is a fraction or past 64 bits, gets 400 and counts
+  as no poll. It doesn't stop the other stages.
+- To retire a stage whose controller died while it was moving, make it safe, issue it a new key, and
+  use that to report it at rest within its limits. It can be removed once no arrangement needs it.
+- The 10 s limits follow the machine's clock, so don't step it. Setting it back delays noticing a
+  silence or a stall, and setting it forward can end a run as if there had been one.
+- The search for a plan is bounded, as the end of this page describes.
+
 ## What's proved, and what isn't
 
 **Proved of the collision test:** it passes two stages just when their boxes share no point,
@@ -117,8 +131,8 @@ wherever each is along its path, even between steps.
   the stage keeps its whole path and its description, and can't be removed, however long it's silent.
 - A stage that's moving by itself or outside its limits can't be removed, and stays lost until its
   own controller reports.
-- A resting stage keeps its position until it reports another, so new parking can't hide drift. A
-  description makes it lost just when it changes the axis, step or box, or leaves it out of travel.
+- Apart from its own polls, a resting stage becomes lost just when its axis, step or box changes, or
+  its new travel leaves it out. Otherwise it keeps its position, so new parking can't hide drift.
 - A move starts only if it's clear, and every other unfinished move's stage has been silent for 10 s.
   Only a stage's own controller can change when it was last heard, or its recorded drift.
 - Newly recorded drift leaves no run running. A run starts only once the last has ended, one that

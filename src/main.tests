@@ -596,6 +596,30 @@ test "a silent stage keeps its path through a cancel, a new key and a descriptio
   })
 }
 
+test "a poll that can't be read counts as no poll" {
+  position = each("80.5", "9223372036854775808")
+  with_server(() => {
+    (detector, _, _) = halfway()
+    wait(9s)
+    report = `{"sequence":99,"position":N,"moving":false}`.replace("N", position)
+    expect detector.client.post("/stages/detector/poll", report).status() == 400
+    expect latest_run() == `"running"` and stage("detector").int_at("position") == 70
+    wait(2s)
+    expect latest_run("blocked") == `{"reason":"silent","stages":["detector"]}`
+  })
+}
+
+test "a stage that died while moving is retired by a new key and a report of rest" {
+  with_server(() => {
+    _ = halfway()
+    wait(1h)
+    var stand_in = Motor { name: "detector", client: with_new_key("new", "/stages/detector/key") }
+    expect stand_in.poll(80) == "hold idle"
+    expect engineer().delete("/arrangements/far").status() == 204
+    expect engineer().delete("/stages/detector").status() == 204
+  })
+}
+
 test "other stages move around a silent one, but wait if it's heard moving again" {
   with_server(() => {
     var (detector, sample, _) = halfway()
