@@ -1,13 +1,11 @@
 # Notes
 
 ## Open questions
-- **Should a run give up on a stage that was told to hold and never stops?** If a silent stage is
-  heard moving again during a later run, that run waits for it to stop. A stage that was told to hold
-  has no time limit, so here that's no stall, and the run stays `running` until someone cancels it.
+None.
 
 ## Rules that must always hold
 1. No move that's issued sweeps through another stage's box, or through the path of another stage's
-   unfinished move.
+   unfinished move, wherever each of them is within its tolerance.
 2. A stage that was sent a move occupies its whole path until its controller says that it has
    stopped, whatever becomes of the run, the controller or this service. One that may still be moving
    never frees any of its path, even if it has drifted.
@@ -20,8 +18,12 @@
 8. A stage that's moving by itself or outside its limits stays on record as lost, and so stops the
    others, until its controller reports it at rest within its limits.
 9. A stage that goes backward during a move, or stalls for 10 s while a run waits for it, is
-   reported as drifted and stops the run.
+   reported as drifted and stops the run. That's judged by what its reports count as.
 10. Changing only a stage's parking never hides drift.
+11. A stage that isn't lost has its latest report within its limits and within tolerance of its
+    `position`, so a run completes only with every stage within tolerance of its target.
+12. However small its steps, a resting stage that strays beyond its tolerance is reported as drifted
+    and stops the run.
 
 ## Other rules
 - A stage that's silent at rest is taken to stay put, and the others move around it.
@@ -29,7 +31,19 @@
 - A poll that can't be read gets 400 and counts as no poll.
 - A stage that died while moving is retired by a new key and a report of rest. That report is judged
   like any other, so it may be drift.
-- One step is drift, and boxes that touch collide.
+- A stage's `tolerance` is 0 to 1,000,000 steps, and 0 if it's left out or was saved without one.
+- A report outside the limits, or from a lost stage, counts as itself. Otherwise one within tolerance
+  of an unfinished move's end counts as the end, if it's at rest or past the end. Otherwise one within
+  tolerance of `position` counts as that, and any other as itself. The rules here apply to what it
+  counts as, which `position` records.
+- A drift's `reported` and a stage's are the number that was sent. A stage's is null while it's lost,
+  and starts as its `position` if it was saved without one.
+- A stage occupies its tolerance beyond its position or each end of its path, even past its limits.
+  Boxes that touch collide.
+- A stage is in place just when its `position` is its target, so a move shorter than the tolerance is
+  still sent, and can only arrive after that.
+- A description with the same axis, step and box keeps a resting stage's `position` and `reported`,
+  if both are within the new travel, and within the new tolerance of each other. Otherwise it's lost.
 - The search for a plan is bounded, so it may miss one.
 - The 10 s limits follow the machine's clock, which shouldn't be stepped.
 - Only engineers save arrangements.
@@ -41,14 +55,15 @@
   a position that it first reported 10 s or more ago, even the move's end. At its start, moving or
   not, the 10 s count from when the move was issued. A restart doesn't reset them, and a move that
   was saved before they were recorded counts from its last poll.
-- A stage that keeps advancing has no time limit. Nor has one that was told to hold, which may stop
-  anywhere on the rest of its path.
+- A stage whose `position` keeps advancing has no time limit. Nor has one that was told to hold,
+  which may stop anywhere on the rest of its path.
 - A drifted stage that's at rest is taken to be where it says. One that's on its path and says it's
   moving is told to hold, and keeps its whole path until it says that it has stopped.
 - A run that has ended never resumes, and doesn't bring parked stages back. A new one is planned
   from where the stages are.
 - A silent stage is never moved. If it's at rest at its target, it counts as in place.
 - If a silent stage is heard moving again, it's told to hold, and no new move starts until it stops.
+- A run waits, until it's canceled, for a stage that was told to hold and keeps moving.
 - A run that's blocked from the start is still recorded, and gets 201. If the stages change while a
   run is being planned, it gets 409 `changed` and isn't recorded.
 - No stage is described or removed during a run or its own unfinished move. One that's outside its
