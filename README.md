@@ -96,6 +96,8 @@ limit switches or an emergency stop.
 - There's no tolerance. One step is drift, and boxes that touch collide, so put any margin in the box.
 - A stage that's silent at rest is taken to stay put, and the others move around it. One that reports
   a position outside its limits stops everything, until it reports rest within them.
+- A run waits, until it's canceled, for a stage that was told to hold and keeps moving. That happens
+  when a stage that went silent on a move is heard moving again during a later run.
 - A drifted stage at rest is taken to be where it says, so check that before starting another run.
 - A poll that can't be read, as when its position is a fraction or past 64 bits, gets 400 and counts
   as no poll. It doesn't stop the other stages.

@@ -639,6 +639,22 @@ test "other stages move around a silent one, but wait if it's heard moving again
   })
 }
 
+test "a run waits until it's canceled for a stage that was told to hold and keeps moving" {
+  with_server(() => {
+    var (detector, sample, _) = halfway()
+    wait(11s)
+    _ = sample.poll(0)
+    _ = save("near", `{"sample":39}`)
+    run = begin("near")
+    for _ in 0..20 {
+      expect detector.poll(90, moving: true) == "hold waiting" and sample.poll(0) == "hold waiting"
+      wait(8s)
+    }
+
+    expect latest_run() == `"running"` and cancel(run).text_at("status") == "canceled"
+  })
+}
+
 test "a stage that's silent at rest isn't parked" {
   with_server(() => {
     var (detector, _) = crossing()
