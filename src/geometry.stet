@@ -20,6 +20,9 @@ pub fn Travel.has(self, steps: Int) -> Bool { @min <= steps <= @max }
 pub const max_parking = 8
 pub type Parking = List<Position> where it.size <= max_parking, "can have at most 8 positions"
 
+// How many steps a stage may be from where it's taken to be, on either side.
+pub type Tolerance = Int where 0 <= it <= 1_000_000
+
 // `box` is where the stage is at step 0. A negative `mm_per_step` runs against the axis.
 pub data Design {
   box: Outline,
@@ -27,6 +30,7 @@ pub data Design {
   mm_per_step: StepLength,
   travel: Travel,
   parking: Parking = [],
+  tolerance: Tolerance = 0,
 } where parking.all(spot => travel.has(spot)), "parking has to be within the travel limits"
 
 pub Design is Json
@@ -60,11 +64,13 @@ fn Span.joined(self, other: Span) -> Span {
   Span { low: min(@low, other.low), high: max(@high, other.high) }
 }
 
-// All the space that the stage's box passes through along a stretch.
+// All the space that the stage's box may take up along a stretch. That includes its tolerance
+// beyond each end, even past its travel limits.
 pub fn Design.sweep(self, stretch: Stretch) -> Space {
   start = stretch.from * @mm_per_step.units
   end = stretch.to * @mm_per_step.units
-  slide = Span { low: min(start, end), high: max(start, end) }
+  slack = @tolerance * @mm_per_step.units.abs()
+  slide = Span { low: min(start, end) - slack, high: max(start, end) + slack }
   still = Span { low: 0, high: 0 }
   Space {
     x: @box.x.moved_by(if @axis is :x { slide } else { still }),
@@ -95,14 +101,15 @@ spec fn covers(design: Design, shift: Int, point: Point) -> Bool {
     and design.box.z.min.units <= z <= design.box.z.max.units
 }
 
-// Whether the stage has that shift at some instant along the stretch, even between two steps.
+// Whether that shift leaves the stage within its tolerance of the stretch, even between two steps.
 spec fn passes(design: Design, stretch: Stretch, shift: Int) -> Bool {
   step = design.mm_per_step.units
-  stretch.from * step <= shift <= stretch.to * step
-    or stretch.to * step <= shift <= stretch.from * step
+  first = min(stretch.from, stretch.to) - design.tolerance
+  last = max(stretch.from, stretch.to) + design.tolerance
+  first * step <= shift <= last * step or last * step <= shift <= first * step
 }
 
-// Whether two stages can't touch, wherever each of them is along its stretch.
+// Whether two stages can't touch, wherever each of them is within tolerance of its stretch.
 pub spec fn never_touch(a: Design, a_stretch: Stretch, b: Design, b_stretch: Stretch) -> Bool {
   every a_shift: Int, b_shift: Int, point: Point {
     if passes(a, a_stretch, a_shift) and passes(b, b_stretch, b_shift) {

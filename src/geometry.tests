@@ -22,6 +22,13 @@ test "a negative step length runs against the axis" {
   expect stay_apart(rising, Stretch.at(0), falling, Stretch.at(32_001))
 }
 
+test "a stage takes up its tolerance beyond each end, along its axis and even past its limits" {
+  design = Design { ..cube(0, 0, :x), mm_per_step: each(1, -1) }
+  stretch = each(Stretch { from: 0, to: 100 }, Stretch { from: 100, to: 0 })
+  expect Design { ..design, tolerance: 2 }.sweep(stretch)
+    == design.sweep(Stretch { from: -2, to: 102 })
+}
+
 test "no stage is too large to sweep" (design: Design, stretch: Stretch) {
   expect design.sweep(stretch).meets(design.sweep(Stretch.at(stretch.to)))
 }

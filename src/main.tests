@@ -700,9 +700,19 @@ fn fine_cube(x: Int, y: Int, axis: Str, parking: List<Int> = []) -> Text {
     .replace(`"max":100`, `"max":10000`)
 }
 
-fn fine_crossing(sample_at: Int = 0, parking: List<Int> = [0]) -> (Motor, Motor) {
-  detector = install("detector", fine_cube(0, 50, "x"), 0)
-  sample = install("sample", fine_cube(50, 0, "y", parking), sample_at)
+// Adds a tolerance to a description, unless it's none.
+fn with_tolerance(design: Str, tolerance: Int?) -> Text {
+  steps = tolerance else return design
+  design.replace(`"axis"`, "\"tolerance\":{steps},\"axis\"")
+}
+
+fn fine_crossing(
+  sample_at: Int = 0,
+  parking: List<Int> = [0],
+  tolerance: Int? = none,
+) -> (Motor, Motor) {
+  detector = install("detector", with_tolerance(fine_cube(0, 50, "x"), tolerance), 0)
+  sample = install("sample", with_tolerance(fine_cube(50, 0, "y", parking), tolerance), sample_at)
   expect save("far", `{"detector":10000}`).status() == 201
   (detector, sample)
 }
@@ -892,6 +902,85 @@ test "a silent stage whose unfinished move is in the way is named alone, and kee
     expect detector.poll(0) == "hold idle"
     expect begin("far").json_at("blocked") == `{"reason":"silent","stages":["sample"]}`
     expect stage("sample").json_at("path") == `{"from":0,"to":5000}`
+  })
+}
+
+// ## Tolerance
+
+fn describe_sample(tolerance: Int?, travel: Int = 10_000) -> Reply {
+  engineer().put("/stages/sample", with_tolerance(sample_with_travel(travel), tolerance))
+}
+
+test "a tolerance is shown in the design, and is 0 if it's left out" {
+  (tolerance, shown): (Int?, Int) = each((none, 0), (0, 0), (1_000_000, 1_000_000))
+  with_server(() => {
+    expect describe_sample(2).int_at("design.tolerance") == 2
+    expect describe_sample(tolerance).int_at("design.tolerance") == shown
+  })
+}
+
+test "any other tolerance is refused, and changes nothing" {
+  bad = each("-1", "1.5", "1000001")
+  with_server(() => {
+    _ = fine_crossing(sample_at: 5_000, tolerance: 2)
+    before = stage("sample").body
+    design = with_tolerance(sample_with_travel(10_000), 77).replace("77", bad)
+    expect engineer().put("/stages/sample", design).status() == 400
+    expect stage("sample").body == before
+  })
+}
+
+test "a stage is parked if it may be in the way within its tolerance" {
+  (sample_at, moves, last) = each(
+    (3_997, 1, `{"stage":"detector","from":0,"to":10000}`),
+    (3_998, 3, `{"stage":"sample","from":0,"to":3998}`),
+  )
+  with_server(() => {
+    _ = fine_crossing(sample_at, tolerance: 2)
+    run = begin("far")
+    expect run.int_at("moves.size") == moves and run.json_at("moves.{moves - 1}") == last
+  })
+}
+
+test "a move takes up its stage's tolerance beyond its end" {
+  with_server(() => {
+    _ = fine_crossing(sample_at: 5_000, parking: [], tolerance: 2)
+    _ = save("near", `{"detector":3998}`)
+    expect begin("near").text_at("blocked.reason") == "no_way_through"
+    _ = save("near", `{"detector":3997}`)
+    expect begin("near").int_at("moves.size") == 1
+  })
+}
+
+test "an arrangement isn't saved if its stages may touch within their tolerances" {
+  with_server(() => {
+    _ = fine_crossing(tolerance: 2)
+    refused = save("close", `{"detector":3998,"sample":3998}`)
+    expect refused.status() == 409 and refused.text_at("error") == "collision"
+    expect save("close", `{"detector":3998,"sample":3997}`).status() == 201
+
+    // A description isn't refused for making them touch.
+    expect describe_sample(3).status() == 200
+  })
+}
+
+test "a silent stage takes up its tolerance beyond the end of its path" {
+  to = each(3_997, 3_998)
+  with_server(() => {
+    var (detector, sample) = fine_crossing(tolerance: 2)
+    _ = save("in", json.object().put("sample", to).finish())
+    _ = begin("in")
+    expect sample.poll(0) == "move {to}"
+    wait(10s)
+    expect detector.poll(0) == "hold idle"
+    expect stage("sample").int_at("path.from") == 0 and stage("sample").int_at("path.to") == to
+
+    run = begin("far")
+    if to == 3_998 {
+      expect run.json_at("blocked") == `{"reason":"silent","stages":["sample"]}`
+    } else {
+      expect run.int_at("moves.size") == 1 and detector.poll(0) == "move 10000"
+    }
   })
 }
 

@@ -288,7 +288,8 @@ fn expect_to_match_model(beamline: [Toy]) -> Involved {
 
 test "a plan is found whenever there is one, and has the fewest moves" {
   set_time_limit(120s)
-  (kind, count) = each((toys.Kind.flat, 10_000), (:roomy, 10_000), (:crowded, 4_000))
+  (kind, count) =
+    each((toys.Kind.flat, 10_000), (:roomy, 10_000), (:crowded, 4_000), (:loose, 10_000))
   var seen = List<(Int, Involved)>()
   for seed in 0..count {
     var rng = random.new(u64(seed))
@@ -309,6 +310,11 @@ test "a plan is found whenever there is one, and has the fewest moves" {
   expect named.count(toy => toy.silence == :at_rest and may_give_way(toy)) >= 10
   expect named.count(toy => toy.silence == :at_rest and not may_give_way(toy)) >= 10
   expect named.count(toy => toy.silence is some(:on_way_to(_))) >= 10
+  if kind is :loose {
+    expect parked.count(toy => toy.tolerance == 2) >= 10
+    expect named.count(toy => toy.tolerance == 2 and toy.silence is not none) >= 10
+  }
+
   if kind is :crowded {
     expect with_parking.count(((stages, _)) => stages >= 8) >= 10
   }

@@ -65,12 +65,14 @@ pub fn stays_lost(was: Stage?, now: Stage?, is_by_controller: Bool) -> Bool {
 }
 
 // Forgetting a resting stage's position would hide its drift. So that happens just when a
-// description changes more than its parking and travel, or leaves it outside that travel.
+// description changes more than its parking, tolerance and travel, or leaves it outside that
+// travel.
 pub fn keeps_its_position(was: Stage?, now: Stage?) -> Bool {
   (some(earlier), some(later)) = (was, now) else return true
   :resting(position) = earlier.whereabouts else return true
-  (travel, parking) = (later.design.travel, later.design.parking)
-  is_kept = later.design == Design { ..earlier.design, travel, parking } and travel.has(position)
+  Design { travel, parking, tolerance, .. } = later.design
+  is_kept =
+    later.design == Design { ..earlier.design, travel, parking, tolerance } and travel.has(position)
   later.whereabouts == if is_kept { :resting(position) } else { :lost(:not_reported) }
 }
 

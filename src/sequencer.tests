@@ -1,18 +1,23 @@
+import ./geometry { Design, Tolerance }
 import ./run { PlannedMove, Run }
 import ./samples { cube }
 import ./stage { Whereabouts }
 
 // A run sends the detector from 0 to 100, across the sample's path, whether or not that's clear.
-fn run_despite(sample: Whereabouts) -> State {
+fn run_despite(sample: Whereabouts, tolerance: Tolerance = 0) -> State {
   now = Moment.epoch()
   var state = State {}
   state.stages.put("detector", Stage {
-    design: cube(0, 50, :x),
+    design: Design { ..cube(0, 50, :x), tolerance },
     whereabouts: :resting(0),
     heard_at: now,
   })
 
-  state.stages.put("sample", Stage { design: cube(50, 0, :y), whereabouts: sample })
+  state.stages.put("sample", Stage {
+    design: Design { ..cube(50, 0, :y), tolerance },
+    whereabouts: sample,
+  })
+
   moves: List<PlannedMove> = [PlannedMove { stage: "detector", from: 0, to: 100 }]
   state.add_run("1", Run {
     arrangement: "far",
@@ -25,8 +30,8 @@ fn run_despite(sample: Whereabouts) -> State {
   state
 }
 
-fn order_despite(sample: Whereabouts) -> (Order, Status?) {
-  var state = run_despite(sample)
+fn order_despite(sample: Whereabouts, tolerance: Tolerance = 0) -> (Order, Status?) {
+  var state = run_despite(sample, tolerance)
   report = Report { sequence: 1, position: 0, moving: false }
   order = poll(edit state, "detector", report, Moment.epoch())
   (order, state.runs.get("1")?.status)
@@ -42,6 +47,11 @@ test "a planned move that isn't clear is never issued" {
 
 test "a planned move that's clear by one step is issued" {
   expect order_despite(:resting(39)).0 == :move(100)
+}
+
+test "a planned move has to clear another stage's tolerance too" {
+  expect order_despite(:resting(37), tolerance: 2).0 == :move(100)
+  expect order_despite(:resting(38), tolerance: 2).0 == :hold(:idle)
 }
 
 test "an earlier release's move counts a stall from its last poll, unless it's at its start" {

@@ -1,7 +1,7 @@
 // A plain model of a beamline: small stages on a grid, which it moves a cell at a time.
 // It shares no code with the planner or with geometry.stet.
 import random
-import ./geometry { Axis, Design, Extent, Millimeters, Outline, Position, Travel }
+import ./geometry { Axis, Design, Extent, Millimeters, Outline, Position, Tolerance, Travel }
 
 // A drawn toy travels from this many steps below 0 to this many above.
 const reach = 6
@@ -15,6 +15,7 @@ pub data Toy {
   stops: List<Position>,
   goal: Position,
   travel: Travel = Travel { min: -reach, max: reach },
+  tolerance: Tolerance = 0,
   silence: Silence? = none,
 }
 
@@ -34,6 +35,7 @@ pub fn Toy.design(self) -> Design {
     mm_per_step: millimeters(@cells_per_step),
     travel: @travel,
     parking: @stops[1..],
+    tolerance: @tolerance,
   }
 }
 
@@ -62,9 +64,14 @@ pub fn may_touch(a: Toy, a_steps: (Int, Int), b: Toy, b_steps: (Int, Int)) -> Bo
   }
 }
 
+// The steps between which a toy may be, on its way from one to another.
+fn Toy.crosses(self, from: Int, to: Int) -> (Int, Int) {
+  (min(from, to) - @tolerance, max(from, to) + @tolerance)
+}
+
 // The steps between which a toy may be, if it last stopped at this one.
 fn Toy.occupies(self, steps: Int) -> (Int, Int) {
-  (steps, if @silence is some(:on_way_to(end)) { end } else { steps })
+  @crosses(steps, if @silence is some(:on_way_to(end)) { end } else { steps })
 }
 
 // ## Plans
@@ -74,9 +81,9 @@ pub fn Toy.destinations(self) -> List<Position> {
 }
 
 pub fn can_slide(toys: [Toy], layout: [Int], mover: Int, to: Int) -> Bool {
+  path = toys[mover].crosses(layout[mover], to)
   every other, toy in toys {
-    other == mover
-      or not may_touch(toys[mover], (layout[mover], to), toy, toy.occupies(layout[other]))
+    other == mover or not may_touch(toys[mover], path, toy, toy.occupies(layout[other]))
   }
 }
 
@@ -105,11 +112,12 @@ pub fn fewest_moves(toys: [Toy]) -> Int? {
 
 // ## Drawn beamlines
 
-// The most that a kind of beamline has of each thing.
+// The most that a kind of beamline has of each thing. Only a loose one's stages have tolerances.
 pub table Kind | stages: Int | parking: Int | axes: Int | cells_per_step: Int | has_trouble: Bool {
   flat         | 6           | 3            | 2         | 1                   | false
   roomy        | 6           | 8            | 3         | 2                   | true
   crowded      | 16          | 3            | 3         | 2                   | true
+  loose        | 8           | 4            | 3         | 2                   | true
 }
 
 // `fewest_moves` may have to try them all.
@@ -146,6 +154,7 @@ fn draw_toy(edit rng: random.Rng, kind: Kind) -> Toy {
     cells_per_step: (1 + rng.below(kind.cells_per_step)) * (rng.below(2) * 2 - 1),
     goal: stops[rng.below(stops.size)],
     stops,
+    tolerance: if kind is :loose { rng.below(3) } else { 0 },
   }
 
   if not kind.has_trouble { return toy }
