@@ -35,6 +35,10 @@ pub data Design {
 
 pub Design is Json
 
+pub fn Design.is_within_tolerance(self, steps: Int, position: Position) -> Bool {
+  position - @tolerance <= steps <= position + @tolerance
+}
+
 // ## Swept space
 
 // Lengths from here on are in picometers.
@@ -47,6 +51,8 @@ pub data Stretch { from: Position, to: Position }
 pub fn Stretch.at(position: Position) -> Stretch { Stretch { from: position, to: position } }
 
 pub fn Stretch.has(self, steps: Int) -> Bool { min(@from, @to) <= steps <= max(@from, @to) }
+
+pub fn Stretch.ends_before(self, steps: Int) -> Bool { @from < @to < steps or steps < @to < @from }
 
 fn Span.meets(self, other: Span) -> Bool { @low <= other.high and other.low <= @high }
 

@@ -718,8 +718,8 @@ fn fine_crossing(
 }
 
 // Starts the run "far", whose only move is then sent to the detector.
-fn detector_sent_far() -> (Motor, Motor, Reply) {
-  var (detector, sample) = fine_crossing()
+fn detector_sent_far(tolerance: Int? = none) -> (Motor, Motor, Reply) {
+  var (detector, sample) = fine_crossing(tolerance: tolerance)
   run = begin("far")
   expect detector.poll(0) == "move 10000"
   (detector, sample, run)
@@ -984,11 +984,128 @@ test "a silent stage takes up its tolerance beyond the end of its path" {
   })
 }
 
+test "jitter doesn't shift a resting stage's position, so creep adds up to drift" {
+  with_server(() => {
+    var (_, sample) = fine_crossing(sample_at: 5_000, tolerance: 2)
+    for position in [4_998, 5_001, 5_002] {
+      expect sample.poll(position) == "hold idle" and last_drift("sample") is none
+      expect stage("sample").int_at("position") == 5_000
+    }
+
+    expect sample.poll(5_003) == "hold idle" and last_drift("sample") == (5_000, 5_003)
+    expect stage("sample").text_at("status") == "resting"
+    expect stage("sample").int_at("position") == 5_003
+  })
+}
+
+// Takes the run "far" as far as sending its last move, with each stage stopping 2 steps short.
+fn sample_sent_back() -> Motor {
+  var (detector, sample) = fine_crossing(sample_at: 5_000, tolerance: 2)
+  _ = begin("far")
+  expect sample.poll(5_000) == "move 0" and sample.poll(2) == "hold waiting"
+  expect detector.poll(0) == "move 10000" and detector.poll(9_998) == "hold waiting"
+  expect sample.poll(2) == "move 5000"
+  sample
+}
+
+test "a run is complete once its stages have settled within tolerance of their targets" {
+  with_server(() => {
+    var sample = sample_sent_back()
+    expect sample.poll(5_002, moving: true) == "move 5000"
+    expect sample.poll(4_999) == "hold idle" and latest_run() == `"complete"`
+    expect stage("detector").int_at("position") == 10_000
+    expect stage("sample").int_at("position") == 5_000
+
+    again = begin("far")
+    expect again.text_at("status") == "complete" and again.int_at("moves.size") == 0
+  })
+}
+
+test "a stage that overshoots by more than its tolerance is a runaway" {
+  with_server(() => {
+    var sample = sample_sent_back()
+    expect sample.poll(5_003, moving: true) == "hold lost" and latest_run() == `"drifted"`
+    expect stage("sample").text_at("lost_because") == "runaway"
+  })
+}
+
+test "a moving stage has gone backward only once that's beyond its tolerance" {
+  with_server(() => {
+    var (detector, _, _) = detector_sent_far(tolerance: 2)
+    expect detector.poll(2) == "move 10000"
+    for position in [7_000, 6_998] { expect detector.poll(position, moving: true) == "move 10000" }
+    expect detector.poll(6_997, moving: true) == "hold idle"
+    expect_detector_to_drift_on_its_path(6_997)
+  })
+}
+
+test "a jammed stage that flickers still stalls" {
+  with_server(() => {
+    var (detector, sample, _) = detector_sent_far(tolerance: 2)
+    expect detector.poll(3_000, moving: true) == "move 10000"
+    for second in 1..=10 {
+      wait(1s)
+      expect sample.poll(0) == "hold waiting"
+      order = detector.poll(if second % 2 == 1 { 2_999 } else { 3_002 }, moving: true)
+      expect order == if second < 10 { "move 10000" } else { "hold idle" }
+    }
+
+    expect_detector_to_drift_on_its_path(3_002)
+    expect stage("detector").int_at("position") == 3_000
+  })
+}
+
+test "a move that's shorter than the tolerance is still sent, and only arrives after that" {
+  with_server(() => {
+    var detector = install("detector", with_tolerance(fine_cube(0, 50, "x"), 2), 100)
+    _ = save("nudge", `{"detector":101}`)
+    expect begin("nudge").int_at("moves.size") == 1
+    expect detector.poll(101) == "move 101" and latest_run() == `"running"`
+    expect detector.poll(100) == "hold idle" and latest_run() == `"complete"`
+    expect stage("detector").int_at("position") == 101
+  })
+}
+
+test "neither the limits nor a resting stage's motion get any tolerance" {
+  (position, moving, loss) = each((-1, false, "out_of_limits"), (1, true, "runaway"))
+  with_server(() => {
+    var (_, sample) = fine_crossing(tolerance: 2)
+    expect sample.poll(position, moving) == "hold lost" and last_drift("sample") == (0, position)
+    expect stage("sample").text_at("lost_because") == loss
+  })
+}
+
+test "README.md's run always completes with one report in ten off by a step" {
+  var rng = random.new(u64(each(0..20)))
+  with_server(() => {
+    // As README.md advises, the tolerance covers the whole spread, and the limits leave room for
+    // it.
+    designs = [fine_cube(0, 50, "x"), fine_cube(50, 0, "y", [0])].map(design => {
+      with_tolerance(design, 2).replace(`{"min":0,"max":10000}`, `{"min":-2,"max":10002}`)
+    })
+
+    var motors = [install("detector", designs[0], -1), install("sample", designs[1], 5_001)]
+    var positions = [0, 5_000], targets = [0, 5_000]
+    _ = save("far", `{"detector":10000}`)
+    _ = begin("far")
+    for _ in 0..25 {
+      for i in 0..2 {
+        flicker = if rng.below(10) == 0 { 2 * rng.below(2) - 1 } else { 0 }
+        reply = motors[i].send(positions[i] + flicker, positions[i] != targets[i])
+        if reply.text_at("order") == "move" { targets[i] = reply.int_at("to") }
+        positions[i] = targets[i].clamp(positions[i] - 1_000, positions[i] + 1_000)
+      }
+    }
+
+    expect latest_run() == `"complete"` and latest_run("moves_done") == "3"
+  })
+}
+
 // ## A simulated beamline
 // These motors have real positions, which the server only knows from their polls. They follow the
 // rules for controllers in README.md, and nothing but the server's orders keeps them apart.
 
-// Each motor's last order took it from its origin toward its target.
+// Each motor's last order took it from its origin toward its target, which is where it will settle.
 type Rig {
   beamline: List<Toy>,
   arrangements: List<List<Int>>,
@@ -1052,6 +1169,13 @@ fn Rig.slide(edit self, motor: Int, steps: Int) {
   @positions[motor] = to
 }
 
+// A motor may miss by as much as its tolerance, though its limit switches stop it.
+fn Rig.settles_at(self, motor: Int, to: Int) -> Int {
+  toy = @beamline[motor]
+  miss = (to + motor).floor_mod(2 * toy.tolerance + 1) - toy.tolerance
+  (to + miss).clamp(toy.travel.min, toy.travel.max)
+}
+
 // A motor that's told to hold, or gets no order, takes a few steps to stop.
 fn Rig.poll(edit self, motor: Int) {
   (position, moving) = (@positions[motor], @is_moving(motor))
@@ -1059,7 +1183,7 @@ fn Rig.poll(edit self, motor: Int) {
   if reply.end is :status(200) and reply.text_at("order") == "move" {
     expect @is_clear(motor, reply.int_at("to"))
     if not moving { @origins[motor] = position }
-    @targets[motor] = reply.int_at("to")
+    @targets[motor] = @settles_at(motor, reply.int_at("to"))
   } else {
     @targets[motor] = @targets[motor].clamp(position - 5, position + 5)
   }
@@ -1076,11 +1200,18 @@ fn Rig.run_for(edit self, rounds: Int, stalled: Int? = none) {
   }
 }
 
-// The model's view of bringing the stages from where they really are to a layout.
+// The position on record for a motor, which has to be within tolerance of where it really is.
+fn Rig.recorded(self, motor: Int) -> Int {
+  position = stage(@motors[motor].name).int_at("position")
+  expect (position - @positions[motor]).abs() <= @beamline[motor].tolerance
+  position
+}
+
+// The model's view of bringing the stages from where they are to a layout.
 fn Rig.heading_for(self, layout: [Int]) -> List<Toy> {
   List.filled_by(layout.size, i => {
     var toy = Toy { ..@beamline[i], goal: layout[i] }
-    toy.stops[0] = @positions[i]
+    toy.stops[0] = @recorded(i)
     toy
   })
 }
@@ -1102,7 +1233,7 @@ fn Rig.expect_run_like(edit self, model: [Toy], arrangement: Str, stalled: Int? 
   expect run.int_at("moves.size") == fewest
   @run_for(3 * fewest, stalled)
   expect latest_run() == `"complete"`
-  for motor, toy in model { expect stalled == motor or @positions[motor] == toy.goal }
+  for motor, toy in model { expect stalled == motor or @recorded(motor) == toy.goal }
 }
 
 // Whatever has happened, the stages can still be brought to any arrangement that they can reach.
@@ -1174,7 +1305,7 @@ test "on a drawn beamline, a stage that goes silent while moving blocks its path
   kind = each(toys.Kind.all)
   with_server(() => {
     var rig = Rig.drawn(edit rng, kind)
-    _ = begin("a0")
+    run = begin("a0")
     for motor in 0..rig.motors.size { rig.poll(motor) }
     stalled = List.filled_by(rig.motors.size, i => rig.is_moving(i)).find(true) else return
 
@@ -1185,9 +1316,13 @@ test "on a drawn beamline, a stage that goes silent while moving blocks its path
     for motor in 0..rig.motors.size {
       if motor == stalled { continue }
       for goal in [rig.beamline[motor].travel.min, rig.beamline[motor].travel.max] {
-        var model = rig.heading_for(rig.positions)
+        var model = rig.heading_for(List.filled_by(rig.motors.size, i => rig.recorded(i)))
         model[motor].goal = goal
-        model[stalled] = Toy { ..rig.beamline[stalled], silence: :on_way_to(rig.targets[stalled]) }
+        model[stalled] = Toy {
+          ..rig.beamline[stalled],
+          silence: :on_way_to(run.int_at("moves.0.to")),
+        }
+
         _ = save("aside", json.object().put("s{motor}", goal).finish())
         rig.run_for(1, stalled)
         rig.expect_run_like(model, "aside", stalled)

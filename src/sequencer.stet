@@ -4,7 +4,7 @@ import ./clearance { Stages }
 import ./geometry { Position, Stretch }
 import ./run { Blockage, DriftedStage, Status }
 import ./safety
-import ./stage { Move, Report, Stage }
+import ./stage { Drift, Move, Report, Stage }
 import ./state { State }
 
 pub type Order = move(Position) | hold(HoldReason)
@@ -15,14 +15,17 @@ pub type HoldReason =
   | lost     // This stage has to report that it's at rest within its limits.
 
 pub fn poll(edit state: State, name: Str, report: Report, now: Moment) -> Order {
+  spec counted = (old state).stages.row(name)?.as_counted(report) else report
+
   // **No collision.** A move is on record before it's sent. It's within the stage's limits, its
-  // path takes in where the stage says it is, and nothing else can be on that path.
+  // path and tolerance take in where the stage says it is, and nothing else can be in that space.
   claim if succeeds and result is :move(to) {
     state.stages.row(name) is some(stage)
       and stage.whereabouts is :underway(move)
       and move.path.to == to
       and stage.design.travel.min <= to <= stage.design.travel.max
-      and min(move.path.from, to) <= report.position <= max(move.path.from, to)
+      and min(move.path.from, to) <= counted.position <= max(move.path.from, to)
+      and (report.position - counted.position).abs() <= stage.design.tolerance
       and clearance.is_clear(state.stages, name, stage.design, move.path)
   }
 
@@ -32,16 +35,16 @@ pub fn poll(edit state: State, name: Str, report: Report, now: Moment) -> Order 
   // **No needless hold.** Holding every stage for ever would meet all of the other claims.
   claim if succeeds
       and planned_stop(old state, name) is some(to)
-      and is_ready((old state).stages, name, report, to, now) {
+      and is_ready((old state).stages, name, counted, to, now) {
     result == :move(to)
   }
 
   // **A move goes on until it arrives or drifts.** The claims above would let every stage be told
   // to hold once it had started, or be excused for stopping as if it weren't its turn.
   claim if succeeds and awaited_move(old state, name, now) is some(move) {
-    if move.goes_astray(report) or move.falters(report, last_poll(old state, name), now) {
+    if move.goes_astray(counted) or move.falters(counted, last_poll(old state, name), now) {
       result is :hold(_) and is_stopped_by_drift(state, name, move, report, now)
-    } else if report.moving or report.position != move.path.to {
+    } else if report.moving or counted.position != move.path.to {
       result == :move(move.path.to) or not is_still_clear((old state).stages, name, move)
     } else {
       true
@@ -51,20 +54,36 @@ pub fn poll(edit state: State, name: Str, report: Report, now: Moment) -> Order 
   // **No going backward,** or off the path, even after a hold or a silence.
   claim if succeeds
       and (old state).stages.row(name)?.whereabouts is some(:underway(move))
-      and move.goes_astray(report) {
+      and move.goes_astray(counted) {
     result is :hold(_) and is_stopped_by_drift(state, name, move, report, now)
   }
 
-  // The next report is judged against this one.
+  // **No creep,** and no drift from jitter. This doesn't rely on what a report counts as.
+  claim if succeeds
+      and (old state).stages.row(name) is some(was)
+      and was.whereabouts is :resting(at) {
+    state.stages.row(name) is some(stage)
+      and if (report.position - at).abs() > was.design.tolerance {
+        stage.last_drift
+            == Drift { expected: at, reported: report.position, moving: report.moving, at: now }
+          and state.active_run() is none
+      } else if not report.moving and was.design.travel.has(report.position) {
+        stage.position() == at and stage.last_drift == was.last_drift
+      } else {
+        stage.position() is none
+      }
+  }
+
+  // The next report is judged against what this one counts as.
   claim if succeeds and state.stages.row(name)?.whereabouts is some(:underway(move)) {
-    move.position == report.position
+    move.position == counted.position
   }
 
   // A stall counts from the first report of that position, or at the start from the move's issue.
   claim if succeeds and state.stages.row(name)?.whereabouts is some(:underway(move)) {
     move.stuck_since(now) == match (old state).stages.row(name)?.whereabouts {
-      _ if report.position == move.path.from => move.issued_at
-      some(:underway(was)) if report.position == was.position => {
+      _ if counted.position == move.path.from => move.issued_at
+      some(:underway(was)) if counted.position == was.position => {
         was.stuck_since(last_poll(old state, name))
       }
       else => now
@@ -74,9 +93,9 @@ pub fn poll(edit state: State, name: Str, report: Report, now: Moment) -> Order 
   // A move is issued when it's first sent, and sending it again forgets nothing.
   claim if succeeds and state.stages.row(name)?.whereabouts is some(:underway(move)) {
     match (old state).stages.row(name)?.whereabouts {
-      some(:underway(was)) if report.moving or report.position != was.path.to => {
+      some(:underway(was)) if report.moving or counted.position != was.path.to => {
         move.issued_at == was.issued_at
-          and move.has_left() == (was.has_left() or report.position != was.path.from)
+          and move.has_left() == (was.has_left() or counted.position != was.path.from)
       }
       else => move.issued_at == now and not move.has_left()
     }
@@ -170,10 +189,11 @@ spec fn is_ready(stages: Stages, name: Str, report: Report, to: Position, now: M
 }
 
 spec fn follows_report(was: Stage, report: Report, stage: Stage, now: Moment) -> Bool {
+  counted = was.as_counted(report)
   has_drift =
     stage.last_drift is some(drift) and drift.reported == report.position and drift.at == now
   is_believed = if stage.whereabouts is :resting(at) {
-    not report.moving and at == report.position
+    not report.moving and at == counted.position
   } else {
     true
   }
@@ -187,10 +207,10 @@ spec fn follows_report(was: Stage, report: Report, stage: Stage, now: Moment) ->
     and (is_within_limits or is_stray)
     and match was.whereabouts {
       :lost(_) => not report.moving or is_stray
-      :resting(at) => (has_drift or (report.position == at and not report.moving))
+      :resting(at) => (has_drift or (counted.position == at and not report.moving))
         and (not report.moving or is_stray)
       :underway(Move { path, .. }) => {
-        is_on_path = min(path.from, path.to) <= report.position <= max(path.from, path.to)
+        is_on_path = min(path.from, path.to) <= counted.position <= max(path.from, path.to)
         keeps_path = stage.whereabouts is :underway(kept) and kept.path == path
         (is_on_path or has_drift)
           and (not report.moving or if is_on_path { keeps_path } else { is_stray })

@@ -16,7 +16,7 @@ pub type Loss = not_reported | out_of_limits | runaway
 // A move that has been issued and hasn't finished.
 pub data Move {
   path: Stretch,
-  position: Position,      // the last that was reported
+  position: Position,      // what the last report counted as
   was_away: Bool = false,  // whether any before it was away from the start
   issued_at: Moment,
   reached_at: Moment? = none,  // when `position` was first reported
@@ -112,28 +112,30 @@ pub type News = nothing | arrived | drifted(Drift)
 
 // Takes in a report. `has_turn` says that a run is waiting for this stage's move.
 pub fn Stage.hear(edit self, report: Report, has_turn: Bool, now: Moment) -> News {
+  spec judged = (old self).as_counted(report)
+
   // **No early release.** A stage that's still moving keeps its whole path, or else is lost.
   claim if report.moving and old @whereabouts is :underway(move) {
     @whereabouts is :lost(_) or (@whereabouts is :underway(kept) and kept.path == move.path)
   }
 
-  // A stage is only taken to be at rest where it says that it is.
-  claim if @whereabouts is :resting(position) { not report.moving and position == report.position }
+  // A stage is only taken to be at rest if it says so, and where its report counts as.
+  claim if @whereabouts is :resting(position) { not report.moving and position == judged.position }
 
   // **No hidden drift,** and none that's made up.
   claim if old @whereabouts is :resting(position) {
-    (result is :drifted(_)) == (report.moving or report.position != position)
+    (result is :drifted(_)) == (report.moving or judged.position != position)
   }
 
   claim if old @whereabouts is :underway(move) {
     (result is :drifted(_))
-      == (move.goes_astray(report) or (has_turn and move.falters(report, old @heard_at, now)))
+      == (move.goes_astray(judged) or (has_turn and move.falters(judged, old @heard_at, now)))
   }
 
   // A stage has left its start just when one of its reports has put it anywhere else.
   claim if old @whereabouts is :underway(move) and @whereabouts is :underway(kept) {
     kept.has_left()
-      == (move.was_away or move.position != move.path.from or report.position != move.path.from)
+      == (move.was_away or move.position != move.path.from or judged.position != move.path.from)
   }
 
   // Whatever is reported, the stage passes the test of its travel limits in `Stage`'s `where`.
@@ -144,23 +146,60 @@ pub fn Stage.hear(edit self, report: Report, has_turn: Bool, now: Moment) -> New
     old @whereabouts is :underway(move) and @whereabouts == :resting(move.path.to)
   }
 
-  news = @news_in(report, has_turn, now)
+  counted = Report { ..report, position: @without_jitter(report) }
+  news = @news_in(counted, report.position, has_turn, now)
   if news is :drifted(drift) { @last_drift = drift }
 
   // A stage that's still trying to move keeps its path even if it has drifted, as when it's stuck.
   is_trying = report.moving or (has_turn and news is :nothing)
   @whereabouts = match @whereabouts {
-    :underway(move) if is_trying and move.path.has(report.position) => {
-      reached_at = if report.position == move.position { move.stuck_since(@heard_at) } else { now }
-      :underway(Move { ..move, position: report.position, was_away: move.has_left(), reached_at })
+    :underway(move) if is_trying and move.path.has(counted.position) => {
+      reached_at = if counted.position == move.position { move.stuck_since(@heard_at) } else { now }
+      :underway(Move { ..move, position: counted.position, was_away: move.has_left(), reached_at })
     }
-    else => whereabouts_in(@design, report)
+    else => whereabouts_in(@design, counted)
   }
 
   @sequence = report.sequence
   @heard_at = now
   news
 }
+
+// The position that a report counts as. Jitter is measured from the position on record and not from
+// the last report, so that slow creep adds up.
+fn Stage.without_jitter(self, report: Report) -> Int {
+  position = @position() else return report.position
+  if not @design.travel.has(report.position) { return report.position }
+  if @whereabouts is :underway(Move { path, .. })
+      and @design.is_within_tolerance(report.position, path.to)
+      and (not report.moving or path.ends_before(report.position)) {
+    return path.to
+  }
+
+  if @design.is_within_tolerance(report.position, position) { position } else { report.position }
+}
+
+// What a report counts as, for the claims. It shares no test with `without_jitter`.
+pub spec fn Stage.as_counted(self, report: Report) -> Report {
+  (sent, tolerance) = (report.position, @design.tolerance)
+  position = match @whereabouts {
+    _ if sent < @design.travel.min or sent > @design.travel.max => sent
+    :underway(Move { path, .. })
+      if (sent - path.to).abs() <= tolerance
+        and (not report.moving or is_past_the_end(sent, path)) => path.to
+    :underway(move) if (sent - move.position).abs() <= tolerance => move.position
+    :resting(at) if (sent - at).abs() <= tolerance => at
+    else => sent
+  }
+
+  Report { ..report, position }
+}
+
+spec fn is_past_the_end(steps: Int, path: Stretch) -> Bool {
+  min(path.from, steps) < path.to < max(path.from, steps)
+}
+
+// From here on, each `report` has the position that it counts as.
 
 // Whether the stage is anywhere but between its last report and the move's end. Then it has either
 // left its path or gone backward.
@@ -183,7 +222,8 @@ fn Move.is_going_well(self, report: Report, last_poll: Moment?, now: Moment) -> 
   report.moving or (not @has_left() and report.position == @path.from)
 }
 
-fn Stage.news_in(self, report: Report, has_turn: Bool, now: Moment) -> News {
+// `sent` is the number that the controller sent.
+fn Stage.news_in(self, report: Report, sent: Int, has_turn: Bool, now: Moment) -> News {
   expected = match @whereabouts {
     :lost(_) => return :nothing
     :resting(position) => {
@@ -201,7 +241,7 @@ fn Stage.news_in(self, report: Report, has_turn: Bool, now: Moment) -> News {
     }
   }
 
-  :drifted(Drift { expected, reported: report.position, moving: report.moving, at: now })
+  :drifted(Drift { expected, reported: sent, moving: report.moving, at: now })
 }
 
 // Where the report puts a stage that isn't following a move.
