@@ -732,6 +732,11 @@ fn last_drift(name: Str) -> (Int, Int)? {
   (shown.int_at("last_drift.expected"), shown.int_at("last_drift.reported"))
 }
 
+fn position_and_reported(name: Str) -> (Int, Int) {
+  shown = stage(name)
+  (shown.int_at("position"), shown.int_at("reported"))
+}
+
 fn expect_detector_to_drift_on_its_path(reported: Int) {
   expect latest_run() == `"drifted"` and latest_run("drifted.stage") == `"detector"`
   expect latest_run("drifted.drift.expected") == "10000"
@@ -989,12 +994,16 @@ test "jitter doesn't shift a resting stage's position, so creep adds up to drift
     var (_, sample) = fine_crossing(sample_at: 5_000, tolerance: 2)
     for position in [4_998, 5_001, 5_002] {
       expect sample.poll(position) == "hold idle" and last_drift("sample") is none
-      expect stage("sample").int_at("position") == 5_000
+      expect position_and_reported("sample") == (5_000, position)
     }
+
+    kill()
+    start([])
+    expect position_and_reported("sample") == (5_000, 5_002)
 
     expect sample.poll(5_003) == "hold idle" and last_drift("sample") == (5_000, 5_003)
     expect stage("sample").text_at("status") == "resting"
-    expect stage("sample").int_at("position") == 5_003
+    expect position_and_reported("sample") == (5_003, 5_003)
   })
 }
 
@@ -1013,8 +1022,8 @@ test "a run is complete once its stages have settled within tolerance of their t
     var sample = sample_sent_back()
     expect sample.poll(5_002, moving: true) == "move 5000"
     expect sample.poll(4_999) == "hold idle" and latest_run() == `"complete"`
-    expect stage("detector").int_at("position") == 10_000
-    expect stage("sample").int_at("position") == 5_000
+    expect position_and_reported("detector") == (10_000, 9_998)
+    expect position_and_reported("sample") == (5_000, 4_999)
 
     again = begin("far")
     expect again.text_at("status") == "complete" and again.int_at("moves.size") == 0
@@ -1051,7 +1060,7 @@ test "a jammed stage that flickers still stalls" {
     }
 
     expect_detector_to_drift_on_its_path(3_002)
-    expect stage("detector").int_at("position") == 3_000
+    expect position_and_reported("detector") == (3_000, 3_002)
   })
 }
 
@@ -1062,7 +1071,7 @@ test "a move that's shorter than the tolerance is still sent, and only arrives a
     expect begin("nudge").int_at("moves.size") == 1
     expect detector.poll(101) == "move 101" and latest_run() == `"running"`
     expect detector.poll(100) == "hold idle" and latest_run() == `"complete"`
-    expect stage("detector").int_at("position") == 101
+    expect position_and_reported("detector") == (101, 100)
   })
 }
 
@@ -1072,6 +1081,41 @@ test "neither the limits nor a resting stage's motion get any tolerance" {
     var (_, sample) = fine_crossing(tolerance: 2)
     expect sample.poll(position, moving) == "hold lost" and last_drift("sample") == (0, position)
     expect stage("sample").text_at("lost_because") == loss
+    expect stage("sample").json_at("reported") == "null"
+
+    // A lost stage's report counts as itself.
+    expect sample.poll(1) == "hold idle" and position_and_reported("sample") == (1, 1)
+  })
+}
+
+test "a stage may arrive at a limit whatever its last report was off by" {
+  with_server(() => {
+    var (detector, _, _) = detector_sent_far(tolerance: 2)
+    expect detector.poll(2) == "move 10000" and detector.poll(10_000) == "hold idle"
+    expect position_and_reported("detector") == (10_000, 10_000)
+  })
+}
+
+test "a description keeps a position only if the latest report fits its travel and tolerance" {
+  (tolerance, travel, is_kept): (Int?, Int, Bool) = each(
+    (5, 10_000, true),
+    (2, 5_002, true),
+    (1, 10_000, false),
+    (none, 10_000, false),
+    (2, 5_001, false),
+  )
+  with_server(() => {
+    var (_, sample) = fine_crossing(sample_at: 5_000, tolerance: 2)
+    _ = sample.poll(5_002)
+    described = describe_sample(tolerance, travel)
+    if is_kept {
+      expect described.int_at("position") == 5_000 and described.int_at("reported") == 5_002
+    } else {
+      expect described.text_at("lost_because") == "not_reported"
+      expect described.json_at("position") == "null" and described.json_at("reported") == "null"
+      expect describe_sample(5).text_at("lost_because") == "not_reported"
+      expect sample.poll(5_001) == "hold idle" and position_and_reported("sample") == (5_001, 5_001)
+    }
   })
 }
 

@@ -65,19 +65,24 @@ pub fn stays_lost(was: Stage?, now: Stage?, is_by_controller: Bool) -> Bool {
 }
 
 // Forgetting a resting stage's position would hide its drift. So that happens just when a
-// description changes more than its parking, tolerance and travel, or leaves it outside that
-// travel.
+// description changes more than its parking, tolerance and travel, or when its position and its
+// latest report no longer fit those.
 pub fn keeps_its_position(was: Stage?, now: Stage?) -> Bool {
   (some(earlier), some(later)) = (was, now) else return true
   :resting(position) = earlier.whereabouts else return true
   Design { travel, parking, tolerance, .. } = later.design
-  is_kept =
-    later.design == Design { ..earlier.design, travel, parking, tolerance } and travel.has(position)
+  is_kept = later.design == Design { ..earlier.design, travel, parking, tolerance }
+    and travel.has(position)
+    and travel.has(position + earlier.jitter)
+    and earlier.jitter.abs() <= tolerance
   later.whereabouts == if is_kept { :resting(position) } else { :lost(:not_reported) }
 }
 
 pub fn keeps_last_poll(was: Stage?, now: Stage?) -> Bool {
-  now is none or (was?.heard_at == now?.heard_at and was?.last_drift == now?.last_drift)
+  now is none
+    or (was?.heard_at == now?.heard_at
+      and was?.last_drift == now?.last_drift
+      and (was is none or was?.jitter == now?.jitter))
 }
 
 pub fn has_new_drift(before: Stages, after: Stages) -> Bool {

@@ -74,6 +74,11 @@ pub fn poll(edit state: State, name: Str, report: Report, now: Moment) -> Order 
       }
   }
 
+  // Unless the stage is lost, the number that it sent is on record.
+  claim if succeeds and state.stages.row(name) is some(stage) and stage.position() is not none {
+    stage.reported() == report.position
+  }
+
   // The next report is judged against what this one counts as.
   claim if succeeds and state.stages.row(name)?.whereabouts is some(:underway(move)) {
     move.position == counted.position

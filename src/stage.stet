@@ -43,7 +43,11 @@ pub data Stage {
   sequence: Int = 0,  // of the latest report
   heard_at: Moment? = none,
   last_drift: Drift? = none,
-} where is_within_limits(design, whereabouts)
+  jitter: Jitter = 0,
+} where is_within_limits(design, whereabouts) and allows_jitter(design, whereabouts, jitter)
+
+// The latest report less the stage's position. It means nothing while the stage is lost.
+pub type Jitter = Int where -1_000_000 <= it <= 1_000_000
 
 fn is_within_limits(design: Design, whereabouts: Whereabouts) -> Bool {
   match whereabouts {
@@ -53,12 +57,34 @@ fn is_within_limits(design: Design, whereabouts: Whereabouts) -> Bool {
   }
 }
 
-pub fn Stage.position(self) -> Position? {
-  match @whereabouts {
+// Whether the latest report is within the limits, and within tolerance of the position.
+fn allows_jitter(design: Design, whereabouts: Whereabouts, jitter: Jitter) -> Bool {
+  position = whereabouts.position() else return true
+  design.travel.has(position + jitter) and jitter.abs() <= design.tolerance
+}
+
+fn Whereabouts.position(self) -> Position? {
+  match self {
     :lost(_) => none
     :resting(position) => position
     :underway(move) => move.position
   }
+}
+
+pub fn Stage.position(self) -> Position? { @whereabouts.position() }
+
+// The number in the latest report, unless the stage is lost.
+pub fn Stage.reported(self) -> Int? {
+  // **Within tolerance.** This holds of every stage, whatever has been done to it.
+  claim if @position() is some(position) {
+    result is some(sent)
+      and @design.travel.min <= sent <= @design.travel.max
+      and position - @design.tolerance <= sent <= position + @design.tolerance
+  } else {
+    result is none
+  }
+
+  (try @position()) + @jitter
 }
 
 // Where the stage may be, or none if that's anywhere. Its progress doesn't shorten a move's path.
@@ -70,16 +96,17 @@ pub fn Stage.occupied(self) -> Stretch? {
   }
 }
 
-// The stage has to report again if its steps get a new meaning, or it's outside its new travel.
+// The stage has to report again if its steps get a new meaning, or what's known of it doesn't fit
+// its new travel and tolerance.
 pub fn Stage.described_as(self, design: Design) -> Stage {
   require @whereabouts is not :underway(_)
 
   has_same_geometry = design.axis == @design.axis
     and design.mm_per_step == @design.mm_per_step
     and design.box == @design.box
+  fits = is_within_limits(design, @whereabouts) and allows_jitter(design, @whereabouts, @jitter)
   whereabouts: Whereabouts = match @whereabouts {
-    :resting(position) if not (has_same_geometry and design.travel.has(position)) =>
-      :lost(:not_reported)
+    :resting(_) if not (has_same_geometry and fits) => :lost(:not_reported)
     else => @whereabouts
   }
 
@@ -138,7 +165,8 @@ pub fn Stage.hear(edit self, report: Report, has_turn: Bool, now: Moment) -> New
       == (move.was_away or move.position != move.path.from or judged.position != move.path.from)
   }
 
-  // Whatever is reported, the stage passes the test of its travel limits in `Stage`'s `where`.
+  // Whatever is reported, the stage passes the tests of its limits and tolerance in `Stage`'s
+  // `where`.
   claim never panics
 
   claim if result is :drifted(drift) { @last_drift == drift and drift.reported == report.position }
@@ -160,6 +188,7 @@ pub fn Stage.hear(edit self, report: Report, has_turn: Bool, now: Moment) -> New
     else => whereabouts_in(@design, counted)
   }
 
+  @jitter = report.position - counted.position
   @sequence = report.sequence
   @heard_at = now
   news

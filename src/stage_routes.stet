@@ -22,6 +22,7 @@ data StageView {
   status: Status,
   lost_because: Loss?,
   position: Int?,
+  reported: Int?,
   path: Stretch?,
   silent: Bool,
   heard_at: Moment?,
@@ -44,6 +45,7 @@ fn view(name: Str, stage: Stage, now: Moment) -> StageView {
     },
     lost_because: if stage.whereabouts is :lost(loss) { loss } else { none },
     position: stage.position(),
+    reported: stage.reported(),
     path: if stage.whereabouts is :underway(move) { move.path } else { none },
     silent: stage.is_silent(now),
     heard_at: stage.heard_at,

@@ -171,6 +171,33 @@ test "a description keeps a position just when it means the same and is within t
     == if keeps == is_kept { "" } else { "a position is kept just while it fits the design" }
 }
 
+test "a description can't forget a position whose latest report still fits" {
+  var before = crossing(:resting(50), :canceled)
+  design = Design { ..cube(50, 0, :y), tolerance: 2 }
+  sample = Stage { design, whereabouts: :resting(50), jitter: -2 }
+  before.stages.put("sample", sample)
+  (described, fits) = each(
+    (Design { ..design, tolerance: 3 }, true),
+    (Design { ..design, tolerance: 1 }, false),
+    (Design { ..design, travel: Travel { min: 48, max: 50 } }, true),
+    (Design { ..design, travel: Travel { min: 49, max: 50 } }, false),
+    (Design { ..design, travel: Travel { min: 48, max: 49 } }, false),
+  )
+  lost = Stage { ..sample, design: described, whereabouts: :lost(:not_reported) }
+  expect broken_by(:engineer, before, state => state.stages.put("sample", lost))
+    == if fits { "a position is kept just while it fits the design" } else { "" }
+}
+
+test "only a stage's own poll changes its latest report" {
+  var before = crossing(:resting(50), :canceled)
+  expect before.stages.update("sample", stage => stage.design.tolerance = 2)
+  broken = broken_by(each(Author.all), before, state => {
+    expect state.stages.update("sample", stage => stage.jitter = 1)
+  })
+
+  expect broken == "only a poll changes what was heard"
+}
+
 test "only a stage's own poll changes when it was heard, or its drift" {
   drift = Drift { expected: 0, reported: 1, moving: false, at: Moment.epoch() }
   is_drift = each(false, true)
