@@ -1477,3 +1477,31 @@ test "no sequence of reports breaks a rule" {
     }
   })
 }
+
+test "no sequence of jittery reports and new tolerances breaks a rule" {
+  var rng = random.new(u64(each(0..10)))
+  with_server(() => {
+    var rig = Rig()
+    for _ in 0..200 {
+      motor = rng.below(3)
+      name = rig.motors[motor].name
+      if rng.below(5) == 0 {
+        design = json.encode(Toy { ..rig.beamline[motor], tolerance: rng.below(5) }.design())
+        expect engineer().put("/stages/{name}", design).status() is 200 | 409
+      }
+
+      seen = stage(name)
+      is_arriving = seen.text_at("status") == "moving" and rng.below(2) == 0
+      near = seen.json_at(if is_arriving { "path.to" } else { "position" }).to_int() else 10
+      sent = near + rng.below(5) - 2
+      expect rig.motors[motor].send(sent, rng.below(10) == 0).status() == 200
+      if stage(name).text_at("status") != "lost" {
+        (position, reported) = position_and_reported(name)
+        expect reported == sent and 0 <= sent <= 100
+        expect (sent - position).abs() <= seen.int_at("design.tolerance")
+      }
+
+      expect begin("a{rng.below(4)}").status() is 201 | 409
+    }
+  })
+}

@@ -1,4 +1,4 @@
-import ./geometry { Design, Tolerance }
+import ./geometry { Design, Tolerance, Travel }
 import ./run { PlannedMove, Run }
 import ./samples { cube }
 import ./stage { Whereabouts }
@@ -91,8 +91,27 @@ fn verdict_on(history: [Sighting]) -> Verdict {
   if latest.moving or latest.position == 0 { :goes_on } else { :drifted }
 }
 
+// The same reports, each with the position that it counts as.
+fn as_counted(history: [Sighting], design: Design) -> List<Sighting> {
+  var counted = List<Sighting>(), position = 0
+  for seen in history {
+    if seen.position < design.travel.min or seen.position > design.travel.max {
+      position = seen.position
+    } else if (seen.position - 100).abs() <= design.tolerance
+        and (not seen.moving or seen.position > 100) {
+      position = 100
+    } else if (seen.position - position).abs() > design.tolerance {
+      position = seen.position
+    }
+
+    counted.push(Sighting { ..seen, position })
+  }
+
+  counted
+}
+
 // Sends the last of these reports, and then each that could follow for as long as the move goes on.
-fn expect_verdicts(before: State, history: List<Sighting>) {
+fn expect_verdicts(before: State, history: List<Sighting>, positions: [Int], max_reports: Int) {
   latest = history.last() else panic("there's a report to send")
   var state = copy before
   report = Report { sequence: history.size, position: latest.position, moving: latest.moving }
@@ -101,25 +120,44 @@ fn expect_verdicts(before: State, history: List<Sighting>) {
   detector = state.stages.get("detector") else panic("it's never removed")
 
   Log.line("{history.map(seen => (seen.after, seen.position, seen.moving))}")
-  verdict = verdict_on(history)
+  counted = as_counted(history, detector.design)
+  counted_position = counted[counted.size - 1].position
+  verdict = verdict_on(counted)
   expect (order == :move(100)) == (verdict is :goes_on)
   expect (status == :complete) == (verdict is :arrived)
   expect (status is some(:drifted(_))) == (verdict is :drifted)
   expect (detector.last_drift is not none) == (verdict is :drifted)
-  if latest.moving and 0 <= latest.position <= 100 {
+  if latest.moving and 0 <= counted_position <= 100 {
     expect detector.occupied() == Stretch { from: 0, to: 100 }
   }
 
-  if verdict is not :goes_on or history.size == 5 { return }
-  for position in [-1, 0, 1, 2, 100, 101] {
+  if detector.position() is some(position) {
+    expect position == counted_position and detector.reported() == latest.position
+  }
+
+  if verdict is not :goes_on or history.size == max_reports { return }
+  for position in positions {
     for moving in [false, true] {
       for gap in [1s, 9s] {
-        expect_verdicts(state, history + [Sighting { after: latest.after + gap, position, moving }])
+        next = Sighting { after: latest.after + gap, position, moving }
+        expect_verdicts(state, history + [next], positions, max_reports)
       }
     }
   }
 }
 
 test "a move goes on, arrives or drifts just as all of its reports so far imply" {
-  expect_verdicts(run_despite(:resting(0)), [Sighting { after: 0s, position: 0, moving: false }])
+  first = Sighting { after: 0s, position: 0, moving: false }
+  expect_verdicts(run_despite(:resting(0)), [first], [-1, 0, 1, 2, 100, 101], max_reports: 5)
+}
+
+test "so does a move with a tolerance, whether or not its limits leave room for that" {
+  room = each(0, 5)
+  var state = run_despite(:resting(0), tolerance: 1)
+  expect state.stages.update("detector", detector => {
+    detector.design.travel = Travel { min: -room, max: 100 + room }
+  })
+
+  first = Sighting { after: 0s, position: 1, moving: false }
+  expect_verdicts(state, [first], [-2, -1, 0, 1, 2, 3, 98, 99, 100, 101, 102], max_reports: 4)
 }
