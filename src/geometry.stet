@@ -148,7 +148,7 @@ pub fn stay_apart(a: Design, a_stretch: Stretch, b: Design, b_stretch: Stretch) 
   not a_space.meets(b_space)
 }
 
-// The least shift along the stretch at which the box reaches as far as the point.
+// The least shift within tolerance of the stretch at which the box reaches as far as the point.
 spec fn shift_toward(design: Design, stretch: Stretch, point: Point) -> Int {
   gap = match design.axis {
     :x => point.x - design.box.x.max.units
@@ -156,5 +156,6 @@ spec fn shift_toward(design: Design, stretch: Stretch, point: Point) -> Int {
     :z => point.z - design.box.z.max.units
   }
 
-  max(gap, min(stretch.from * design.mm_per_step.units, stretch.to * design.mm_per_step.units))
+  step = design.mm_per_step.units
+  max(gap, min(stretch.from * step, stretch.to * step) - design.tolerance * step.abs())
 }

@@ -145,6 +145,13 @@ pub fn poll(edit state: State, name: Str, report: Report, now: Moment) -> Order 
   // Without this step, proving that drift stops the run takes a minute.
   prove state.stages.row(name)?.last_drift == (old state).stages.row(name)?.last_drift
     or state.active_run() is none
+
+  // Without this one, proving that the other runs stay as they are takes a long search.
+  prove every id: Text {
+    (old state).runs.row(id)?.status == :running
+      or identical(state.runs.row(id), (old state).runs.row(id))
+  }
+
   next_order(edit state, name, now)
 }
 
