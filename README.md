@@ -42,7 +42,7 @@ call $sample POST /stages/sample/poll '{"sequence": 2, "position": 5000, "moving
 | `POST /stages/:name/key` | engineer | Issues its controller's key, in place of the last |
 | `POST`, `DELETE /scientists/:name/key`, `GET /scientists` | engineer | Issues, revokes or lists scientists' keys |
 | `PUT`, `DELETE /arrangements/:name` | engineer | Saves or removes an arrangement |
-| `GET /stages`, `/stages/:name` | scientist, engineer | Shows `status`, `position`, `path`, `silent` and `last_drift` |
+| `GET /stages`, `/stages/:name` | scientist, engineer | Shows `status`, `position`, `reported`, `path`, `silent` and `last_drift` |
 | `GET /arrangements`, `/arrangements/:name` | scientist, engineer | Lists or shows arrangements |
 | `POST /runs` | scientist, engineer | Plans a run and starts it |
 | `POST /runs/:id/cancel` | scientist, engineer | Ends it, so that the moving stage is told to hold |
@@ -53,9 +53,10 @@ call $sample POST /stages/sample/poll '{"sequence": 2, "position": 5000, "moving
 A stage's `box` is where it is at step 0, in millimeters with up to nine places. A negative
 `mm_per_step` runs against the axis. `travel`, `parking` and all positions are whole steps.
 
-A resting stage keeps its position through a new description with the same `axis`, `mm_per_step` and
-`box`, if it's within the new travel, and its next report is judged against that. After any other
-change it's lost until it next polls. A stage that's already lost stays so.
+A resting stage keeps its `position` and `reported` through a new description with the same `axis`,
+`mm_per_step` and `box`, if both are within the new travel, and within the new tolerance of each
+other. Its next report is judged against that position. After any other change it's lost until it
+next polls. A stage that's already lost stays so.
 
 A run's `status` is `running`, `complete`, `canceled`, `drifted` or `blocked`. `drifted` names the
 stage, with its expected and reported positions. `blocked` has `stages` and one of these reasons:
@@ -75,6 +76,34 @@ name. There may still be no way through once they poll.
 
 A run gives one reason, for one group of stages. Once that's dealt with, the next may find another.
 
+## Tolerance
+
+Encoders flicker, and motors settle beside their targets. So a description may have a `tolerance`, of
+0 to 1,000,000 whole steps. If it's left out it's 0, and one step is drift.
+
+**Choose a tolerance that covers the whole spread of the jitter,** since a first report may be at one
+edge of it. An encoder that flickers one step each way needs 2. **Keep targets and parking at least
+that far inside the travel limits,** which get no tolerance.
+
+A report counts as the first of these that fits. "Within tolerance" includes exactly that far.
+
+| A report | Counts as |
+|-|-|
+| Outside the travel limits, or from a lost stage | Itself |
+| Within tolerance of an unfinished move's end, and at rest or past that end | The end |
+| Within tolerance of the stage's `position` | That position |
+| Any other | Itself |
+
+Drift, arriving, stopping short, going backward and stalls all go by what it counts as, and that's
+what `position` records. So jitter never shifts `position`, slow creep adds up to drift, and a jammed
+motor that flickers still stalls. A resting stage that says it's moving is still a runaway. A stage's
+`reported` is the number in its latest report, or null while it's lost, and a drift's `reported` is
+the number that was sent too.
+
+A stage occupies its tolerance on each side of its position, or beyond each end of its `path`, even
+past its limits. That counts when a run is planned, a move is cleared or an arrangement is saved. A
+description isn't refused for making two stages touch, but neither can be moved while they do.
+
 ## What a controller has to do
 
 The service can only keep stages apart if their controllers follow these rules. It doesn't replace
@@ -83,17 +112,20 @@ limit switches or an emergency stop.
 - Poll well within every 10 s, with a higher `sequence` each time, even for a retry. A poll that
   arrives after a later one gets 409 `stale_poll`, which says what number to exceed.
 - Act only on the reply to the latest poll.
-- On `{"order":"move","to":N}`, go straight to step N without overshooting or backing up. One step
-  backward is drift, even while stopping. The order is repeated until the stage arrives.
+- On `{"order":"move","to":N}`, go straight to step N. Overshooting or backing up by more than the
+  tolerance is drift, even while stopping. The order is repeated until the stage arrives.
 - Report the position as it is now, even during a move. While a run waits for a stage, it has
   drifted if it's still at its start 10 s after its move was issued, or still says it's moving 10 s
-  after it first reported any other position. That includes settling at the move's end.
+  after its `position` last changed. That includes settling at the move's end, and advancing no
+  further than the tolerance.
 - On `{"order":"hold","reason":…}` or an error, stop. With no reply, either stop or finish the move.
 - Say `"moving": false` only if the stage is still and will stay so until it gets a new move.
 
 ## Limits to know
 
-- There's no tolerance. One step is drift, and boxes that touch collide, so put any margin in the box.
+- Boxes that touch collide. A tolerance only adds space along the axis, so put any margin in the box.
+- A stage that already rests within tolerance of its move's end arrives at its next report of rest,
+  even if it never got the order or never moved.
 - A stage that's silent at rest is taken to stay put, and the others move around it. One that reports
   a position outside its limits stops everything, until it reports rest within them.
 - A run waits, until it's canceled, for a stage that was told to hold and keeps moving. That happens
@@ -110,12 +142,13 @@ limit switches or an emergency stop.
 ## What's proved, and what isn't
 
 **Proved of the collision test:** it passes two stages just when their boxes share no point,
-wherever each is along its path, even between steps.
+wherever each is within tolerance of its path, even between steps.
 
-**Proved of every poll**
+**Proved of every poll,** where a report's position is what it counts as
 - A move that's sent is on record, ends within the stage's limits, and can't touch any other stage's
-  box at its recorded position, or any part of its unfinished move. None is sent while a stage is
-  lost. This holds because each move is checked as it's sent, whatever the planner proposed.
+  box at its recorded position, or any part of its unfinished move, wherever each of them is within
+  its tolerance. None is sent while a stage is lost. This holds because each move is checked as it's
+  sent, whatever the planner proposed.
 - A stage only gets a move when it's its turn in a run that's running. It does get its planned move
   if it has kept polling, is at rest where it was, has a clear path and no other is heard moving.
   The move is then repeated until the stage arrives, unless it drifts, goes silent or is obstructed.
@@ -128,13 +161,20 @@ wherever each is along its path, even between steps.
 - So does one that has kept polling, if the run is waiting for its move and it stops short, or stays
   at one position for 10 s without arriving.
 
+**Proved of the number that a poll sends**
+- Unless the stage is then lost, that number is its `reported`, and is within its limits and within
+  tolerance of its `position`.
+- If it's beyond a resting stage's tolerance, that's drift and no run is left running, however near
+  the last number was. One at rest within its tolerance and limits is no drift, and leaves `position`.
+
 **Proved of every change,** including cancels, the silence timer, new keys, descriptions and removals
 - Only a stage's own controller can say where it is, or start, shorten or end its move. Until then
   the stage keeps its whole path and its description, and can't be removed, however long it's silent.
 - A stage that's moving by itself or outside its limits can't be removed, and stays lost until its
   own controller reports.
 - Apart from its own polls, a resting stage becomes lost just when its axis, step or box changes, or
-  its new travel leaves it out. Otherwise it keeps its position, so new parking can't hide drift.
+  its `position` and `reported` don't fit its new travel and tolerance. Otherwise it keeps both, so
+  new parking can't hide drift.
 - A move starts only if it's clear, and every other unfinished move's stage has been silent for 10 s.
   Only a stage's own controller can change when it was last heard, or its recorded drift.
 - Newly recorded drift leaves no run running. A run starts only once the last has ended, one that
@@ -146,21 +186,25 @@ rules above. They trust the library's store, its clock and that later runs get h
 cover which caller a key stands for, or reading a report and writing an order as JSON.
 
 **Checked on every change,** which is refused otherwise: recorded positions, paths and parking
-positions are within limits; a run is complete only with its stages in place; a blocked run names at
-least one stage, and only real ones; only engineers describe stages and issue keys; only a new key
-sets a stage's `sequence` back; and there are at most 100 stages and 1,000 arrangements.
+positions are within limits; a run is complete only with its stages in place, and so with their
+latest reports within tolerance of their targets; a blocked run names at least one stage, and only
+real ones; only engineers describe stages and issue keys; only a new key sets a stage's `sequence`
+back; and there are at most 100 stages and 1,000 arrangements.
 
 **Only tested**
-- The planner. On 25,000 drawn beamlines it agrees with a brute-force model on whether there's a
+- The planner. On 35,000 drawn beamlines it agrees with a brute-force model on whether there's a
   plan and on the fewest moves, and names no stage that isn't needed to block it. They have up to 16
-  stages, up to 8 parking positions, all three axes, and stages that are silent at rest or on the
-  move. Larger tests have one stage cross up to 99 others, with parking that mostly doesn't help.
+  stages, up to 8 parking positions, all three axes, tolerances up to 2, and stages that are silent
+  at rest or on the move. Larger tests have one stage cross up to 99 others, with parking that mostly
+  doesn't help.
+- That an arrangement isn't saved if its own stages may touch within their tolerances.
 - The choice between `silent` and `no_way_through`. On those beamlines, the stages that get
   `no_way_through` would have no plan even if they all polled.
 - That a run goes on to its next move when a stage arrives, and ends when that stage is silent.
 - That a stall's 10 s outlast a restart, and where they start for a move from an earlier release.
-- That simulated motors, on one fixed and 45 drawn beamlines, never collide through lost and late
-  polls, cancels, silences, new keys and power losses. Disk faults are tried on the fixed one alone.
+- That simulated motors, on one fixed and 60 drawn beamlines, never collide through lost and late
+  polls, cancels, silences, new keys and power losses. On 15 of them, motors settle beside their
+  targets. Disk faults are tried on the fixed one alone.
 - Sign-in and roles, races between callers, and the built server with 100 stages.
 
 **The planner's work is bounded,** so a plan isn't always the shortest, and isn't always found. That
