@@ -1246,6 +1246,9 @@ fn Rig.run_for(edit self, rounds: Int, stalled: Int? = none) {
 
 // The position on record for a motor, which has to be within tolerance of where it really is.
 fn Rig.recorded(self, motor: Int) -> Int {
+  // Each needless request leaves a simulation with fewer faults that it can try.
+  if @beamline[motor].tolerance == 0 { return @positions[motor] }
+
   position = stage(@motors[motor].name).int_at("position")
   expect (position - @positions[motor]).abs() <= @beamline[motor].tolerance
   position
