@@ -1,7 +1,12 @@
 # Notes
 
 ## Open questions
-None.
+- **What should happen when the destination minus `backlash` is outside the travel limits?** The
+  ticket would send the stage there, which rule 3 forbids, and going straight to the destination
+  would break rule 13. So that pair of moves is never planned. The stage goes by way of a parking
+  position on the right side if it can, and otherwise the run is blocked as `no_way_through` and names
+  it. Turning at the limit instead would block fewer runs, but they'd be complete with only part of
+  the slack taken up, and it wouldn't help a destination that's at the limit.
 
 ## Rules that must always hold
 1. No move that's issued sweeps through another stage's box, or through the path of another stage's
@@ -19,11 +24,14 @@ None.
    others, until its controller reports it at rest within its limits.
 9. A stage that goes backward during a move, or stalls for 10 s while a run waits for it, is
    reported as drifted and stops the run. That's judged by what its reports count as.
-10. Changing only a stage's parking never hides drift.
+10. Changing only a stage's parking or backlash never hides drift.
 11. A stage that isn't lost has its latest report within its limits and within tolerance of its
     `position`, so a run completes only with every stage within tolerance of its target.
 12. However small its steps, a resting stage that strays beyond its tolerance is reported as drifted
     and stops the run.
+13. When a run completes, each stage with backlash that it moved was last sent in the direction of
+    its `backlash`.
+14. A `backlash` of 0 adds no move, and rules none out.
 
 ## Other rules
 - A stage that's silent at rest is taken to stay put, and the others move around it.
@@ -44,6 +52,15 @@ None.
   still sent, and can only arrive after that.
 - A description with the same axis, step and box keeps a resting stage's `position` and `reported`,
   if both are within the new travel, and within the new tolerance of each other. Otherwise it's lost.
+- A stage's `backlash` is -1,000,000 to 1,000,000 steps, and 0 if it's left out or was saved without
+  one. Positive means that it finishes toward higher steps.
+- A stage's destination is its target, or its start if the arrangement leaves it out. Any move that
+  would reach it against the `backlash` becomes two in a row, by way of the destination minus
+  `backlash`, even if the stage has to leave again later. The pair counts as one in choosing the
+  shortest plan, and as two everywhere else. No other move changes, and no stage that's in place is
+  moved just for its backlash.
+- A move's direction goes by the stage's `position`, and not by its `reported`.
+- No description or arrangement is refused for leaving no room to take up backlash.
 - The search for a plan is bounded, so it may miss one.
 - The 10 s limits follow the machine's clock, which shouldn't be stepped.
 - Only engineers save arrangements.
