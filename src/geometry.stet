@@ -23,6 +23,10 @@ pub type Parking = List<Position> where it.size <= max_parking, "can have at mos
 // How many steps a stage may be from where it's taken to be, on either side.
 pub type Tolerance = Int where 0 <= it <= 1_000_000
 
+// How many steps it takes to take up a lead screw's slack. Its sign is the direction in which the
+// stage has to finish.
+pub type Backlash = Int where -1_000_000 <= it <= 1_000_000
+
 // `box` is where the stage is at step 0. A negative `mm_per_step` runs against the axis.
 pub data Design {
   box: Outline,
@@ -31,6 +35,7 @@ pub data Design {
   travel: Travel,
   parking: Parking = [],
   tolerance: Tolerance = 0,
+  backlash: Backlash = 0,
 } where parking.all(spot => travel.has(spot)), "parking has to be within the travel limits"
 
 pub Design is Json

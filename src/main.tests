@@ -1145,6 +1145,60 @@ test "README.md's run always completes with one report in ten off by a step" {
   })
 }
 
+// ## Backlash
+
+fn with_backlash(design: Str, steps: Int) -> Text {
+  design.replace(`"axis"`, "\"backlash\":{steps},\"axis\"")
+}
+
+fn describe_detector(backlash: Int, parking: List<Int> = []) -> Reply {
+  engineer().put("/stages/detector", with_backlash(fine_cube(0, 50, "x", parking), backlash))
+}
+
+// README.md's beamline, with an arrangement "near" that has the detector at 2000.
+fn slack_crossing(detector_at: Int, backlash: Int = 50, sample_at: Int = 0) -> (Motor, Motor) {
+  detector = install("detector", with_backlash(fine_cube(0, 50, "x"), backlash), detector_at)
+  sample = install("sample", fine_cube(50, 0, "y", [0]), sample_at)
+  expect save("far", `{"detector":10000}`).status() == 201
+  expect save("near", `{"detector":2000}`).status() == 201
+  (detector, sample)
+}
+
+test "a new backlash is shown in the design, and neither loses a position nor hides drift" {
+  backlash = each(-1_000_000, 0, 1_000_000)
+  with_server(() => {
+    var (detector, _) = slack_crossing(7_000)
+    described = describe_detector(backlash)
+    expect described.text_at("status") == "resting"
+    expect described.int_at("design.backlash") == backlash
+
+    expect engineer().put("/stages/detector", fine_cube(0, 50, "x")).int_at("design.backlash") == 0
+    expect position_and_reported("detector") == (7_000, 7_000)
+    expect detector.poll(7_001) == "hold idle" and last_drift("detector") == (7_000, 7_001)
+  })
+}
+
+test "a new backlash keeps a report that's beside the position" {
+  with_server(() => {
+    var (_, sample) = fine_crossing(sample_at: 5_000, tolerance: 2)
+    _ = sample.poll(5_002)
+    design = with_backlash(with_tolerance(sample_with_travel(10_000), 2), 30)
+    expect engineer().put("/stages/sample", design).status() == 200
+    expect position_and_reported("sample") == (5_000, 5_002)
+  })
+}
+
+test "any other backlash is refused, and changes nothing" {
+  bad = each("1.5", "1000001", "-1000001")
+  with_server(() => {
+    _ = slack_crossing(7_000)
+    before = stage("detector").body
+    design = with_backlash(fine_cube(0, 50, "x"), 77).replace("77", bad)
+    expect engineer().put("/stages/detector", design).status() == 400
+    expect stage("detector").body == before
+  })
+}
+
 // ## A simulated beamline
 // These motors have real positions, which the server only knows from their polls. They follow the
 // rules for controllers in README.md, and nothing but the server's orders keeps them apart.

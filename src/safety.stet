@@ -65,13 +65,13 @@ pub fn stays_lost(was: Stage?, now: Stage?, is_by_controller: Bool) -> Bool {
 }
 
 // Forgetting a resting stage's position would hide its drift. So that happens just when a
-// description changes more than its parking, tolerance and travel, or when its position and its
-// latest report no longer fit those.
+// description changes more than its parking, backlash, tolerance and travel, or when its position
+// and its latest report no longer fit those.
 pub fn keeps_its_position(was: Stage?, now: Stage?) -> Bool {
   (some(earlier), some(later)) = (was, now) else return true
   :resting(position) = earlier.whereabouts else return true
-  Design { travel, parking, tolerance, .. } = later.design
-  is_kept = later.design == Design { ..earlier.design, travel, parking, tolerance }
+  Design { travel, parking, tolerance, backlash, .. } = later.design
+  is_kept = later.design == Design { ..earlier.design, travel, parking, tolerance, backlash }
     and travel.has(position)
     and travel.has(position + earlier.jitter)
     and earlier.jitter.abs() <= tolerance

@@ -155,6 +155,7 @@ test "a description keeps a position just when it means the same and is within t
   (design, is_kept) = each(
     (cube(50, 0, :y), true),
     (cube(50, 0, :y, [100]), true),
+    (Design { ..cube(50, 0, :y), backlash: -5 }, true),
     (Design { ..cube(50, 0, :y), travel: Travel { min: 50, max: 50 } }, true),
     (Design { ..cube(50, 0, :y), travel: Travel { min: 51, max: 100 } }, false),
     (Design { ..cube(50, 0, :y), mm_per_step: -1 }, false),
