@@ -44,6 +44,14 @@ pub fn Design.is_within_tolerance(self, steps: Int, position: Position) -> Bool 
   position - @tolerance <= steps <= position + @tolerance
 }
 
+// Where a stage is first sent on its way to its destination. That's past the destination if it has
+// to come back to take up its backlash, or none if its limits leave no room for that.
+pub fn Design.first_stop(self, from: Position, destination: Position) -> Position? {
+  if (destination - from) * @backlash >= 0 { return destination }
+  overshoot = destination - @backlash
+  if @travel.has(overshoot) { overshoot } else { none }
+}
+
 // ## Swept space
 
 // Lengths from here on are in picometers.

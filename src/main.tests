@@ -6,6 +6,7 @@ import server/access_test { Customer }
 import server/request_search
 import server/scenarios { Reply, TestClient, anonymous, as_user, kill, power_loss, start, wait }
 import ./geometry { Travel }
+import ./run { PlannedMove }
 import ./toys { Toy }
 
 with scenarios
@@ -1196,6 +1197,122 @@ test "any other backlash is refused, and changes nothing" {
     design = with_backlash(fine_cube(0, 50, "x"), 77).replace("77", bad)
     expect engineer().put("/stages/detector", design).status() == 400
     expect stage("detector").body == before
+  })
+}
+
+fn planned_moves(run: Reply) -> List<PlannedMove> {
+  json.decode<List<PlannedMove>>(run.json_at("moves"))
+}
+
+fn plan_of(run: Reply) -> Text {
+  planned_moves(run).map(move => "{move.stage} {move.from} to {move.to}").join(", ")
+}
+
+test "a stage goes past its destination and comes back, despite a restart" {
+  restarts = each(false, true)
+  with_server(() => {
+    var (detector, _) = slack_crossing(10_000)
+    expect plan_of(begin("near")) == "detector 10000 to 1950, detector 1950 to 2000"
+    expect detector.poll(10_000) == "move 1950"
+    if restarts {
+      kill()
+      start([])
+    }
+
+    // The second move is repeated like any other, in case a reply was lost.
+    for _ in 0..each(1, 2) { expect detector.poll(1_950) == "move 2000" }
+    expect latest_run() == `"running"` and latest_run("moves_done") == "1"
+    expect detector.poll(2_000) == "hold idle" and latest_run() == `"complete"`
+    expect latest_run("moves_done") == "2" and last_drift("detector") is none
+  })
+}
+
+test "only a move that would finish against the backlash becomes two" {
+  (backlash, from, plan) = each(
+    (50, 0, "detector 0 to 2000"),
+    (50, 1_990, "detector 1990 to 2000"),
+    (50, 2_000, ""),
+    (50, 2_001, "detector 2001 to 1950, detector 1950 to 2000"),
+    (-50, 0, "detector 0 to 2050, detector 2050 to 2000"),
+    (-50, 10_000, "detector 10000 to 2000"),
+  )
+  with_server(() => {
+    _ = slack_crossing(from, backlash)
+    expect plan_of(begin("near")) == plan
+    expect latest_run() == if plan.is_empty() { `"complete"` } else { `"running"` }
+  })
+}
+
+test "a parked stage takes up its backlash only on its way back" {
+  (backlash, way_back) =
+    each((-30, "sample 1000 to 5030, sample 5030 to 5000"), (30, "sample 1000 to 5000"))
+  with_server(() => {
+    _ = slack_crossing(0, sample_at: 5_000)
+    _ = engineer().put("/stages/sample", with_backlash(fine_cube(50, 0, "y", [1_000]), backlash))
+    expect plan_of(begin("far")) == "sample 5000 to 1000, detector 0 to 10000, {way_back}"
+  })
+}
+
+test "after a cancel between the two moves, a new run has just the second" {
+  with_server(() => {
+    var (detector, _) = slack_crossing(10_000)
+    run = begin("near")
+    expect detector.poll(10_000) == "move 1950" and detector.poll(1_950) == "move 2000"
+    _ = cancel(run)
+    expect detector.poll(1_950) == "hold idle" and last_drift("detector") is none
+    expect plan_of(begin("near")) == "detector 1950 to 2000"
+  })
+}
+
+test "backlash is taken up as far as a limit, and past that the run is blocked" {
+  (from, limit) = each((9_000, 0), (1_000, 10_000))
+  room = 2_000 - limit
+  with_server(() => {
+    var (detector, _) = slack_crossing(from, room + room.sign())
+    expect begin("near").json_at("blocked") == `{"reason":"no_way_through","stages":["detector"]}`
+    expect detector.poll(from) == "hold idle"
+
+    _ = describe_detector(room)
+    expect plan_of(begin("near")) == "detector {from} to {limit}, detector {limit} to 2000"
+  })
+}
+
+test "with no room for its backlash, a stage comes by way of parking on the right side" {
+  with_server(() => {
+    _ = slack_crossing(10_000)
+    _ = describe_detector(50, [30, 5, 0])
+    _ = save("edge", `{"detector":0}`)
+    expect begin("edge").json_at("blocked") == `{"reason":"no_way_through","stages":["detector"]}`
+    _ = save("edge", `{"detector":5}`)
+    expect plan_of(begin("edge")) == "detector 10000 to 0, detector 0 to 5"
+  })
+}
+
+test "a stage that's only in the way of the overshoot is parked, or else named" {
+  with_server(() => {
+    _ = slack_crossing(0, -50, sample_at: 5_000)
+    _ = save("close", `{"detector":3950}`)
+    run = begin("close")
+    expect plan_of(run)
+      == "sample 5000 to 0, detector 0 to 4000, detector 4000 to 3950, sample 0 to 5000"
+
+    _ = cancel(run)
+    _ = engineer().put("/stages/sample", fine_cube(50, 0, "y"))
+    expect begin("close").json_at("blocked")
+      == `{"reason":"no_way_through","stages":["detector","sample"]}`
+    _ = save("close", `{"detector":3949}`)
+    expect plan_of(begin("close")) == "detector 0 to 3999, detector 3999 to 3949"
+  })
+}
+
+test "a backlash that's within the tolerance is still taken up in two moves" {
+  with_server(() => {
+    design = with_backlash(with_tolerance(fine_cube(0, 50, "x"), 2), 1)
+    var detector = install("detector", design, 10_000)
+    _ = save("near", `{"detector":2000}`)
+    _ = begin("near")
+    expect detector.poll(10_000) == "move 1999" and detector.poll(2_000) == "move 2000"
+    expect detector.poll(2_000) == "hold idle" and latest_run() == `"complete"`
   })
 }
 

@@ -1,24 +1,36 @@
 // Searches for an order of moves that brings a group of stages to their goals. A stage only stops
-// at its start, its goal or one of its parking positions.
+// at its start, its goal or one of its parking positions, or past its goal to take up its backlash.
+// Going past and coming straight back is one move here, and only becomes two hops in the result.
 import ./geometry { Design, Position, Space, Stretch }
 
 // A place where a stage may stop, and the space that it takes up there.
 pub data Spot { position: Position, space: Space }
 
+fn Spot.of(design: Design, position: Position) -> Spot {
+  Spot { position, space: design.sweep(Stretch.at(position)) }
+}
+
 // A stage as the search sees it. It starts at the first spot, and has to end at `spots[goal]`.
-pub data Piece { name: Text, spots: List<Spot>, goal: u8 } where goal < spots.size
+pub data Piece {
+  name: Text,
+  spots: List<Spot>,
+  goal: u8,
+  first_stops: List<Spot?>,  // on the way from each spot to the goal
+} where goal < spots.size and first_stops.size == spots.size
 
 pub fn Piece.movable(name: Str, design: Design, start: Position, goal: Position) -> Piece {
   var positions: List<Position> = [start]
   positions.push_unique(goal)
   for parking in design.parking { positions.push_unique(parking) }
-  spots = positions.map(position => Spot { position, space: design.sweep(Stretch.at(position)) })
-  Piece { name, spots, goal: if goal == start { 0 } else { 1 } }
+  spots = positions.map(position => Spot.of(design, position))
+  first_stops = positions.map(from => design.first_stop(from, goal).map(at => Spot.of(design, at)))
+  Piece { name, spots, goal: if goal == start { 0 } else { 1 }, first_stops }
 }
 
 // A stage that can't be moved, and may be anywhere along the stretch.
 pub fn Piece.fixed(name: Str, design: Design, stretch: Stretch) -> Piece {
-  Piece { name, spots: [Spot { position: stretch.from, space: design.sweep(stretch) }], goal: 0 }
+  spot = Spot { position: stretch.from, space: design.sweep(stretch) }
+  Piece { name, spots: [spot], goal: 0, first_stops: [spot] }
 }
 
 pub fn Piece.start_space(self) -> Space { @spots[0].space }
@@ -28,10 +40,21 @@ pub fn Piece.goal_space(self) -> Space { @spots[@goal].space }
 pub fn Piece.reach(self) -> Space {
   var reach = @start_space()
   for spot in @spots { reach = reach.joined(spot.space) }
+  for stop in @first_stops { reach = reach.joined(stop?.space else continue) }
   reach
 }
 
+// How far a move from one spot to another goes, or none if the piece can't make it.
+fn Piece.far_end(self, from: Int, to: Int) -> Spot? {
+  if to == @goal { @first_stops[from] } else { @spots[to] }
+}
+
 pub data Hop { stage: Text, path: Stretch, sweep: Space }
+
+fn Piece.hop(self, from: Spot, to: Spot) -> Hop {
+  path = Stretch { from: from.position, to: to.position }
+  Hop { stage: @name, path, sweep: from.space.joined(to.space) }
+}
 
 // `impossible` means that every order was ruled out.
 pub type Outcome = found(List<Hop>) | impossible | too_hard
@@ -100,7 +123,8 @@ fn for_each_clear_move(pieces: [Piece], spots: [u8], visit: fn(Size, u8, Int)) {
     if not is_involved[mover] { continue }
     for index, spot in piece.spots {
       if index == spots[mover] { continue }
-      sweep = spaces[mover].joined(spot.space)
+      far_end = piece.far_end(spots[mover], index) else continue
+      sweep = spaces[mover].joined(far_end.space)
       if obstacle(spaces, mover, sweep) is not none { continue }
 
       new_way = way_home(piece, u8(index))
@@ -131,9 +155,10 @@ fn involved(pieces: [Piece], spots: [u8], spaces: [Space]) -> List<Bool> {
 
   while waiting.pop() is some(mover) {
     if replace(edit is_marked[mover], true) { continue }
-    for index, spot in pieces[mover].spots {
+    for index in 0..pieces[mover].spots.size {
       if index == spots[mover] { continue }
-      sweep = spaces[mover].joined(spot.space)
+      far_end = pieces[mover].far_end(spots[mover], index) else continue
+      sweep = spaces[mover].joined(far_end.space)
       if obstacle(spaces, mover, sweep) is some(other) {
         waiting.push(other)
       } else {
@@ -182,9 +207,11 @@ fn hops_to(end: Layout, visited: [Layout], pieces: [Piece]) -> List<Hop> {
   while arrived_by is some(branch) {
     earlier = visited[branch.layout]
     piece = pieces[branch.piece]
-    (from, to) = (piece.spots[earlier.spots[branch.piece]], piece.spots[branch.spot])
-    path = Stretch { from: from.position, to: to.position }
-    hops.push(Hop { stage: piece.name, path, sweep: from.space.joined(to.space) })
+    origin = earlier.spots[branch.piece]
+    (from, to) = (piece.spots[origin], piece.spots[branch.spot])
+    far_end = piece.far_end(origin, branch.spot) else panic("the search made this move")
+    if far_end.position != to.position { hops.push(piece.hop(far_end, to)) }
+    hops.push(piece.hop(from, far_end))
     arrived_by = earlier.arrived_by
   }
 
