@@ -63,7 +63,7 @@ stage, with its expected and reported positions. `blocked` has `stages` and one 
 
 | Reason | Those stages |
 |-|-|
-| `no_way_through` | Can't get past each other by stopping at their starts, goals and parking positions |
+| `no_way_through` | Can't get past each other by stopping at their starts, goals and parking positions, or have no room to take up their backlash |
 | `search_limit` | Are all of a tangle that the planner gave up on, though there may be a way |
 | `position_unknown` | Haven't reported yet, are outside their limits, or are moving by themselves |
 | `silent` | Haven't polled for 10 s, and have a target or a planned move to reach, or are in the way as below |
@@ -103,6 +103,29 @@ the number that was sent too.
 A stage occupies its tolerance on each side of its position, or beyond each end of its `path`, even
 past its limits. That counts when a run is planned, a move is cleared or an arrangement is saved. A
 description isn't refused for making two stages touch, but neither can be moved while they do.
+
+## Backlash
+
+A lead screw has slack, so a step is a slightly different place from above than from below. So a
+description may have a `backlash`, of -1,000,000 to 1,000,000 whole steps, or 0 if it's left out. Its
+sign is the direction in which the stage finishes: positive is toward higher steps.
+
+**Switch off the controller's own correction,** which would be drift. **Choose a size that covers the
+slack plus twice the tolerance,** since a stage may settle that far from each end of its last move.
+**Leave that much room, within the travel limits, on the side that it finishes from.**
+
+A stage's destination is its target, or where it started if the arrangement leaves it out. A move
+that would reach it going the other way becomes two. With a `backlash` of 50, a move from 10000 to
+2000 goes to 1950, and straight after that to 2000. Both are ordinary moves in `moves` and
+`moves_done`, but they count as one in choosing the shortest plan.
+
+A move that already goes the right way from the stage's `position` is unchanged, however short, so it
+may not take up all of the slack. So is a move to a parking position that isn't the destination. A
+stage that's in place isn't moved just to take up its backlash.
+
+The way past the destination has to be clear, so another stage may be parked for it. A stage is never
+sent past its limits. If they leave no room, it comes by way of a parking position on the right side,
+or else the run is blocked as `no_way_through`, which may name that stage alone.
 
 ## What a controller has to do
 
@@ -197,6 +220,8 @@ back; and there are at most 100 stages and 1,000 arrangements.
   stages, up to 8 parking positions, all three axes, tolerances up to 2, and stages that are silent
   at rest or on the move. Larger tests have one stage cross up to 99 others, with parking that mostly
   doesn't help.
+- That a stage finishes in the direction of its backlash. That's tested on examples alone, since the
+  drawn beamlines have none. What's proved above of a move covers both moves of a pair.
 - That an arrangement isn't saved if its own stages may touch within their tolerances.
 - The choice between `silent` and `no_way_through`. On those beamlines, the stages that get
   `no_way_through` would have no plan even if they all polled.
