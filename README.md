@@ -215,21 +215,21 @@ real ones; only engineers describe stages and issue keys; only a new key sets a 
 back; and there are at most 100 stages and 1,000 arrangements.
 
 **Only tested**
-- The planner. On 35,000 drawn beamlines it agrees with a brute-force model on whether there's a
+- The planner. On 45,500 drawn beamlines it agrees with a brute-force model on whether there's a
   plan and on the fewest moves, and names no stage that isn't needed to block it. They have up to 16
-  stages, up to 8 parking positions, all three axes, tolerances up to 2, and stages that are silent
-  at rest or on the move. Larger tests have one stage cross up to 99 others, with parking that mostly
-  doesn't help.
-- That a stage finishes in the direction of its backlash. That's tested on examples alone, since the
-  drawn beamlines have none. What's proved above of a move covers both moves of a pair.
+  stages, up to 8 parking positions, all three axes, tolerances up to 2, backlash up to 4 either way,
+  and stages that are silent at rest or on the move. Larger tests have one stage cross up to 99
+  others, with parking that mostly doesn't help.
+- That a stage finishes in the direction of its backlash, on the 10,500 of those that have any.
+  What's proved above of a move covers both moves of a pair.
 - That an arrangement isn't saved if its own stages may touch within their tolerances.
 - The choice between `silent` and `no_way_through`. On those beamlines, the stages that get
   `no_way_through` would have no plan even if they all polled.
 - That a run goes on to its next move when a stage arrives, and ends when that stage is silent.
 - That a stall's 10 s outlast a restart, and where they start for a move from an earlier release.
-- That simulated motors, on one fixed and 60 drawn beamlines, never collide through lost and late
-  polls, cancels, silences, new keys and power losses. On 15 of them, motors settle beside their
-  targets. Disk faults are tried on the fixed one alone.
+- That simulated motors, on one fixed and 75 drawn beamlines, never collide through lost and late
+  polls, cancels, silences, new keys and power losses. On 30 of them, motors settle beside their
+  targets, and 15 of those have backlash. Disk faults are tried on the fixed one alone.
 - Sign-in and roles, races between callers, and the built server with 100 stages.
 
 **The planner's work is bounded,** so a plan isn't always the shortest, and isn't always found. That

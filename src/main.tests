@@ -7,7 +7,7 @@ import server/request_search
 import server/scenarios { Reply, TestClient, anonymous, as_user, kill, power_loss, start, wait }
 import ./geometry { Travel }
 import ./run { PlannedMove }
-import ./toys { Toy }
+import ./toys { Slide, Toy }
 
 with scenarios
 
@@ -1328,6 +1328,7 @@ type Rig {
   origins: List<Int>,
   positions: List<Int>,
   targets: List<Int>,
+  orders: List<(Int, Int)> = [],  // each motor that was sent somewhere, and where
 }
 
 // One of the sample's parking positions is in the slit's path, and the other is in the detector's.
@@ -1397,6 +1398,7 @@ fn Rig.poll(edit self, motor: Int) {
   reply = @motors[motor].send(position, moving)
   if reply.end is :status(200) and reply.text_at("order") == "move" {
     expect @is_clear(motor, reply.int_at("to"))
+    @orders.push((motor, reply.int_at("to")))
     if not moving { @origins[motor] = position }
     @targets[motor] = @settles_at(motor, reply.int_at("to"))
   } else {
@@ -1448,9 +1450,19 @@ fn Rig.expect_run_like(edit self, model: [Toy], arrangement: Str, stalled: Int? 
     return
   }
 
-  expect run.int_at("moves.size") == fewest
-  @run_for(3 * fewest, stalled)
+  slides = planned_moves(run).map(move => {
+    mover = @motors.find_where(motor => motor.name == move.stage) else panic("no such stage")
+    Slide { mover, from: move.from, to: move.to }
+  })
+
+  expect toys.moves_in(model, slides).size == fewest
+  @orders.clear()
+  @run_for(3 * slides.size, stalled)
   expect latest_run() == `"complete"`
+
+  // Apart from repeats, the motors were sent just the listed moves, in order.
+  @orders.dedup()
+  expect @orders == slides.map(slide => (slide.mover, slide.to))
   for motor, toy in model { expect stalled == motor or @recorded(motor) == toy.goal }
 }
 

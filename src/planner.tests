@@ -5,7 +5,7 @@ import ./samples { cube, extent }
 import ./stage { Move, Stage, Whereabouts }
 import ./state { State }
 import ./survey
-import ./toys { Toy, fewest_moves }
+import ./toys { Slide, Toy, fewest_moves }
 
 fn moves(pieces: [Piece]) -> Text {
   plan(pieces).map(hop => "{hop.stage} {hop.path.to}").join(", ")
@@ -220,16 +220,27 @@ fn survey_of(beamline: [Toy]) -> survey.Survey {
 
 fn number_of(stage: Str) -> Int { stage.to_int() else panic("toys are named by number") }
 
-fn expect_to_arrive(beamline: [Toy], hops: [Hop]) {
+// Returns the moves that the hops count as.
+fn expect_to_arrive(beamline: [Toy], hops: [Hop]) -> List<Slide> {
+  slides =
+    hops.map(hop => Slide { mover: number_of(hop.stage), from: hop.path.from, to: hop.path.to })
+  counted = toys.moves_in(beamline, slides)
   var layout = toys.starts(beamline)
-  for hop in hops {
-    mover = number_of(hop.stage)
-    expect hop.path.from == layout[mover] and beamline[mover].destinations().has(hop.path.to)
-    expect toys.can_slide(beamline, layout, mover, hop.path.to)
-    layout[mover] = hop.path.to
+  for move in counted {
+    expect move.from == layout[move.mover] and beamline[move.mover].destinations().has(move.to)
+    expect toys.can_move(beamline, layout, move.mover, move.to)
+    layout[move.mover] = move.to
   }
 
   expect layout == toys.goals(beamline)
+
+  // However the model splits a move, no stage is left with its slack on the wrong side.
+  for mover, toy in beamline {
+    last = slides.last_where(slide => slide.mover == mover) else continue
+    expect toy.backlash == 0 or (last.to - last.from).sign() == toy.backlash.sign()
+  }
+
+  counted
 }
 
 // These stages have no plan, and would have one without any of them.
@@ -260,8 +271,8 @@ fn may_give_way(toy: Toy) -> Bool {
   }
 }
 
-// The stages that a plan parks, or that are named as blocking it.
-data Involved { parked: List<Toy> = [], named: List<Toy> = [] }
+// The stages that a plan parks or sends past their goals, or that are named as blocking it.
+data Involved { parked: List<Toy> = [], sent_past: List<Toy> = [], named: List<Toy> = [] }
 
 fn expect_to_match_model(beamline: [Toy]) -> Involved {
   surveyed = survey_of(beamline)
@@ -274,22 +285,27 @@ fn expect_to_match_model(beamline: [Toy]) -> Involved {
     return Involved { named }
   }
 
-  expect_to_arrive(beamline, hops)
-  expect hops.size == fewest_moves(beamline)
+  counted = expect_to_arrive(beamline, hops)
+  expect counted.size == fewest_moves(beamline)
   :found(quick) = try_search(pieces, :quickest) else panic("it tries everything")
-  expect_to_arrive(beamline, quick)
+  _ = expect_to_arrive(beamline, quick)
+  parkings = counted.filter(move => move.to != beamline[move.mover].goal)
+  pairs = counted.filter(move => toys.legs(beamline, move).size == 2)
   Involved {
-    parked: hops.filter_map(hop => {
-      toy = beamline[number_of(hop.stage)]
-      if hop.path.to == toy.goal { none } else { toy }
-    }),
+    parked: parkings.map(move => beamline[move.mover]),
+    sent_past: pairs.map(move => beamline[move.mover]),
   }
 }
 
 test "a plan is found whenever there is one, and has the fewest moves" {
   set_time_limit(120s)
-  (kind, count) =
-    each((toys.Kind.flat, 10_000), (:roomy, 10_000), (:crowded, 4_000), (:loose, 10_000))
+  (kind, count) = each(
+    (toys.Kind.flat, 10_000),
+    (:roomy, 10_000),
+    (:crowded, 4_000),
+    (:loose, 10_000),
+    (:slack, 10_000),
+  )
   var seen = List<(Int, Involved)>()
   for seed in 0..count {
     var rng = random.new(u64(seed))
@@ -315,6 +331,14 @@ test "a plan is found whenever there is one, and has the fewest moves" {
     expect named.count(toy => toy.tolerance == 2 and toy.silence is not none) >= 10
   }
 
+  if kind is :slack {
+    sent_past = seen.flat_map(((_, involved)) => involved.sent_past)
+    expect sent_past.count(toy => toy.goal == toy.start()) >= 10
+    expect sent_past.count(toy => toy.tolerance > 0 and toy.cells_per_step < 0) >= 10
+    expect parked.count(toy => not toy.travel.has(toy.goal - toy.backlash)) >= 10
+    expect seen.count(((_, involved)) => involved.named.size == 1) >= 10
+  }
+
   if kind is :crowded {
     expect with_parking.count(((stages, _)) => stages >= 8) >= 10
   }
@@ -323,7 +347,7 @@ test "a plan is found whenever there is one, and has the fewest moves" {
 // Above, hardly any plan parks more than one stage.
 test "a plan that parks several stages has the fewest moves too" {
   set_time_limit(120s)
-  kind = each(toys.Kind.flat, :roomy)
+  kind = each(toys.Kind.flat, :roomy, :slack)
   var intricate = 0
   for seed in 0..500 {
     var rng = random.new(u64(seed))

@@ -1,7 +1,9 @@
 // A plain model of a beamline: small stages on a grid, which it moves a cell at a time.
 // It shares no code with the planner or with geometry.stet.
 import random
-import ./geometry { Axis, Design, Extent, Millimeters, Outline, Position, Tolerance, Travel }
+import ./geometry {
+  Axis, Backlash, Design, Extent, Millimeters, Outline, Position, Tolerance, Travel,
+}
 
 // A drawn toy travels from this many steps below 0 to this many above.
 const reach = 6
@@ -16,6 +18,7 @@ pub data Toy {
   goal: Position,
   travel: Travel = Travel { min: -reach, max: reach },
   tolerance: Tolerance = 0,
+  backlash: Backlash = 0,
   silence: Silence? = none,
 }
 
@@ -36,6 +39,7 @@ pub fn Toy.design(self) -> Design {
     travel: @travel,
     parking: @stops[1..],
     tolerance: @tolerance,
+    backlash: @backlash,
   }
 }
 
@@ -80,8 +84,41 @@ pub fn Toy.destinations(self) -> List<Position> {
   if @silence is none { @stops + [@goal] } else { [] }
 }
 
-pub fn can_slide(toys: [Toy], layout: [Int], mover: Int, to: Int) -> Bool {
-  path = toys[mover].crosses(layout[mover], to)
+pub data Slide { mover: Int, from: Int, to: Int }
+
+// What a move is sent as. It becomes two if it would reach the goal against the backlash.
+pub fn legs(toys: [Toy], move: Slide) -> List<Slide> {
+  toy = toys[move.mover]
+  is_against =
+    (toy.backlash > 0 and move.to < move.from) or (toy.backlash < 0 and move.to > move.from)
+  if move.to != toy.goal or not is_against { return [move] }
+  turn = toy.goal - toy.backlash
+  [Slide { ..move, to: turn }, Slide { ..move, from: turn }]
+}
+
+// The moves that a plan counts as, which has to be just their legs.
+pub fn moves_in(toys: [Toy], plan: [Slide]) -> List<Slide> {
+  var moves = List<Slide>(), at = 0
+  while plan.get(at) is some(first) {
+    whole = Slide { ..first, to: toys[first.mover].goal }
+    is_whole = legs(toys, whole) == plan[at..].first_items(2)
+    moves.push(if is_whole { whole } else { first })
+    at += if is_whole { legs(toys, whole).size } else { 1 }
+  }
+
+  expect moves.flat_map(move => legs(toys, move)) == plan
+  moves
+}
+
+pub fn can_move(toys: [Toy], layout: [Int], mover: Int, to: Int) -> Bool {
+  travel = toys[mover].travel
+  legs(toys, Slide { mover, from: layout[mover], to })
+    .all(leg => travel.min <= leg.to <= travel.max and can_slide(toys, layout, leg))
+}
+
+fn can_slide(toys: [Toy], layout: [Int], slide: Slide) -> Bool {
+  mover = slide.mover
+  path = toys[mover].crosses(slide.from, slide.to)
   every other, toy in toys {
     other == mover or not may_touch(toys[mover], path, toy, toy.occupies(layout[other]))
   }
@@ -100,7 +137,7 @@ pub fn fewest_moves(toys: [Toy]) -> Int? {
       for stop in toy.destinations() {
         var next = copy layout
         next[mover] = stop
-        if distances.has(next) or not can_slide(toys, layout, mover, stop) { continue }
+        if distances.has(next) or not can_move(toys, layout, mover, stop) { continue }
         distances[next] = distances[layout] + 1
         queue.push_back(next)
       }
@@ -112,12 +149,14 @@ pub fn fewest_moves(toys: [Toy]) -> Int? {
 
 // ## Drawn beamlines
 
-// The most that a kind of beamline has of each thing. Only a loose one's stages have tolerances.
+// The most that a kind of beamline has of each thing. Only a loose or a slack one's stages have
+// tolerances, and only a slack one's have backlash.
 pub table Kind | stages: Int | parking: Int | axes: Int | cells_per_step: Int | has_trouble: Bool {
   flat         | 6           | 3            | 2         | 1                   | false
   roomy        | 6           | 8            | 3         | 2                   | true
   crowded      | 16          | 3            | 3         | 2                   | true
   loose        | 8           | 4            | 3         | 2                   | true
+  slack        | 6           | 4            | 3         | 2                   | true
 }
 
 // `fewest_moves` may have to try them all.
@@ -154,7 +193,14 @@ fn draw_toy(edit rng: random.Rng, kind: Kind) -> Toy {
     cells_per_step: (1 + rng.below(kind.cells_per_step)) * (rng.below(2) * 2 - 1),
     goal: stops[rng.below(stops.size)],
     stops,
-    tolerance: if kind is :loose { rng.below(3) } else { 0 },
+    tolerance: if kind is :loose {
+      rng.below(3)
+    } else if kind is :slack {
+      rng.below(2)
+    } else {
+      0
+    },
+    backlash: if kind is :slack { rng.below(9) - 4 } else { 0 },
   }
 
   if not kind.has_trouble { return toy }
@@ -185,7 +231,7 @@ pub fn draw_layout(edit rng: random.Rng, toys: [Toy]) -> List<Int> {
   var layout = starts(toys)
   for _ in 0..4 * toys.size {
     (mover, to) = (rng.below(toys.size), draw_position(edit rng))
-    if can_slide(toys, layout, mover, to) { layout[mover] = to }
+    if can_slide(toys, layout, Slide { mover, from: layout[mover], to }) { layout[mover] = to }
   }
 
   layout
