@@ -1,6 +1,6 @@
 import random
 import ./arrangement { Arrangement }
-import ./geometry { Design, Outline, Position, Stretch, Travel }
+import ./geometry { Backlash, Design, Outline, Position, Stretch, Travel }
 import ./samples { cube, extent }
 import ./stage { Move, Stage, Whereabouts }
 import ./state { State }
@@ -151,6 +151,41 @@ test "screens with drawn parking positions are planned as well together as apart
   }
 
   expect stuck is none and hops.size == moves_apart
+}
+
+// ## Backlash among many stages
+
+// Its goal is one step away, so only the way past that crosses the other stages.
+fn overshooting_detector() -> Piece {
+  design = Design { ..cube(0, 50, :x), travel: Travel { min: 0, max: 12_000 }, backlash: -11_999 }
+  Piece.movable("detector", design, 0, 1)
+}
+
+fn row_of_screens(count: Int, parking: List<Int>, backlash: Backlash = 0) -> List<Piece> {
+  List.filled_by(count, i => {
+    Piece.movable("screen-{i}", Design { ..cube(200 + i * 20, 0, :y, parking), backlash }, 50, 50)
+  })
+}
+
+test "the way past a goal is cleared of 99 stages" {
+  parking: List<Int> = each([0, 1, 2, 3, 97, 98, 99, 100], [45, 46, 47, 48, 49, 51, 52, 0])
+  expect plan([overshooting_detector()] + row_of_screens(99, parking)).size == 2 * 99 + 2
+}
+
+test "the way past a goal is cleared in the fewest moves when parking has to be cleared too" {
+  count = each(1, 4, 8, 20)
+  expect plan([overshooting_detector()] + screens_behind_slits(count)).size == 4 * count + 2
+}
+
+test "stages with no room for their backlash are parked on the side that they finish from" {
+  (count, backlash) = (each(4, 12, 99), each(51, -51))
+  expect plan([long_detector()] + row_of_screens(count, [0, 100], backlash)).size == 2 * count + 1
+}
+
+test "a stage that couldn't come back from its parking is named, with the one that it blocks" {
+  stuck = Piece.movable("stuck", Design { ..cube(4_000, 0, :y, [100]), backlash: 51 }, 50, 50)
+  pieces = [long_detector(), stuck] + row_of_screens(each(0, 98), [0, 100])
+  expect plan(pieces) fails Blockage { reason: :no_way_through, stages: ["detector", "stuck"] }
 }
 
 // ## Where the search gives out

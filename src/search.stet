@@ -16,7 +16,8 @@ pub data Piece {
   spots: List<Spot>,
   goal: u8,
   first_stops: List<Spot?>,  // on the way from each spot to the goal
-} where goal < spots.size and first_stops.size == spots.size
+  ways_home: List<Space?>,   // the least that it has to sweep from each, or none at the goal
+} where goal < spots.size and first_stops.size == spots.size and ways_home.size == spots.size
 
 pub fn Piece.movable(name: Str, design: Design, start: Position, goal: Position) -> Piece {
   var positions: List<Position> = [start]
@@ -24,13 +25,26 @@ pub fn Piece.movable(name: Str, design: Design, start: Position, goal: Position)
   for parking in design.parking { positions.push_unique(parking) }
   spots = positions.map(position => Spot.of(design, position))
   first_stops = positions.map(from => design.first_stop(from, goal).map(at => Spot.of(design, at)))
-  Piece { name, spots, goal: if goal == start { 0 } else { 1 }, first_stops }
+  ways_home = positions.map(from => way_home(design, positions, from, goal))
+  Piece { name, spots, goal: if goal == start { 0 } else { 1 }, first_stops, ways_home }
+}
+
+// From the wrong side for its backlash, a stage has to go at least as far as the nearest stop that
+// it can finish from.
+fn way_home(design: Design, positions: [Position], from: Position, goal: Position) -> Space? {
+  if from == goal { return none }
+  first_stop = design.first_stop(from, goal)
+  if first_stop == goal { return design.sweep(Stretch { from, to: goal }) }
+
+  var turns = positions.filter(at => at != goal and design.first_stop(at, goal) == goal)
+  if first_stop is some(overshoot) { turns.push(overshoot) }
+  design.sweep(Stretch { from, to: turns.min_by(at => (at - goal).abs()) else goal })
 }
 
 // A stage that can't be moved, and may be anywhere along the stretch.
 pub fn Piece.fixed(name: Str, design: Design, stretch: Stretch) -> Piece {
   spot = Spot { position: stretch.from, space: design.sweep(stretch) }
-  Piece { name, spots: [spot], goal: 0, first_stops: [spot] }
+  Piece { name, spots: [spot], goal: 0, first_stops: [spot], ways_home: [none] }
 }
 
 pub fn Piece.start_space(self) -> Space { @spots[0].space }
@@ -47,6 +61,11 @@ pub fn Piece.reach(self) -> Space {
 // How far a move from one spot to another goes, or none if the piece can't make it.
 fn Piece.far_end(self, from: Int, to: Int) -> Spot? {
   if to == @goal { @first_stops[from] } else { @spots[to] }
+}
+
+// With no room to go past its goal, a piece has to stop somewhere else first.
+fn Piece.moves_home(self, from: Int) -> Int {
+  if from == @goal { 0 } else if @first_stops[from] is none { 2 } else { 1 }
 }
 
 pub data Hop { stage: Text, path: Stretch, sweep: Space }
@@ -114,8 +133,8 @@ fn is_better(a: Branch, b: Branch) -> Bool { a.rank < b.rank }
 fn for_each_clear_move(pieces: [Piece], spots: [u8], visit: fn(Size, u8, Int)) {
   spaces = List.filled_by(pieces.size, i => pieces[i].spots[spots[i]].space)
   goals = pieces.map(piece => piece.goal_space())
-  is_home = List.filled_by(pieces.size, i => spots[i] == pieces[i].goal)
-  ways_home = List.filled_by(pieces.size, i => way_home(pieces[i], spots[i]))
+  moves_home = List.filled_by(pieces.size, i => pieces[i].moves_home(spots[i]))
+  ways_home = List.filled_by(pieces.size, i => pieces[i].ways_home[spots[i]])
   crossings = List.filled_by(pieces.size, i => count_crossings(ways_home, i, spaces[i], goals[i]))
   is_involved = involved(pieces, spots, spaces)
 
@@ -127,14 +146,14 @@ fn for_each_clear_move(pieces: [Piece], spots: [u8], visit: fn(Size, u8, Int)) {
       sweep = spaces[mover].joined(far_end.space)
       if obstacle(spaces, mover, sweep) is not none { continue }
 
-      new_way = way_home(piece, u8(index))
+      new_way = piece.ways_home[index]
       new_crossings = count_crossings(ways_home, mover, spot.space, goals[mover])
-      var moves_left = least_moves(new_way is none, new_crossings)
+      var moves_left = least_moves(piece.moves_home(index), new_crossings)
       for other, space in spaces {
         if other == mover { continue }
         goal = goals[other]
         change = crossing(new_way, space, goal) - crossing(ways_home[mover], space, goal)
-        moves_left += least_moves(is_home[other], crossings[other] + change)
+        moves_left += least_moves(moves_home[other], crossings[other] + change)
       }
 
       visit(mover, u8(index), moves_left)
@@ -181,11 +200,6 @@ fn obstacle(spaces: [Space], mover: Int, sweep: Space) -> Int? {
   none
 }
 
-// The space that a piece still has to sweep, or none if it's at its goal.
-fn way_home(piece: Piece, spot: u8) -> Space? {
-  if spot == piece.goal { none } else { piece.spots[spot].space.joined(piece.goal_space()) }
-}
-
 // 1 if a piece is in another's way both where it is and at its goal, and otherwise 0.
 fn crossing(way: Space?, space: Space, goal: Space) -> Int {
   if way is some(sweep) and sweep.meets(space) and sweep.meets(goal) { 1 } else { 0 }
@@ -198,8 +212,8 @@ fn count_crossings(ways_home: [Space?], piece: Int, space: Space, goal: Space) -
 
 // A piece that has yet to be parked needs two moves, whether or not it has left its goal. So a move
 // to a parking position that's still in the way never looks like progress.
-fn least_moves(is_home: Bool, crossings: Int) -> Int {
-  if crossings > 0 { 2 } else if is_home { 0 } else { 1 }
+fn least_moves(moves_home: Int, crossings: Int) -> Int {
+  if crossings > 0 { 2 } else { moves_home }
 }
 
 fn hops_to(end: Layout, visited: [Layout], pieces: [Piece]) -> List<Hop> {
