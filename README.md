@@ -167,6 +167,10 @@ limit switches or an emergency stop.
 **Proved of the collision test:** it passes two stages just when their boxes share no point,
 wherever each is within tolerance of its path, even between steps.
 
+**Proved of one move to a destination:** it becomes two just when it would arrive against the
+stage's backlash. It then turns at the destination minus `backlash`, or is ruled out if that's past a
+limit. Putting those moves in a plan is only tested.
+
 **Proved of every poll,** where a report's position is what it counts as
 - A move that's sent is on record, ends within the stage's limits, and can't touch any other stage's
   box at its recorded position, or any part of its unfinished move, wherever each of them is within
@@ -210,9 +214,10 @@ cover which caller a key stands for, or reading a report and writing an order as
 
 **Checked on every change,** which is refused otherwise: recorded positions, paths and parking
 positions are within limits; a run is complete only with its stages in place, and so with their
-latest reports within tolerance of their targets; a blocked run names at least one stage, and only
-real ones; only engineers describe stages and issue keys; only a new key sets a stage's `sequence`
-back; and there are at most 100 stages and 1,000 arrangements.
+latest reports within tolerance of their targets; the last move that a run lists for a stage with
+backlash is in that direction; a blocked run names at least one stage, and only real ones; only
+engineers describe stages and issue keys; only a new key sets a stage's `sequence` back; and there
+are at most 100 stages and 1,000 arrangements.
 
 **Only tested**
 - The planner. On 45,500 drawn beamlines it agrees with a brute-force model on whether there's a
@@ -220,8 +225,8 @@ back; and there are at most 100 stages and 1,000 arrangements.
   stages, up to 8 parking positions, all three axes, tolerances up to 2, backlash up to 4 either way,
   and stages that are silent at rest or on the move. Larger tests have one stage cross up to 99
   others, with parking that mostly doesn't help.
-- That a stage finishes in the direction of its backlash, on the 10,500 of those that have any.
-  What's proved above of a move covers both moves of a pair.
+- That a plan has the pairs of moves that backlash calls for and no others, on the 10,500 of those
+  that have any. What's proved above of a move that's sent covers both moves of a pair.
 - That an arrangement isn't saved if its own stages may touch within their tolerances.
 - The choice between `silent` and `no_way_through`. On those beamlines, the stages that get
   `no_way_through` would have no plan even if they all polled.

@@ -47,6 +47,22 @@ pub fn Design.is_within_tolerance(self, steps: Int, position: Position) -> Bool 
 // Where a stage is first sent on its way to its destination. That's past the destination if it has
 // to come back to take up its backlash, or none if its limits leave no room for that.
 pub fn Design.first_stop(self, from: Position, destination: Position) -> Position? {
+  spec is_against = (@backlash > 0 and from > destination) or (@backlash < 0 and from < destination)
+  spec has_room = @travel.min <= destination - @backlash <= @travel.max
+  claim (result is none) == (is_against and not has_room)
+  claim if result is some(stop) {
+    stop == if is_against { destination - @backlash } else { destination }
+  }
+
+  // **No finish from the wrong side,** and no detour past a limit.
+  claim if result is some(stop) and stop == destination {
+    (destination - from).sign() * @backlash.sign() != -1
+  }
+
+  claim if result is some(stop) and stop != destination {
+    (destination - stop).sign() == @backlash.sign() and @travel.min <= stop <= @travel.max
+  }
+
   if (destination - from) * @backlash >= 0 { return destination }
   overshoot = destination - @backlash
   if @travel.has(overshoot) { overshoot } else { none }

@@ -89,6 +89,15 @@ pub fn has_new_drift(before: Stages, after: Stages) -> Bool {
   not after.all_changes(before, (_, was, now) => now is none or was?.last_drift == now?.last_drift)
 }
 
+// Whether each stage's last move in the run is in the direction of its backlash, if it has any.
+pub fn takes_up_backlash(stages: Stages, run: Run) -> Bool {
+  directions = Map.of(run.moves, move => (move.stage, (move.to - move.from).sign()))
+  directions.all((name, direction) => {
+    backlash = stages.get(name)?.design.backlash else return true
+    backlash == 0 or backlash.sign() == direction
+  })
+}
+
 pub fn is_at_targets(stages: Stages, run: Run) -> Bool {
   run.targets.all((name, target) => stages.get(name)?.whereabouts == some(:resting(target)))
 }

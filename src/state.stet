@@ -134,13 +134,20 @@ fn guard_runs(before: State, after: State, edit tx: Tx) {
   kept_drift = tx.keeps_rule("drift stops the run", not has_drift or after.active_run() is none)
   proved require kept_drift
 
-  // These two depend on the planner, which isn't proved.
+  // These three depend on the planner, which isn't proved.
   truly_complete = after.runs.all_changes(before.runs, (_, _, now) => {
     run = now else return true
     run.status is not :complete or safety.is_at_targets(after.stages, run)
   })
 
   tx.guard_rule("a run is complete only when every stage is in place", truly_complete)
+
+  takes_up_backlash = after.runs.all_changes(before.runs, (_, was, now) => {
+    run = now else return true
+    was?.moves == run.moves or safety.takes_up_backlash(after.stages, run)
+  })
+
+  tx.guard_rule("a run finishes each stage in the direction of its backlash", takes_up_backlash)
 
   names_stages = after.runs.all_changes(before.runs, (_, _, now) => {
     some(:blocked(blockage)) = now?.status else return true

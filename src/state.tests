@@ -117,6 +117,23 @@ test "runs end honestly, for good, and before the next starts" {
     == "no stage is changed during a run"
 }
 
+test "no run is saved whose last move of a stage goes against its backlash" {
+  backlash = each(-1, 0, 1)
+  (turn, direction) = each((40, 1), (60, -1))
+  var before = crossing(:resting(0), :canceled)
+  expect before.stages.update("detector", detector => detector.design.backlash = backlash)
+  moves: List<PlannedMove> = [
+    PlannedMove { stage: "detector", from: 50, to: turn },
+    PlannedMove { stage: "detector", from: turn, to: 50 },
+    PlannedMove { stage: "sample", from: 0, to: 10 },
+  ]
+
+  run = Run { ..run_that_is(:running), moves }
+  rule = "a run finishes each stage in the direction of its backlash"
+  expect broken_by(:scientist, before, state => state.add_run("2", run))
+    == if backlash == -direction { rule } else { "" }
+}
+
 test "a run isn't complete while a stage that it parked is still away" {
   var run = run_that_is(:complete)
   path = Stretch { from: 50, to: 0 }
