@@ -1,5 +1,6 @@
 // Runs the built server at its largest size, over real sockets and files: a detector has to cross
-// 99 screens, each of which is parked and brought back, and the server is killed on the way.
+// 99 screens, each of which is parked and brought back, and the server is killed on the way. Then
+// the same is done with backlash on every stage.
 //
 // This starts in an empty folder, with the program's path in PROGRAM and its address in URL.
 import exec
@@ -46,7 +47,7 @@ fn put(api: web.Client, path: Url, body: Str) {
 }
 
 // A 10 mm cube that travels 5,000 steps of 1 mm.
-fn cube(x: Int, y: Int, axis: Str, parking: List<Int>) -> Text {
+fn cube(x: Int, y: Int, axis: Str, parking: List<Int>, backlash: Int = 0) -> Text {
   box = json
     .object()
     .object("x", json.object().put("min", x).put("max", x + 10))
@@ -59,6 +60,7 @@ fn cube(x: Int, y: Int, axis: Str, parking: List<Int>) -> Text {
     .put("mm_per_step", 1)
     .object("travel", json.object().put("min", 0).put("max", 5_000))
     .put("parking", parking)
+    .put("backlash", backlash)
     .finish()
 }
 
@@ -80,6 +82,32 @@ fn poll_all(edit motors: [Motor]) { tasks.each(edit motors, (_, motor) => motor.
 fn begin(api: web.Client, edit motors: [Motor]) -> Run {
   poll_all(edit motors)
   api.post_json<Run>("/runs", json.object().put("arrangement", "far").finish())
+}
+
+// Makes the run's moves, and restarts the server partway.
+fn finish(
+  api: web.Client,
+  run: Run,
+  edit motors: [Motor],
+  edit server: exec.Child,
+  detector_at: Int,
+) {
+  for turn, move in run.moves {
+    if turn % 20 == 0 { poll_all(edit motors) }
+    edit mover = motors.first_where(motor => motor.name == move.stage) else panic("no such stage")
+    mover.poll()
+    if turn == 100 {
+      _ = exec.stop(server, :kill, 0s)
+      server = start()
+    }
+
+    mover.poll()
+  }
+
+  if api.get_json<Run>("/runs/{run.id}").status != "complete" { panic("the run isn't complete") }
+  if motors[0].position != detector_at or motors[1..].any(motor => motor.position != 50) {
+    panic("a stage is out of place")
+  }
 }
 
 fn main() {
@@ -104,22 +132,18 @@ fn main() {
   put(api, "/stages/screen-70", cube(1_600, 0, "y", parking))
   run = begin(api, edit motors)
   if run.moves.size != 2 * screens + 1 { panic("the plan has {run.moves.size} moves") }
-  for turn, move in run.moves {
-    if turn % 20 == 0 { poll_all(edit motors) }
-    edit mover = motors.first_where(motor => motor.name == move.stage) else panic("no such stage")
-    mover.poll()
-    if turn == 100 {
-      _ = exec.stop(server, :kill, 0s)
-      server = start()
-    }
+  finish(api, run, edit motors, edit server, detector_at: 5_000)
 
-    mover.poll()
+  // Now the detector only crosses the screens to take up its backlash, and each comes back in two.
+  put(api, "/arrangements/far", `{"positions":{"detector":4999}}`)
+  put(api, "/stages/detector", cube(0, 50, "x", [], backlash: 4_999))
+  for i in 0..screens {
+    put(api, "/stages/screen-{i}", cube(200 + i * 20, 0, "y", mostly_useless, backlash: -4_950))
   }
 
-  if api.get_json<Run>("/runs/{run.id}").status != "complete" { panic("the run isn't complete") }
-  if motors[0].position != 5_000 or motors[1..].any(motor => motor.position != 50) {
-    panic("a stage is out of place")
-  }
+  slack_run = begin(api, edit motors)
+  if slack_run.moves.size != 3 * screens + 2 { panic("the plan has {slack_run.moves.size} moves") }
+  finish(api, slack_run, edit motors, edit server, detector_at: 4_999)
 
   if exec.stop(server, :term, 10s) is not :exited(0) { panic("the server didn't stop cleanly") }
 }
