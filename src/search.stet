@@ -17,6 +17,7 @@ pub data Piece {
   goal: u8,
   first_stops: List<Spot?>,  // on the way from each spot to the goal
   ways_home: List<Space?>,   // the least that it has to sweep from each, or none at the goal
+  reach: Space,              // all that it could ever take up
 } where goal < spots.size and first_stops.size == spots.size and ways_home.size == spots.size
 
 pub fn Piece.movable(name: Str, design: Design, start: Position, goal: Position) -> Piece {
@@ -26,7 +27,10 @@ pub fn Piece.movable(name: Str, design: Design, start: Position, goal: Position)
   spots = positions.map(position => Spot.of(design, position))
   first_stops = positions.map(from => design.first_stop(from, goal).map(at => Spot.of(design, at)))
   ways_home = positions.map(from => way_home(design, positions, from, goal))
-  Piece { name, spots, goal: if goal == start { 0 } else { 1 }, first_stops, ways_home }
+  var reach = spots[0].space
+  for spot in spots { reach = reach.joined(spot.space) }
+  for stop in first_stops { reach = reach.joined(stop?.space else continue) }
+  Piece { name, spots, goal: if goal == start { 0 } else { 1 }, first_stops, ways_home, reach }
 }
 
 // From the wrong side for its backlash, a stage has to go at least as far as the nearest stop that
@@ -44,19 +48,11 @@ fn way_home(design: Design, positions: [Position], from: Position, goal: Positio
 // A stage that can't be moved, and may be anywhere along the stretch.
 pub fn Piece.fixed(name: Str, design: Design, stretch: Stretch) -> Piece {
   spot = Spot { position: stretch.from, space: design.sweep(stretch) }
-  Piece { name, spots: [spot], goal: 0, first_stops: [spot], ways_home: [none] }
+  Piece { name, spots: [spot], goal: 0, first_stops: [spot], ways_home: [none], reach: spot.space }
 }
 
 pub fn Piece.start_space(self) -> Space { @spots[0].space }
 pub fn Piece.goal_space(self) -> Space { @spots[@goal].space }
-
-// All the space that the piece could ever take up.
-pub fn Piece.reach(self) -> Space {
-  var reach = @start_space()
-  for spot in @spots { reach = reach.joined(spot.space) }
-  for stop in @first_stops { reach = reach.joined(stop?.space else continue) }
-  reach
-}
 
 // How far a move from one spot to another goes, or none if the piece can't make it.
 fn Piece.far_end(self, from: Int, to: Int) -> Spot? {
@@ -165,7 +161,6 @@ fn for_each_clear_move(pieces: [Piece], spots: [u8], visit: fn(Size, u8, Int)) {
 // neither open nor obstruct a marked piece's move. So any plan can be reordered to begin with a
 // marked piece, and the search needn't try every order of moves that are unrelated.
 fn involved(pieces: [Piece], spots: [u8], spaces: [Space]) -> List<Bool> {
-  reaches = pieces.map(piece => piece.reach())
   var is_marked = List.filled(pieces.size, false), waiting = List<Int>()
 
   // A piece that's only parked comes last, since bringing it back early would undo its move.
@@ -181,8 +176,8 @@ fn involved(pieces: [Piece], spots: [u8], spaces: [Space]) -> List<Bool> {
       if obstacle(spaces, mover, sweep) is some(other) {
         waiting.push(other)
       } else {
-        for other, reach in reaches {
-          if not is_marked[other] and reach.meets(sweep) { waiting.push(other) }
+        for other, piece in pieces {
+          if not is_marked[other] and piece.reach.meets(sweep) { waiting.push(other) }
         }
       }
     }
