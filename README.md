@@ -171,32 +171,35 @@ wherever each is within tolerance of its path, even between steps.
 stage's backlash. It then turns at the destination minus `backlash`, or is ruled out if that's past a
 limit. Putting those moves in a plan is only tested.
 
-**Proved of every poll,** where a report's position is what it counts as
+**Proved of every poll,** taking each report as the position that it counts as (see Tolerance)
 - A move that's sent is on record, ends within the stage's limits, and can't touch any other stage's
   box at its recorded position, or any part of its unfinished move, wherever each of them is within
   its tolerance. None is sent while a stage is lost. This holds because each move is checked as it's
   sent, whatever the planner proposed.
-- A stage only gets a move when it's its turn in a run that's running. It does get its planned move
-  if it has kept polling, is at rest where it was, has a clear path and no other is heard moving.
-  The move is then repeated until the stage arrives, unless it drifts, goes silent or is obstructed.
-- A poll is stale just when its `sequence` isn't above the one on record, and otherwise replaces it.
+- A stage only gets a move on its turn in a running run. A resting stage does get its planned move
+  then, if it has kept polling, hasn't drifted, has a clear path and no other is heard moving. While
+  the run lasts, the move is repeated until the stage arrives, drifts, goes silent or is obstructed.
+- A poll is refused as stale just when its `sequence` isn't above the one on record. Otherwise its
+  own goes on record.
 - A report that a stage is still moving never frees any of its path. A stage is only taken to be at
   rest where it said that it was. One that's outside its limits, or moving other than along a move
   that it was sent, is lost. A poll changes nothing about any other stage.
 - A resting stage that reports any other position or any motion, or a moving one that's off its
   path or has gone backward, has that recorded as drift, even after a hold or a silence.
-- So does one that has kept polling, if the run is waiting for its move and it stops short, or stays
-  at one position for 10 s without arriving.
+- It's also drift if a stage that the run is waiting for keeps polling, but stops short or stays at
+  one position for 10 s without arriving.
 
 **Proved of the number that a poll sends**
 - Unless the stage is then lost, that number is its `reported`, and is within its limits and within
   tolerance of its `position`.
 - If it's beyond a resting stage's tolerance, that's drift and no run is left running, however near
-  the last number was. One at rest within its tolerance and limits is no drift, and leaves `position`.
+  the last number was. If that stage is still at rest within its tolerance and limits, there's no
+  drift, and its `position` stays the same.
 
 **Proved of every change,** including cancels, the silence timer, new keys, descriptions and removals
-- Only a stage's own controller can say where it is, or start, shorten or end its move. Until then
-  the stage keeps its whole path and its description, and can't be removed, however long it's silent.
+- Only a stage's own controller can say where it is, or start, shorten or end its move. Until the
+  move ends, the stage keeps its whole path and its description, and can't be removed, however long
+  it's silent.
 - A stage that's moving by itself or outside its limits can't be removed, and stays lost until its
   own controller reports.
 - Apart from its own polls, a resting stage becomes lost just when its axis, step or box changes, or
@@ -209,15 +212,19 @@ limit. Putting those moves in a plan is only tested.
 - No arrangement is saved or left with a stage that's missing or a position outside its limits.
 
 **Where the proofs stop.** They're about what's on record, so they rely on controllers following the
-rules above. They trust the library's store, its clock and that later runs get higher ids. They don't
-cover which caller a key stands for, or reading a report and writing an order as JSON.
+rules above. They trust the library's store, its clock and that later runs get higher ids. Telling
+whether a caller is a stage's own controller is only tested. So are reading requests, saving a
+description as it was sent, and writing replies.
 
-**Checked on every change,** which is refused otherwise: recorded positions, paths and parking
-positions are within limits; a run is complete only with its stages in place, and so with their
-latest reports within tolerance of their targets; the last move that a run lists for a stage with
-backlash is in that direction; a blocked run names at least one stage, and only real ones; only
-engineers describe stages and issue keys; only a new key sets a stage's `sequence` back; and there
-are at most 100 stages and 1,000 arrangements.
+**Checked on every change,** which is refused if it breaks one of these
+- Recorded positions, paths and parking positions are within limits.
+- A run is complete only when each stage that it has a target for is resting within tolerance of it.
+  Taking those targets from the arrangement, and adding each parked stage's start, is only tested.
+- The last move that a run lists for a stage with backlash is in that direction. That goes by
+  `position`, so on a move shorter than the tolerance the motor itself may go the other way.
+- A blocked run names at least one stage, and only real ones.
+- Only engineers describe stages and issue keys, and only a new key sets a stage's `sequence` back.
+- There are at most 100 stages and 1,000 arrangements.
 
 **Only tested**
 - The planner. On 45,500 drawn beamlines it agrees with a brute-force model on whether there's a
@@ -226,11 +233,13 @@ are at most 100 stages and 1,000 arrangements.
   and stages that are silent at rest or on the move. Larger tests have one stage cross up to 99
   others, with parking that mostly doesn't help.
 - That a plan has the pairs of moves that backlash calls for and no others, on the 10,500 of those
-  that have any. What's proved above of a move that's sent covers both moves of a pair.
+  beamlines that have backlash. Both moves of a pair are proved clear, like any move that's sent.
 - That an arrangement isn't saved if its own stages may touch within their tolerances.
 - The choice between `silent` and `no_way_through`. On those beamlines, the stages that get
   `no_way_through` would have no plan even if they all polled.
-- That a run goes on to its next move when a stage arrives, and ends when that stage is silent.
+- That a run goes on to its next planned move when a stage arrives, including the second of a pair.
+- That a cancel ends a run, as does the silence of the stage that it's waiting for, and that a run
+  which drift has stopped shows `drifted` and names the stage.
 - That a stall's 10 s outlast a restart, and where they start for a move from an earlier release.
 - That simulated motors, on one fixed and 75 drawn beamlines, never collide through lost and late
   polls, cancels, silences, new keys and power losses. On 30 of them, motors settle beside their
@@ -238,6 +247,7 @@ are at most 100 stages and 1,000 arrangements.
 - Sign-in and roles, races between callers, and the built server with 100 stages.
 
 **The planner's work is bounded,** so a plan isn't always the shortest, and isn't always found. That
-shows when several stages can only be parked once others have been, and each has many parking
-positions. One such tangle of 7 stages gets 15 moves where 13 do, and one of 25 gets `search_limit`
-though it has a plan. Smaller ones may too, and removing parking positions that aren't needed helps.
+shows when several stages can only be parked once others have been. One such tangle of 7 stages gets
+15 moves where 13 would do. `search_limit` has been seen, though there was a plan, with as few as 9
+stages, and with 26 that have at most two parking positions each. Removing parking positions that
+aren't needed helps, above all from the stages that cross the others.
