@@ -57,3 +57,51 @@ sample and `far`.
 
 The gaps that the owner has already settled, and that were tried, behave as written: an unreadable
 poll, a held stage that keeps moving, and an arrangement whose stages touch after a new description.
+
+## 2027-01-07, at eba46aa
+
+**No bug found.** This looked where the review above didn't, on the built server. The clock and the
+disk's faults were faked at its system calls.
+
+- Upgrades from b18d29d and 953ca6c: with a move just sent, in mid-move, after drift and with a lost
+  stage. Nothing was lost, and each run that was going completed.
+- A full disk, a failed sync, and a data folder that's linked, removed or swapped while in use. No
+  move was sent by a poll that couldn't be saved.
+- The clock set back an hour, back to 1970, and forward. Runs stayed in order, even after a restart.
+- About 60,000 polls in 10,600 runs, with controllers that jam, back up, run away and go silent, among
+  cancels and new descriptions. Each order, position and status matched a separate model.
+- The most data that's allowed: 100 stages, 1,000 arrangements of all of them, and 1,000 runs of 298
+  moves. Through 1.2 million polls, memory stayed near 115 MB, the data under 180 MB and each poll
+  under 0.1 s. A restart took 0.3 s.
+- 60 hard plans at once on one core, which didn't hold up polls. Rails, grids and chains of up to 100
+  stages, whose slowest answer took 4.2 s.
+
+### For the owner to decide
+
+These too follow README.md or NOTES.md, and use README.md's detector, sample and `far`.
+
+8. **Should the turn for backlash keep a tolerance inside the limits?** The detector has `backlash` 50
+   and `tolerance` 2. A target of 50 follows all of README.md's advice, but its run from 2000 turns at
+   0. If the detector settles at -1 it's lost, and no stage can move until it's brought back.
+9. **Should a stage that stops as README.md says be blamed for drift?** A controller has to stop on an
+   error, and may on no reply. Restart the server while the sample is parking, and have it report rest
+   at 3900. The run is `drifted`, and the sample's `last_drift` looks like a motor's fault.
+10. **Should the server's own downtime count as a stage's silence?** Stop it for 11 s while the sample
+    is parking. The sample reports that it has arrived as soon as it's back, but the run is blocked as
+    `silent` and names the sample.
+11. **Should a new `mm_per_step` or `box` warn of saved arrangements?** Change the detector's step from
+    0.01 to 0.02. `far` still sends it to 10000, which is now 100 mm further on, and is `complete`.
+12. **Should there be a way to part two stages that touch?** If one drifts up against another on the
+    same rail, even a run straight back from it gets `no_way_through`. It has to be moved by hand.
+13. **Should the 10 s limits use a clock that can't be stepped?** With the clock set back an hour, a
+    jammed sample was still told to move 20 s later, and a dead one wasn't `silent`. With it set 11 s
+    forward, the run ended, and a new one sent another stage on a clear path before the sample had
+    been told to hold.
+14. **Should `/healthz` fail when nothing can be saved?** With the disk full or the data folder gone,
+    it's 200 while polls get 507 or 503. On a full disk a cancel gets 507 too, and the run goes on if
+    space comes back within 10 s.
+
+Two more for the cases above. For 6: a chain of 75 stages with one parking position each, where each
+parks across the next, gets `search_limit`, though 74 get a plan. For 7: if the data folder is swapped
+for a copy while in use, a move can still be sent in the moment before writes are refused. After a
+restart on the copy, that stage is shown as `resting`.
