@@ -1316,6 +1316,29 @@ test "a backlash that's within the tolerance is still taken up in two moves" {
   })
 }
 
+// ## Stages that an ended run has parked
+
+// Starts README.md's run "far", and cancels it once the sample has parked.
+fn sample_left_parked() -> (Motor, Motor) {
+  var (detector, sample) = fine_crossing(sample_at: 5_000)
+  run = begin("far")
+  expect sample.poll(5_000) == "move 0" and sample.poll(0) == "hold waiting"
+  expect cancel(run).text_at("status") == "canceled"
+  (detector, sample)
+}
+
+test "a retry brings back the stage that a canceled run parked, despite a restart" {
+  with_server(() => {
+    var (detector, sample) = sample_left_parked()
+    power_loss()
+    start([])
+    expect plan_of(begin("far")) == "detector 0 to 10000, sample 0 to 5000"
+    expect detector.poll(0) == "move 10000" and detector.poll(10_000) == "hold waiting"
+    expect sample.poll(0) == "move 5000" and latest_run() == `"running"`
+    expect sample.poll(5_000) == "hold idle" and latest_run() == `"complete"`
+  })
+}
+
 // ## A simulated beamline
 // These motors have real positions, which the server only knows from their polls. They follow the
 // rules for controllers in README.md, and nothing but the server's orders keeps them apart.
