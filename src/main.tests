@@ -1459,6 +1459,13 @@ fn Rig.heading_for(self, layout: [Int]) -> List<Toy> {
   })
 }
 
+fn Rig.slides_in(self, run: Reply) -> List<Slide> {
+  planned_moves(run).map(move => {
+    mover = @motors.find_where(motor => motor.name == move.stage) else panic("no such stage")
+    Slide { mover, from: move.from, to: move.to }
+  })
+}
+
 // Starts a run, which has to do just as well as the model does.
 fn Rig.expect_run_like(edit self, model: [Toy], arrangement: Str, stalled: Int? = none) {
   run = begin(arrangement)
@@ -1473,11 +1480,7 @@ fn Rig.expect_run_like(edit self, model: [Toy], arrangement: Str, stalled: Int? 
     return
   }
 
-  slides = planned_moves(run).map(move => {
-    mover = @motors.find_where(motor => motor.name == move.stage) else panic("no such stage")
-    Slide { mover, from: move.from, to: move.to }
-  })
-
+  slides = @slides_in(run)
   expect toys.moves_in(model, slides).size == fewest
   @orders.clear()
   @run_for(3 * slides.size, stalled)
@@ -1579,6 +1582,68 @@ test "on a drawn beamline, a stage that goes silent while moving blocks its path
         _ = save("aside", json.object().put("s{motor}", goal).finish())
         rig.run_for(1, stalled)
         rig.expect_run_like(model, "aside", stalled)
+      }
+    }
+  })
+}
+
+// Gets partway through a run. It's then left to finish, or ended in one of the ways that it can be.
+fn Rig.interrupt(edit self, run: Reply, edit rng: random.Rng) {
+  for _ in 0..rng.below(3 * run.int_at("moves.size") + 1) {
+    for motor in 0..@motors.size {
+      @poll(motor)
+      @slide(motor, rng.below(8))
+    }
+  }
+
+  match rng.below(5) {
+    0 => _ = cancel(run)
+    1 => wait(11s)
+    2 => @targets = @positions  // Any motor that's moving stops short, which is drift.
+    3 => {
+      power_loss()
+      wait(11s)
+      start([])
+    }
+    else => {}
+  }
+
+  @run_for(2)
+  while latest_run() == `"running"` { @run_for(2) }
+}
+
+test "however runs end, none is complete until each stage that they moved aside is back" {
+  set_time_limit(120s)
+  var rng = random.new(u64(each(0..10)))
+  kind = each(toys.Kind.flat, :slack)
+  with_server(() => {
+    tangle = toys.draw_tangle(edit rng, kind).map(toy => Toy { ..toy, silence: none })
+
+    // The stages can always be parked where they began, so most runs have a plan.
+    var rig = Rig.of(tangle.map(toy => Toy { ..toy, stops: [toy.start()] + toy.stops }), [])
+    var owed = Map<Int, Int>()  // where each stage that was moved aside belongs
+    for _ in 0..12 {
+      layout = if rng.below(2) == 0 { toys.goals(tangle) } else { toys.starts(tangle) }
+      listed = List
+        .filled_by(tangle.size, i => i)
+        .filter(i => tangle[i].goal != tangle[i].start() or rng.below(5) == 0)
+      expect save("some", json.encode(Map.of(listed, i => ("s{i}", layout[i])))).status() < 300
+
+      goals = List.filled_by(tangle.size, i => {
+        if listed.has(i) { layout[i] } else { owed.get(i) else rig.recorded(i) }
+      })
+
+      model = rig.heading_for(goals)
+      run = begin("some")
+      expect (run.text_at("status") == "blocked") == (toys.fewest_moves(model) is none)
+      if run.text_at("status") == "blocked" { continue }
+      for slide in rig.slides_in(run) { owed[slide.mover] = goals[slide.mover] }
+      owed.retain((motor, _) => not listed.has(motor))
+
+      rig.interrupt(run, edit rng)
+      if latest_run() == `"complete"` {
+        expect List.filled_by(tangle.size, i => rig.recorded(i)) == goals
+        owed.clear()
       }
     }
   })
