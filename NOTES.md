@@ -32,6 +32,8 @@
 13. When a run completes, each stage with backlash that it moved was last sent in the direction of
     its `backlash`.
 14. A `backlash` of 0 adds no move, and rules none out.
+15. No run completes with a stage still away from its `return_to`, unless its arrangement lists that
+    stage.
 
 ## Other rules
 - A stage that's silent at rest is taken to stay put, and the others move around it.
@@ -54,7 +56,7 @@
   if both are within the new travel, and within the new tolerance of each other. Otherwise it's lost.
 - A stage's `backlash` is -1,000,000 to 1,000,000 steps, and 0 if it's left out or was saved without
   one. Positive means that it finishes toward higher steps.
-- A stage's destination is its target, or its start if the arrangement leaves it out. Any move that
+- A stage's destination is its target, or its start if it has none. Any move that
   would reach it against the `backlash` becomes two in a row, by way of the destination minus
   `backlash`, even if the stage has to leave again later. The pair counts as one in choosing the
   shortest plan, and as two everywhere else. No other move changes, and no stage that's in place is
@@ -76,8 +78,10 @@
   which may stop anywhere on the rest of its path.
 - A drifted stage that's at rest is taken to be where it says. One that's on its path and says it's
   moving is told to hold, and keeps its whole path until it says that it has stopped.
-- A run that has ended never resumes, and doesn't bring parked stages back. A new one is planned
-  from where the stages are.
+- A run that has ended never resumes. A new one is planned from where the stages are.
+- A stage that was saved without a `return_to` has none, even if a run that was going had parked it.
+  That run still brings it back, unless it ends early.
+- A `return_to` doesn't stop a stage from being removed, and goes with it.
 - A silent stage is never moved. If it's at rest at its target, it counts as in place.
 - If a silent stage is heard moving again, it's told to hold, and no new move starts until it stops.
 - A run waits, until it's canceled, for a stage that was told to hold and keeps moving.

@@ -42,7 +42,7 @@ call $sample POST /stages/sample/poll '{"sequence": 2, "position": 5000, "moving
 | `POST /stages/:name/key` | engineer | Issues its controller's key, in place of the last |
 | `POST`, `DELETE /scientists/:name/key`, `GET /scientists` | engineer | Issues, revokes or lists scientists' keys |
 | `PUT`, `DELETE /arrangements/:name` | engineer | Saves or removes an arrangement |
-| `GET /stages`, `/stages/:name` | scientist, engineer | Shows `status`, `position`, `reported`, `path`, `silent` and `last_drift` |
+| `GET /stages`, `/stages/:name` | scientist, engineer | Shows `status`, `position`, `reported`, `path`, `return_to`, `silent` and `last_drift` |
 | `GET /arrangements`, `/arrangements/:name` | scientist, engineer | Lists or shows arrangements |
 | `POST /runs` | scientist, engineer | Plans a run and starts it |
 | `POST /runs/:id/cancel` | scientist, engineer | Ends it, so that the moving stage is told to hold |
@@ -75,6 +75,22 @@ position other than where they rest, the reason is `silent` and `stages` has jus
 name. There may still be no way through once they poll.
 
 A run gives one reason, for one group of stages. Once that's dealt with, the next may find another.
+
+## Parked stages
+
+A run that ends early may leave a stage parked, so each stage shows a `return_to`, which is null at
+first. When a run starts, each stage that it plans to move, and that its arrangement leaves out, gets
+its `position` as `return_to`, unless it already has one. Any run whose arrangement leaves the stage
+out then has that as its target, in every respect. So a retry brings it back, and is blocked if the
+stage is away and silent, or can't get there.
+
+`return_to` outlasts cancels, drift, silences and restarts. It's cleared just when:
+- A run completes.
+- A run whose arrangement lists the stage starts. That's how to leave it somewhere else.
+- A description changes the stage's `axis`, `mm_per_step` or `box`, or puts `return_to` outside its
+  travel.
+
+A run that's blocked from the start sets and clears none.
 
 ## Tolerance
 
@@ -114,7 +130,7 @@ sign is the direction in which the stage finishes: positive is toward higher ste
 slack plus twice the tolerance,** since a stage may settle that far from each end of its last move.
 **Leave that much room, within the travel limits, on the side that it finishes from.**
 
-A stage's destination is its target, or where it started if the arrangement leaves it out. A move
+A stage's destination is its target, or where it started if it has none. A move
 that would reach it going the other way becomes two. With a `backlash` of 50, a move from 10000 to
 2000 goes to 1950, and straight after that to 2000. Both are ordinary moves in `moves` and
 `moves_done`, but they count as one in choosing the shortest plan.

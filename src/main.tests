@@ -688,7 +688,8 @@ test "a silent stage is in place only if it came to rest at its target" {
     var (detector, _, _) = halfway()
     _ = detector.poll(100, moving)
     wait(11s)
-    expect begin("far").text_at("status") == status
+    _ = save("there", `{"detector":100,"sample":0}`)
+    expect begin("there").text_at("status") == status
   })
 }
 
@@ -1318,10 +1319,17 @@ test "a backlash that's within the tolerance is still taken up in two moves" {
 
 // ## Stages that an ended run has parked
 
+fn return_of(name: Str) -> Int? {
+  shown = stage(name)
+  if shown.json_at("return_to") == "null" { none } else { shown.int_at("return_to") }
+}
+
 // Starts README.md's run "far", and cancels it once the sample has parked.
 fn sample_left_parked() -> (Motor, Motor) {
   var (detector, sample) = fine_crossing(sample_at: 5_000)
+  expect return_of("sample") is none
   run = begin("far")
+  expect return_of("sample") == 5_000 and return_of("detector") is none
   expect sample.poll(5_000) == "move 0" and sample.poll(0) == "hold waiting"
   expect cancel(run).text_at("status") == "canceled"
   (detector, sample)
@@ -1336,6 +1344,93 @@ test "a retry brings back the stage that a canceled run parked, despite a restar
     expect detector.poll(0) == "move 10000" and detector.poll(10_000) == "hold waiting"
     expect sample.poll(0) == "move 5000" and latest_run() == `"running"`
     expect sample.poll(5_000) == "hold idle" and latest_run() == `"complete"`
+    expect return_of("sample") is none and return_of("detector") is none
+  })
+}
+
+test "a stage that drifts on its way to parking still returns to where it began" {
+  with_server(() => {
+    var (detector, sample) = fine_crossing(sample_at: 5_000)
+    _ = begin("far")
+    expect sample.poll(5_000) == "move 0" and sample.poll(4_500) == "hold idle"
+    expect latest_run() == `"drifted"`
+
+    expect plan_of(begin("far")) == "sample 4500 to 0, detector 0 to 10000, sample 0 to 5000"
+    expect sample.poll(4_500) == "move 0" and sample.poll(0) == "hold waiting"
+    expect detector.poll(0) == "move 10000" and detector.poll(10_000) == "hold waiting"
+    expect sample.poll(0) == "move 5000" and return_of("sample") == 5_000
+    expect sample.poll(5_000) == "hold idle" and return_of("sample") is none
+  })
+}
+
+test "any arrangement that leaves a parked stage out brings it back, and takes up its backlash" {
+  (backlash, plan) = each((0, "sample 0 to 5000"), (-30, "sample 0 to 5030, sample 5030 to 5000"))
+  with_server(() => {
+    _ = sample_left_parked()
+    _ = engineer().put("/stages/sample", with_backlash(fine_cube(50, 0, "y", [0]), backlash))
+    _ = save("home", `{"detector":0}`)
+    expect plan_of(begin("home")) == plan
+  })
+}
+
+test "a run whose arrangement lists a parked stage clears its return_to as it starts" {
+  (position, status, plan) = each((0, "complete", ""), (100, "running", "sample 0 to 100"))
+  with_server(() => {
+    _ = sample_left_parked()
+    _ = save("out", json.object().put("sample", position).finish())
+    run = begin("out")
+    expect run.text_at("status") == status and plan_of(run) == plan
+    expect return_of("sample") is none
+  })
+}
+
+test "a stage that never left keeps its return_to until a run completes, even while it's silent" {
+  with_server(() => {
+    _ = fine_crossing(sample_at: 5_000)
+    _ = cancel(begin("far"))
+    wait(10s)
+    expect return_of("sample") == 5_000
+    _ = save("home", `{"detector":0}`)
+    expect begin("home").text_at("status") == "complete" and return_of("sample") is none
+  })
+}
+
+test "a silent stage that has yet to return blocks a run, which clears nothing" {
+  with_server(() => {
+    var (detector, _) = sample_left_parked()
+    wait(10s)
+    _ = detector.poll(0)
+    _ = save("out", `{"sample":100}`)
+    expect begin(each("far", "out")).json_at("blocked") == `{"reason":"silent","stages":["sample"]}`
+    expect return_of("sample") == 5_000
+  })
+}
+
+test "an arrangement that takes a parked stage's place is blocked, and names both" {
+  with_server(() => {
+    _ = sample_left_parked()
+    _ = save("middle", `{"detector":5000}`)
+    expect begin("middle").json_at("blocked")
+      == `{"reason":"no_way_through","stages":["detector","sample"]}`
+    expect return_of("sample") == 5_000 and return_of("detector") is none
+  })
+}
+
+test "a description keeps a return_to just while it's the same place, and within the travel" {
+  (design, kept): (Text, Int?) = each(
+    (fine_cube(50, 0, "y", [0, 1_000]), 5_000),
+    (with_backlash(with_tolerance(sample_with_travel(5_000), 2), 30), 5_000),
+    (fine_cube(50, 0, "y").replace(`"min":0,"max":10000`, `"min":1,"max":10000`), 5_000),
+    (sample_with_travel(4_999), none),
+    (fine_cube(50, 0, "y", [0]).replace("0.01", "0.02"), none),
+    (fine_cube(50, 0, "z", [0]), none),
+    (fine_cube(51, 0, "y", [0]), none),
+  )
+  with_server(() => {
+    var (_, sample) = sample_left_parked()
+    if each(false, true) { expect sample.poll(-1) == "hold lost" }
+    expect engineer().put("/stages/sample", design).status() == 200
+    expect return_of("sample") == kept
   })
 }
 
@@ -1645,6 +1740,8 @@ test "however runs end, none is complete until each stage that they moved aside 
         expect List.filled_by(tangle.size, i => rig.recorded(i)) == goals
         owed.clear()
       }
+
+      for motor in 0..tangle.size { expect return_of("s{motor}") == owed.get(motor) }
     }
   })
 }

@@ -19,7 +19,7 @@ pub data DriftedStage { stage: Text, drift: Drift }
 pub type Status = running | complete | canceled | blocked(Blockage) | drifted(DriftedStage)
 
 // `targets` is the arrangement as it was at the start, along with the place to which each other
-// stage that's parked has to return.
+// stage has to return, whether this run parks it or an earlier one did.
 pub data Run {
   arrangement: Text,
   started_by: Text,

@@ -87,16 +87,21 @@ fn start(scientist: Scientist, request: Request, choice: Choice) -> Response {
       arrangement: choice.arrangement,
       started_by: tx.user_id,
       started_at: tx.now,
-      targets: arrangement.positions,
-    }
-
-    match plan {
-      :moves(hops) => run.follow(hops, tx.now)
-      :blocked(blockage) => run.end(:blocked(blockage), tx.now)
+      targets: state.targets_of(arrangement),
     }
 
     id = tx.new_id()
-    state.add_run(id, run)
+    match plan {
+      :moves(hops) => {
+        run.follow(hops, tx.now)
+        state.start_run(id, run, arrangement)
+      }
+      :blocked(blockage) => {
+        run.end(:blocked(blockage), tx.now)
+        state.add_run(id, run)
+      }
+    }
+
     Created(view(id, run)).respond()
   })
 }

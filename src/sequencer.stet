@@ -243,7 +243,7 @@ fn take_report(edit state: State, name: Str, report: Report, now: Moment) {
   state.stages.put(name, stage)
   match news {
     :nothing => {}
-    :arrived => if has_turn { state.update_active_run(run => run.finish_move(now)) }
+    :arrived => if has_turn { state.finish_move(now) }
     :drifted(drift) => end_run(edit state, :drifted(DriftedStage { stage: name, drift }), now)
   }
 }

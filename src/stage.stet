@@ -44,7 +44,11 @@ pub data Stage {
   heard_at: Moment? = none,
   last_drift: Drift? = none,
   jitter: Jitter = 0,
-} where is_within_limits(design, whereabouts) and allows_jitter(design, whereabouts, jitter)
+  return_to: Position? = none,  // where it was before a run moved it aside
+}
+  where is_within_limits(design, whereabouts)
+    and allows_jitter(design, whereabouts, jitter)
+    and can_return(design, return_to)
 
 // The latest report less the stage's position. It means nothing while the stage is lost.
 pub type Jitter = Int where -1_000_000 <= it <= 1_000_000
@@ -61,6 +65,10 @@ fn is_within_limits(design: Design, whereabouts: Whereabouts) -> Bool {
 fn allows_jitter(design: Design, whereabouts: Whereabouts, jitter: Jitter) -> Bool {
   position = whereabouts.position() else return true
   design.travel.has(position + jitter) and jitter.abs() <= design.tolerance
+}
+
+fn can_return(design: Design, return_to: Position?) -> Bool {
+  design.travel.has(return_to else return true)
 }
 
 fn Whereabouts.position(self) -> Position? {
@@ -97,7 +105,8 @@ pub fn Stage.occupied(self) -> Stretch? {
 }
 
 // The stage has to report again if its steps get a new meaning, or what's known of it doesn't fit
-// its new travel and tolerance.
+// its new travel and tolerance. Its `return_to` is kept just while that's the same place, and
+// within reach.
 pub fn Stage.described_as(self, design: Design) -> Stage {
   require @whereabouts is not :underway(_)
 
@@ -110,7 +119,8 @@ pub fn Stage.described_as(self, design: Design) -> Stage {
     else => @whereabouts
   }
 
-  Stage { ..self, design, whereabouts }
+  return_to = if has_same_geometry and can_return(design, @return_to) { @return_to } else { none }
+  Stage { ..self, design, whereabouts, return_to }
 }
 
 pub fn Stage.may_be_moving(self) -> Bool {

@@ -24,6 +24,7 @@ data StageView {
   position: Int?,
   reported: Int?,
   path: Stretch?,
+  return_to: Int?,
   silent: Bool,
   heard_at: Moment?,
   last_drift: Drift?,
@@ -47,6 +48,7 @@ fn view(name: Str, stage: Stage, now: Moment) -> StageView {
     position: stage.position(),
     reported: stage.reported(),
     path: if stage.whereabouts is :underway(move) { move.path } else { none },
+    return_to: stage.return_to,
     silent: stage.is_silent(now),
     heard_at: stage.heard_at,
     last_drift: stage.last_drift,
