@@ -1306,14 +1306,46 @@ test "a stage that's only in the way of the overshoot is parked, or else named" 
   })
 }
 
-test "a backlash that's within the tolerance is still taken up in two moves" {
+// ## Backlash with a tolerance
+
+fn loose_detector(position: Int, backlash: Int, tolerance: Int, parking: List<Int> = []) -> Motor {
+  design = with_backlash(with_tolerance(fine_cube(0, 50, "x", parking), tolerance), backlash)
+  _ = install("sample", fine_cube(50, 0, "y", [0]), 0)
+  install("detector", design, position)
+}
+
+fn send_detector(to: Int) -> Reply {
+  _ = save("there", json.object().put("detector", to).finish())
+  begin("there")
+}
+
+test "a move stays single only if it goes the right way by more than twice the tolerance" {
+  (backlash, to, plan) = each(
+    (50, 2_002, "detector 2000 to 1952, detector 1952 to 2002"),
+    (50, 2_010, "detector 2000 to 1960, detector 1960 to 2010"),
+    (50, 2_011, "detector 2000 to 2011"),
+    (50, 2_000, ""),
+    (-50, 1_990, "detector 2000 to 2040, detector 2040 to 1990"),
+    (-50, 1_989, "detector 2000 to 1989"),
+    (0, 2_002, "detector 2000 to 2002"),
+  )
   with_server(() => {
-    design = with_backlash(with_tolerance(fine_cube(0, 50, "x"), 2), 1)
-    var detector = install("detector", design, 10_000)
-    _ = save("near", `{"detector":2000}`)
-    _ = begin("near")
-    expect detector.poll(10_000) == "move 1999" and detector.poll(2_000) == "move 2000"
-    expect detector.poll(2_000) == "hold idle" and latest_run() == `"complete"`
+    var detector = loose_detector(2_000, backlash, tolerance: 5)
+    _ = detector.poll(2_005)
+    expect plan_of(send_detector(to)) == plan
+  })
+}
+
+test "a small backlash turns far enough away that the motor has to come back" {
+  with_server(() => {
+    var detector = loose_detector(9_000, backlash: 4, tolerance: 5)
+    expect plan_of(send_detector(2_000)) == "detector 9000 to 1989, detector 1989 to 2000"
+    expect detector.poll(9_000) == "move 1989"
+    for _ in 0..2 {
+      expect detector.poll(1_994) == "move 2000" and latest_run() == `"running"`
+    }
+
+    expect detector.poll(1_995) == "hold idle" and latest_run() == `"complete"`
   })
 }
 
