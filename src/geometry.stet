@@ -54,11 +54,17 @@ pub fn Design.first_stop(self, from: Position, destination: Position) -> Positio
     stop == if is_against { destination - @backlash } else { destination }
   }
 
-  // **No finish from the wrong side,** and no detour past a limit.
-  claim if result is some(stop) and stop == destination {
-    (destination - from).sign() * @backlash.sign() != -1
+  // **No finish from the wrong side,** wherever the motor really is at each end of its last move.
+  claim if result is some(stop) and @backlash != 0 and from != destination {
+    last_start = if stop == destination { from } else { stop }
+    every start: Int, end: Int {
+      if (start - last_start).abs() <= @tolerance and (end - destination).abs() <= @tolerance {
+        (end - start).sign() == @backlash.sign()
+      }
+    }
   }
 
+  // No detour past a limit.
   claim if result is some(stop) and stop != destination {
     (destination - stop).sign() == @backlash.sign() and @travel.min <= stop <= @travel.max
   }

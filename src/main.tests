@@ -1478,7 +1478,8 @@ type Rig {
   origins: List<Int>,
   positions: List<Int>,
   targets: List<Int>,
-  orders: List<(Int, Int)> = [],  // each motor that was sent somewhere, and where
+  orders: List<(Int, Int)> = [],    // each motor that was sent somewhere, and where
+  headings: Map<Int, Int> = Map(),  // the direction in which each motor last really went
 }
 
 // One of the sample's parking positions is in the slit's path, and the other is in the detector's.
@@ -1532,6 +1533,7 @@ fn Rig.taken_by(self, motor: Int) -> (Int, Int) {
 fn Rig.slide(edit self, motor: Int, steps: Int) {
   to = @targets[motor].clamp(@positions[motor] - steps, @positions[motor] + steps)
   expect @is_clear(motor, to)
+  if to != @positions[motor] { @headings[motor] = (to - @positions[motor]).sign() }
   @positions[motor] = to
 }
 
@@ -1617,6 +1619,10 @@ fn Rig.expect_run_like(edit self, model: [Toy], arrangement: Str, stalled: Int? 
   @orders.dedup()
   expect @orders == slides.map(slide => (slide.mover, slide.to))
   for motor, toy in model { expect stalled == motor or @recorded(motor) == toy.goal }
+  for slide in slides {
+    backlash = model[slide.mover].backlash
+    expect backlash == 0 or @headings.get(slide.mover) == backlash.sign()
+  }
 }
 
 // Whatever has happened, the stages can still be brought to any arrangement that they can reach.

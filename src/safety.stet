@@ -89,12 +89,13 @@ pub fn has_new_drift(before: Stages, after: Stages) -> Bool {
   not after.all_changes(before, (_, was, now) => now is none or was?.last_drift == now?.last_drift)
 }
 
-// Whether each stage's last move in the run is in the direction of its backlash, if it has any.
+// Whether each stage's last move in the run takes its motor in the direction of its backlash, if it
+// has any, even if it's off by its tolerance at both ends.
 pub fn takes_up_backlash(stages: Stages, run: Run) -> Bool {
-  directions = Map.of(run.moves, move => (move.stage, (move.to - move.from).sign()))
-  directions.all((name, direction) => {
-    backlash = stages.get(name)?.design.backlash else return true
-    backlash == 0 or backlash.sign() == direction
+  last_moves = Map.of(run.moves, move => (move.stage, move.to - move.from))
+  last_moves.all((name, steps) => {
+    design = stages.get(name)?.design else return true
+    design.backlash == 0 or steps * design.backlash.sign() > 2 * design.tolerance
   })
 }
 

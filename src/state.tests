@@ -117,11 +117,14 @@ test "runs end honestly, for good, and before the next starts" {
     == "no stage is changed during a run"
 }
 
-test "no run is saved whose last move of a stage goes against its backlash" {
-  backlash = each(-1, 0, 1)
+test "no run is saved whose last move of a stage may go against its backlash" {
+  (backlash, tolerance) = (each(-1, 0, 1), each(0, 4, 5))
   (turn, direction) = each((40, 1), (60, -1))
   var before = crossing(:resting(0), :canceled)
-  expect before.stages.update("detector", detector => detector.design.backlash = backlash)
+  expect before.stages.update("detector", detector => {
+    detector.design = Design { ..detector.design, backlash, tolerance }
+  })
+
   moves: List<PlannedMove> = [
     PlannedMove { stage: "detector", from: 50, to: turn },
     PlannedMove { stage: "detector", from: turn, to: 50 },
@@ -131,7 +134,17 @@ test "no run is saved whose last move of a stage goes against its backlash" {
   run = Run { ..run_that_is(:running), moves }
   rule = "a run finishes each stage in the direction of its backlash"
   expect broken_by(:scientist, before, state => state.add_run("2", run))
-    == if backlash == -direction { rule } else { "" }
+    == if backlash == 0 or (backlash == direction and tolerance < 5) { "" } else { rule }
+}
+
+test "a run that an earlier release planned keeps its moves, however short" {
+  var before = crossing(:resting(0))
+  expect before.stages.update("detector", detector => {
+    detector.design = Design { ..detector.design, backlash: 1, tolerance: 50 }
+    detector.whereabouts = :resting(100)
+  })
+
+  expect broken_by(:detector, before, state => state.finish_move(Moment.epoch())) == ""
 }
 
 test "a run isn't complete while a stage that it parked is still away" {
