@@ -29,8 +29,8 @@
     `position`, so a run completes only with every stage within tolerance of its target.
 12. However small its steps, a resting stage that strays beyond its tolerance is reported as drifted
     and stops the run.
-13. When a run completes, each stage with backlash that it moved was last sent in the direction of
-    its `backlash`.
+13. When a run completes, each motor with backlash that it moved last went in that direction,
+    wherever it was within its tolerance. A run that an earlier release planned keeps its moves.
 14. A `backlash` of 0 adds no move, and rules none out.
 15. No run completes with a stage still away from its `return_to`, unless its arrangement lists that
     stage.
@@ -56,12 +56,8 @@
   if both are within the new travel, and within the new tolerance of each other. Otherwise it's lost.
 - A stage's `backlash` is -1,000,000 to 1,000,000 steps, and 0 if it's left out or was saved without
   one. Positive means that it finishes toward higher steps.
-- A stage's destination is its target, or its start if it has none. Any move that
-  would reach it against the `backlash` becomes two in a row, by way of the destination minus
-  `backlash`, even if the stage has to leave again later. The pair counts as one in choosing the
-  shortest plan, and as two everywhere else. No other move changes, and no stage that's in place is
-  moved just for its backlash.
-- A move's direction goes by the stage's `position`, and not by its `reported`.
+- A move that reaches a stage's destination is made a pair as README.md says, even if the stage has to
+  leave again later. A move's length and direction go by `position`, and not by `reported`.
 - No description or arrangement is refused for leaving no room to take up backlash.
 - The search for a plan is bounded, so it may miss one.
 - The 10 s limits follow the machine's clock, which shouldn't be stepped.

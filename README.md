@@ -130,16 +130,18 @@ sign is the direction in which the stage finishes: positive is toward higher ste
 slack plus twice the tolerance,** since a stage may settle that far from each end of its last move.
 **Leave that much room, within the travel limits, on the side that it finishes from.**
 
-A stage's destination is its target, or where it started if it has none. A move
-that would reach it going the other way becomes two. With a `backlash` of 50, a move from 10000 to
-2000 goes to 1950, and straight after that to 2000. Both are ordinary moves in `moves` and
-`moves_done`, but they count as one in choosing the shortest plan.
+A stage's destination is its target, or where it started if it has none. A move there stays single
+only if it goes in the direction of `backlash` by more than twice the tolerance. Any other becomes a
+pair, which turns at the size of `backlash` from the destination, or at twice the tolerance plus one
+step if that's further. With a `backlash` of 50, a move from 10000 to 2000 goes to 1950, and straight
+after that to 2000. With a `tolerance` of 5 too, so does one from 1990. Both are ordinary moves in
+`moves` and `moves_done`, but they count as one in choosing the shortest plan.
 
-A move that already goes the right way from the stage's `position` is unchanged, however short, so it
-may not take up all of the slack. So is a move to a parking position that isn't the destination. A
-stage that's in place isn't moved just to take up its backlash.
+A move that stays single may be too short to take up all of the slack. A move to a parking position
+that isn't the destination is always single. A stage that's in place isn't moved just to take up its
+backlash.
 
-The way past the destination has to be clear, so another stage may be parked for it. A stage is never
+The way to the turn has to be clear, so another stage may be parked for it. A stage is never
 sent past its limits. If they leave no room, it comes by way of a parking position on the right side,
 or else the run is blocked as `no_way_through`, which may name that stage alone.
 
@@ -183,9 +185,9 @@ limit switches or an emergency stop.
 **Proved of the collision test:** it passes two stages just when their boxes share no point,
 wherever each is within tolerance of its path, even between steps.
 
-**Proved of one move to a destination:** it becomes two just when it would arrive against the
-stage's backlash. It then turns at the destination minus `backlash`, or is ruled out if that's past a
-limit. Putting those moves in a plan is only tested.
+**Proved of one move to a destination:** it stays single, turns or is ruled out just as Backlash says.
+If the stage has backlash, its motor finishes in that direction, wherever it is within its tolerance
+at each end of its last move. Putting those moves in a plan is only tested.
 
 **Proved of every poll,** taking each report as the position that it counts as (see Tolerance)
 - A move that's sent is on record, ends within the stage's limits, and can't touch any other stage's
@@ -236,8 +238,8 @@ description as it was sent, and writing replies.
 - Recorded positions, paths and parking positions are within limits.
 - A run is complete only when each stage that it has a target for is resting within tolerance of it.
   Taking those targets from the arrangement, and adding each parked stage's start, is only tested.
-- The last move that a run lists for a stage with backlash is in that direction. That goes by
-  `position`, so on a move shorter than the tolerance the motor itself may go the other way.
+- The last move that a new run lists for a stage with backlash goes in that direction by more than
+  twice the tolerance.
 - A blocked run names at least one stage, and only real ones.
 - Only engineers describe stages and issue keys, and only a new key sets a stage's `sequence` back.
 - There are at most 100 stages and 1,000 arrangements.

@@ -44,14 +44,24 @@ pub fn Design.is_within_tolerance(self, steps: Int, position: Position) -> Bool 
   position - @tolerance <= steps <= position + @tolerance
 }
 
-// Where a stage is first sent on its way to its destination. That's past the destination if it has
-// to come back to take up its backlash, or none if its limits leave no room for that.
+// Where a stage is first sent on its way to its destination. That's a turn on the side that it
+// finishes from, unless going straight is sure to take it in the direction of its backlash. It's
+// none if its limits leave no room for the turn.
 pub fn Design.first_stop(self, from: Position, destination: Position) -> Position? {
-  spec is_against = (@backlash > 0 and from > destination) or (@backlash < 0 and from < destination)
-  spec has_room = @travel.min <= destination - @backlash <= @travel.max
-  claim (result is none) == (is_against and not has_room)
+  spec is_single = @backlash == 0
+    or from == destination
+    or (@backlash > 0 and destination > from + 2 * @tolerance)
+    or (@backlash < 0 and destination < from - 2 * @tolerance)
+  spec turns_at = if @backlash > 0 {
+    min(destination - @backlash, destination - 2 * @tolerance - 1)
+  } else {
+    max(destination - @backlash, destination + 2 * @tolerance + 1)
+  }
+
+  spec has_room = @travel.min <= turns_at <= @travel.max
+  claim (result is none) == not (is_single or has_room)
   claim if result is some(stop) {
-    stop == if is_against { destination - @backlash } else { destination }
+    stop == if is_single { destination } else { turns_at }
   }
 
   // **No finish from the wrong side,** wherever the motor really is at each end of its last move.
@@ -69,9 +79,13 @@ pub fn Design.first_stop(self, from: Position, destination: Position) -> Positio
     (destination - stop).sign() == @backlash.sign() and @travel.min <= stop <= @travel.max
   }
 
-  if (destination - from) * @backlash >= 0 { return destination }
-  overshoot = destination - @backlash
-  if @travel.has(overshoot) { overshoot } else { none }
+  if @backlash == 0 or from == destination { return destination }
+
+  // The motor may be off by its tolerance at each end, so a shorter move may not take it that way.
+  (direction, sure_steps) = (@backlash.sign(), 2 * @tolerance + 1)
+  if (destination - from) * direction >= sure_steps { return destination }
+  turn = destination - direction * max(@backlash.abs(), sure_steps)
+  if @travel.has(turn) { turn } else { none }
 }
 
 // ## Swept space

@@ -1,6 +1,6 @@
 // Searches for an order of moves that brings a group of stages to their goals. A stage only stops
-// at its start, its goal or one of its parking positions, or past its goal to take up its backlash.
-// Going past and coming straight back is one move here, and only becomes two hops in the result.
+// at its start, its goal or one of its parking positions, or at a turn to take up its backlash.
+// Going by way of a turn is one move here, and only becomes two hops in the result.
 import ./geometry { Design, Position, Space, Stretch }
 
 // A place where a stage may stop, and the space that it takes up there.
@@ -33,16 +33,17 @@ pub fn Piece.movable(name: Str, design: Design, start: Position, goal: Position)
   Piece { name, spots, goal: if goal == start { 0 } else { 1 }, first_stops, ways_home, reach }
 }
 
-// From the wrong side for its backlash, a stage has to go at least as far as the nearest stop that
-// it can finish from.
+// From the wrong side for its backlash, or from too near, a stage has to go at least as far as the
+// nearest stop that it can finish from, and then to its goal.
 fn way_home(design: Design, positions: [Position], from: Position, goal: Position) -> Space? {
   if from == goal { return none }
   first_stop = design.first_stop(from, goal)
-  if first_stop == goal { return design.sweep(Stretch { from, to: goal }) }
+  straight = design.sweep(Stretch { from, to: goal })
+  if first_stop == goal { return straight }
 
   var turns = positions.filter(at => at != goal and design.first_stop(at, goal) == goal)
-  if first_stop is some(overshoot) { turns.push(overshoot) }
-  design.sweep(Stretch { from, to: turns.min_by(at => (at - goal).abs()) else goal })
+  if first_stop is some(turn) { turns.push(turn) }
+  straight.joined(design.sweep(Stretch.at(turns.min_by(at => (at - goal).abs()) else goal)))
 }
 
 // A stage that can't be moved, and may be anywhere along the stretch.
@@ -54,12 +55,14 @@ pub fn Piece.fixed(name: Str, design: Design, stretch: Stretch) -> Piece {
 pub fn Piece.start_space(self) -> Space { @spots[0].space }
 pub fn Piece.goal_space(self) -> Space { @spots[@goal].space }
 
-// How far a move from one spot to another goes, or none if the piece can't make it.
-fn Piece.far_end(self, from: Int, to: Int) -> Spot? {
-  if to == @goal { @first_stops[from] } else { @spots[to] }
+// All that a move from one spot to another takes up, or none if the piece can't make it. With a
+// turn, any of its three stops may be between the other two.
+fn Piece.sweep(self, from: Int, to: Int) -> Space? {
+  straight = @spots[from].space.joined(@spots[to].space)
+  if to == @goal { straight.joined(try @first_stops[from]?.space) } else { straight }
 }
 
-// With no room to go past its goal, a piece has to stop somewhere else first.
+// With no room to turn, a piece has to stop somewhere else first.
 fn Piece.moves_home(self, from: Int) -> Int {
   if from == @goal { 0 } else if @first_stops[from] is none { 2 } else { 1 }
 }
@@ -138,8 +141,7 @@ fn for_each_clear_move(pieces: [Piece], spots: [u8], visit: fn(Size, u8, Int)) {
     if not is_involved[mover] { continue }
     for index, spot in piece.spots {
       if index == spots[mover] { continue }
-      far_end = piece.far_end(spots[mover], index) else continue
-      sweep = spaces[mover].joined(far_end.space)
+      sweep = piece.sweep(spots[mover], index) else continue
       if obstacle(spaces, mover, sweep) is not none { continue }
 
       new_way = piece.ways_home[index]
@@ -171,8 +173,7 @@ fn involved(pieces: [Piece], spots: [u8], spaces: [Space]) -> List<Bool> {
     if replace(edit is_marked[mover], true) { continue }
     for index in 0..pieces[mover].spots.size {
       if index == spots[mover] { continue }
-      far_end = pieces[mover].far_end(spots[mover], index) else continue
-      sweep = spaces[mover].joined(far_end.space)
+      sweep = pieces[mover].sweep(spots[mover], index) else continue
       if obstacle(spaces, mover, sweep) is some(other) {
         waiting.push(other)
       } else {
@@ -218,9 +219,10 @@ fn hops_to(end: Layout, visited: [Layout], pieces: [Piece]) -> List<Hop> {
     piece = pieces[branch.piece]
     origin = earlier.spots[branch.piece]
     (from, to) = (piece.spots[origin], piece.spots[branch.spot])
-    far_end = piece.far_end(origin, branch.spot) else panic("the search made this move")
-    if far_end.position != to.position { hops.push(piece.hop(far_end, to)) }
-    hops.push(piece.hop(from, far_end))
+    first_stop = if branch.spot == piece.goal { piece.first_stops[origin] } else { to }
+    stop = first_stop else panic("the search made this move")
+    if stop.position != to.position { hops.push(piece.hop(stop, to)) }
+    hops.push(piece.hop(from, stop))
     arrived_by = earlier.arrived_by
   }
 

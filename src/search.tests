@@ -35,6 +35,14 @@ test "a stage that can't be moved blocks its whole stretch" {
     == "impossible"
 }
 
+test "a pair that starts between its turn and its goal has to be clear all the way to the goal" {
+  design = Design { ..cube(0, 50, :x), tolerance: 2, backlash: 20 }
+  expect outcome([Piece.movable("detector", design, 35, 37), sample(50, 50, [0])])
+    == "detector 17, detector 37"
+  expect outcome([Piece.movable("detector", design, 35, 38), sample(50, 0)])
+    == "sample 0, detector 18, detector 38"
+}
+
 test "a search that runs out of work doesn't call the plan impossible" {
   expect outcome([detector(), sample(50, 50, [0])], work: 1) == "too hard"
 }

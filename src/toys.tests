@@ -86,13 +86,16 @@ pub fn Toy.destinations(self) -> List<Position> {
 
 pub data Slide { mover: Int, from: Int, to: Int }
 
-// What a move is sent as. It becomes two if it would reach the goal against the backlash.
+// What a move is sent as. One to the goal becomes two, unless it goes in the direction of the
+// backlash by more than twice the tolerance.
 pub fn legs(toys: [Toy], move: Slide) -> List<Slide> {
   toy = toys[move.mover]
-  is_against =
-    (toy.backlash > 0 and move.to < move.from) or (toy.backlash < 0 and move.to > move.from)
-  if move.to != toy.goal or not is_against { return [move] }
-  turn = toy.goal - toy.backlash
+  if toy.backlash == 0 or move.to != toy.goal or move.from == move.to { return [move] }
+  is_with_backlash = (move.to > move.from) == (toy.backlash > 0)
+  if is_with_backlash and (move.to - move.from).abs() > 2 * toy.tolerance { return [move] }
+
+  var turn = toy.goal - toy.backlash
+  while (turn - toy.goal).abs() <= 2 * toy.tolerance { turn -= toy.backlash.sign() }
   [Slide { ..move, to: turn }, Slide { ..move, from: turn }]
 }
 
