@@ -1349,6 +1349,26 @@ test "a small backlash turns far enough away that the motor has to come back" {
   })
 }
 
+test "a turn keeps the tolerance inside the limits, or else there's no room for it" {
+  (backlash, to, parking, plan): (Int, Int, List<Int>, Str) = each(
+    (50, 52, [], "detector 2000 to 2, detector 2 to 52"),
+    (50, 51, [], ""),
+    (50, 50, [], ""),
+    (50, 51, [46], "detector 2000 to 46, detector 46 to 51"),
+    (50, 51, [47], ""),
+    (-50, 9_948, [], "detector 2000 to 9998, detector 9998 to 9948"),
+    (-50, 9_949, [], ""),
+  )
+  with_server(() => {
+    _ = loose_detector(2_000, backlash, tolerance: 2, parking)
+    run = send_detector(to)
+    expect plan_of(run) == plan
+    if plan.is_empty() {
+      expect run.json_at("blocked") == `{"reason":"no_way_through","stages":["detector"]}`
+    }
+  })
+}
+
 // ## Stages that an ended run has parked
 
 fn return_of(name: Str) -> Int? {
