@@ -74,9 +74,11 @@ pub fn Design.first_stop(self, from: Position, destination: Position) -> Positio
     }
   }
 
-  // No detour past a limit.
+  // **No stage is lost at a turn,** wherever it settles within its tolerance.
   claim if result is some(stop) and stop != destination {
-    (destination - stop).sign() == @backlash.sign() and @travel.min <= stop <= @travel.max
+    every settled: Int {
+      if (settled - stop).abs() <= @tolerance { @travel.min <= settled <= @travel.max }
+    }
   }
 
   if @backlash == 0 or from == destination { return destination }

@@ -269,6 +269,13 @@ fn expect_to_arrive(beamline: [Toy], hops: [Hop]) -> List<Slide> {
 
   expect layout == toys.goals(beamline)
 
+  // Wherever the service itself chooses to stop a stage, it can settle without being lost.
+  for slide in slides {
+    toy = beamline[slide.mover]
+    expect toy.destinations().has(slide.to)
+      or (toy.travel.has(slide.to - toy.tolerance) and toy.travel.has(slide.to + toy.tolerance))
+  }
+
   // However the model splits a move, no stage is left with its slack on the wrong side.
   for mover, toy in beamline {
     last = slides.last_where(slide => slide.mover == mover) else continue
