@@ -1,12 +1,7 @@
 # Notes
 
 ## Open questions
-- **What should happen when the destination minus `backlash` is outside the travel limits?** The
-  ticket would send the stage there, which rule 3 forbids, and going straight to the destination
-  would break rule 13. So that pair of moves is never planned. The stage goes by way of a parking
-  position on the right side if it can, and otherwise the run is blocked as `no_way_through` and names
-  it. Turning at the limit instead would block fewer runs, but they'd be complete with only part of
-  the slack taken up, and it wouldn't help a destination that's at the limit.
+None.
 
 ## Rules that must always hold
 1. No move that's issued sweeps through another stage's box, or through the path of another stage's
@@ -34,6 +29,7 @@
 14. A `backlash` of 0 adds no move, and rules none out.
 15. No run completes with a stage still away from its `return_to`, unless its arrangement lists that
     stage.
+16. A turn for backlash is at least the stage's tolerance inside its travel limits.
 
 ## Other rules
 - A stage that's silent at rest is taken to stay put, and the others move around it.
@@ -59,6 +55,8 @@
 - A move that reaches a stage's destination is made a pair as README.md says, even if the stage has to
   leave again later. A move's length and direction go by `position`, and not by `reported`.
 - No description or arrangement is refused for leaving no room to take up backlash.
+- A parking position isn't a turn, so it may be right at a limit, even for a stage that comes by way of
+  it for lack of room to turn.
 - The search for a plan is bounded, so it may miss one.
 - The 10 s limits follow the machine's clock, which shouldn't be stepped.
 - Only engineers save arrangements.

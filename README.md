@@ -128,7 +128,8 @@ sign is the direction in which the stage finishes: positive is toward higher ste
 
 **Switch off the controller's own correction,** which would be drift. **Choose a size that covers the
 slack plus twice the tolerance,** since a stage may settle that far from each end of its last move.
-**Leave that much room, within the travel limits, on the side that it finishes from.**
+**Leave room for that and one more tolerance, within the travel limits, on the side that it finishes
+from.**
 
 A stage's destination is its target, or where it started if it has none. A move there stays single
 only if it goes in the direction of `backlash` by more than twice the tolerance. Any other becomes a
@@ -141,9 +142,10 @@ A move that stays single may be too short to take up all of the slack. A move to
 that isn't the destination is always single. A stage that's in place isn't moved just to take up its
 backlash.
 
-The way to the turn has to be clear, so another stage may be parked for it. A stage is never
-sent past its limits. If they leave no room, it comes by way of a parking position on the right side,
-or else the run is blocked as `no_way_through`, which may name that stage alone.
+The way to the turn has to be clear, so another stage may be parked for it. A turn has to be at least
+the tolerance inside the travel limits. If they leave no room, the stage comes by way of a parking
+position from which its move stays single, or else the run is blocked as `no_way_through`, which may
+name that stage alone.
 
 ## What a controller has to do
 
@@ -187,7 +189,7 @@ wherever each is within tolerance of its path, even between steps.
 
 **Proved of one move to a destination:** it stays single, turns or is ruled out just as Backlash says.
 If the stage has backlash, its motor finishes in that direction, wherever it is within its tolerance
-at each end of its last move. Putting those moves in a plan is only tested.
+at each end of its last move, and can't settle past a limit at a turn. Putting those moves in a plan is only tested.
 
 **Proved of every poll,** taking each report as the position that it counts as (see Tolerance)
 - A move that's sent is on record, ends within the stage's limits, and can't touch any other stage's

@@ -58,7 +58,7 @@ pub fn Design.first_stop(self, from: Position, destination: Position) -> Positio
     max(destination - @backlash, destination + 2 * @tolerance + 1)
   }
 
-  spec has_room = @travel.min <= turns_at <= @travel.max
+  spec has_room = turns_at - @travel.min >= @tolerance and @travel.max - turns_at >= @tolerance
   claim (result is none) == not (is_single or has_room)
   claim if result is some(stop) {
     stop == if is_single { destination } else { turns_at }
@@ -87,7 +87,7 @@ pub fn Design.first_stop(self, from: Position, destination: Position) -> Positio
   (direction, sure_steps) = (@backlash.sign(), 2 * @tolerance + 1)
   if (destination - from) * direction >= sure_steps { return destination }
   turn = destination - direction * max(@backlash.abs(), sure_steps)
-  if @travel.has(turn) { turn } else { none }
+  if @travel.has(turn - @tolerance) and @travel.has(turn + @tolerance) { turn } else { none }
 }
 
 // ## Swept space

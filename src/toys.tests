@@ -104,7 +104,7 @@ pub fn moves_in(toys: [Toy], plan: [Slide]) -> List<Slide> {
   var moves = List<Slide>(), at = 0
   while plan.get(at) is some(first) {
     whole = Slide { ..first, to: toys[first.mover].goal }
-    is_whole = legs(toys, whole) == plan[at..].first_items(2)
+    is_whole = has_room(toys, whole) and legs(toys, whole) == plan[at..].first_items(2)
     moves.push(if is_whole { whole } else { first })
     at += if is_whole { legs(toys, whole).size } else { 1 }
   }
@@ -113,10 +113,19 @@ pub fn moves_in(toys: [Toy], plan: [Slide]) -> List<Slide> {
   moves
 }
 
+// A turn has to be at least the tolerance inside the limits. Other stops only have to be within
+// them.
+fn has_room(toys: [Toy], move: Slide) -> Bool {
+  toy = toys[move.mover]
+  legs(toys, move).all(leg => {
+    margin = if leg.to == move.to { 0 } else { toy.tolerance }
+    toy.travel.min + margin <= leg.to <= toy.travel.max - margin
+  })
+}
+
 pub fn can_move(toys: [Toy], layout: [Int], mover: Int, to: Int) -> Bool {
-  travel = toys[mover].travel
-  legs(toys, Slide { mover, from: layout[mover], to })
-    .all(leg => travel.min <= leg.to <= travel.max and can_slide(toys, layout, leg))
+  move = Slide { mover, from: layout[mover], to }
+  has_room(toys, move) and legs(toys, move).all(leg => can_slide(toys, layout, leg))
 }
 
 fn can_slide(toys: [Toy], layout: [Int], slide: Slide) -> Bool {
