@@ -68,6 +68,37 @@ test "a description that makes no sense is refused" {
   })
 }
 
+// Describes a stage with this text in place of one of its lengths.
+fn describe_with_length(field: Str, number: Str) -> Reply {
+  design = cube(-1_000_000, 50, "x")
+  engineer().put("/stages/detector", match field {
+    "mm_per_step" => design.replace(`"mm_per_step":1`, "\"mm_per_step\":{number}")
+    "box.x.max" => design.replace("-999990", number)
+    else => panic("no test sends that field")
+  })
+}
+
+test "a length with more than nine places is told so, however it's written" {
+  (field, number) = each(
+    ("mm_per_step", "3.90625e-05"),
+    ("mm_per_step", "0.0000390625"),
+    ("mm_per_step", "1e-10"),
+    ("box.x.max", "1e-10"),
+  )
+  with_server(() => {
+    refused = describe_with_length(field, number)
+    expect refused.status() == 400 and refused.text_at("field") == field
+    expect refused.text_at("message").contains("at most 9 digits after the point")
+  })
+}
+
+test "a step length with an exponent is accepted if it fits" {
+  (number, status) = each(("7.8125e-05", 201), ("2", 400), ("1e30", 400))
+  with_server(() => {
+    expect describe_with_length("mm_per_step", number).status() == status
+  })
+}
+
 test "there are at most 100 stages" {
   with_server(() => {
     for i in 0..100 {
