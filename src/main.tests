@@ -99,6 +99,29 @@ test "a step length with an exponent is accepted if it fits" {
   })
 }
 
+test "a length is refused just when it breaks a limit, and is told one that it breaks" {
+  (field, largest) = each(("mm_per_step", 1), ("box.x.max", 1_000_000))
+  with_server(() => {
+    _ = describe_with_length(field, "1")
+    for digits in ["1", "-1", "25", "-390625"] {
+      for exponent in [-400, -12, -10, -9, -5, 0, 1, 6, 7, 10, 30, 400] {
+        number = "{digits}e{exponent}"
+        is_too_fine = exponent < -9
+        is_too_large =
+          exponent > 7 or (number.to_float() else panic("it's one")).abs() > F64(largest)
+        for spelling in [number, "{digits}.000E{exponent}", json.quote(number)] {
+          reply = describe_with_length(field, spelling)
+          expect reply.status() == if is_too_fine or is_too_large { 400 } else { 200 }
+          if is_too_fine { expect reply.text_at("message").contains("at most 9 digits") }
+          if is_too_large {
+            expect reply.text_at("message").contains("-{largest} to {largest}")
+          }
+        }
+      }
+    }
+  })
+}
+
 test "there are at most 100 stages" {
   with_server(() => {
     for i in 0..100 {
