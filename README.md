@@ -50,8 +50,9 @@ call $sample POST /stages/sample/poll '{"sequence": 2, "position": 5000, "moving
 | `POST /stages/:name/poll` | its controller | Reports a position, and gets an order |
 | `GET /healthz` | anyone | Says that the server is up |
 
-A stage's `box` is where it is at step 0, in millimeters with up to nine places. A negative
-`mm_per_step` runs against the axis. `travel`, `parking` and all positions are whole steps.
+A stage's `box` is where it is at step 0. It and `mm_per_step` are in millimeters with up to nine
+places, however they're written, so round a step such as 3.90625e-05. A negative `mm_per_step` runs
+against the axis. `travel`, `parking` and all positions are whole steps.
 
 A resting stage keeps its `position` and `reported` through a new description with the same `axis`,
 `mm_per_step` and `box`, if both are within the new travel, and within the new tolerance of each

@@ -109,7 +109,7 @@ test "a length is refused just when it breaks a limit, and is told one that it b
         is_too_fine = exponent < -9
         is_too_large =
           exponent > 7 or (number.to_float() else panic("it's one")).abs() > F64(largest)
-        for spelling in [number, "{digits}.000E{exponent}", json.quote(number)] {
+        for spelling in [number, "{digits}.000E{exponent}"] {
           reply = describe_with_length(field, spelling)
           expect reply.status() == if is_too_fine or is_too_large { 400 } else { 200 }
           if is_too_fine { expect reply.text_at("message").contains("at most 9 digits") }
@@ -117,6 +117,10 @@ test "a length is refused just when it breaks a limit, and is told one that it b
             expect reply.text_at("message").contains("-{largest} to {largest}")
           }
         }
+
+        // In quotes, no exponent is read, so no limit is to blame.
+        quoted = describe_with_length(field, json.quote(number))
+        expect quoted.status() == 400 and quoted.text_at("message") == "{field}: isn't valid"
       }
     }
   })

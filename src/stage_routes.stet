@@ -12,7 +12,7 @@ import ./state { database, State }
 pub fn add_routes(edit router: http.Router<Text>) {
   router.read("GET /stages", list)
   router.read("GET /stages/:name", show)
-  router.write("PUT /stages/:name", describe)
+  router.with_errors(explain_length, group => group.write("PUT /stages/:name", describe))
   router.write("DELETE /stages/:name", remove)
 }
 
@@ -79,6 +79,22 @@ fn describe(engineer: Engineer, request: Request, name: Name, design: Design) ->
     state.stages.put(name, stage)
     http.json_of(if known is none { 201 } else { 200 }, view(name, stage, tx.now))
   })
+}
+
+// The JSON reader doesn't say whether a length with an exponent is too large or has too many
+// places.
+fn explain_length(request: Request, failure: error.Error) -> Response {
+  field = error.field_of(failure)
+  is_vague = "{failure.reason}" == "is out of range"
+  refused = if is_vague and field == "mm_per_step" {
+    error.bad_request("must be -1 to 1, and not 0, with at most 9 digits after the point")
+  } else if is_vague and field.starts_with("box.") {
+    error.bad_request("must be -1000000 to 1000000, with at most 9 digits after the point")
+  } else {
+    fail failure
+  }
+
+  http.coded_errors(request, error.with_field(refused, field))
 }
 
 fn remove(engineer: Engineer, request: Request, name: Name) -> Response {
