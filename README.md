@@ -238,9 +238,12 @@ whether a caller is a stage's own controller is only tested. So are reading requ
 description as it was sent, and writing replies.
 
 **Checked on every change,** which is refused if it breaks one of these
-- Recorded positions, paths and parking positions are within limits.
+- Recorded positions, paths, parking positions and each `return_to` are within limits.
 - A run is complete only when each stage that it has a target for is resting within tolerance of it.
   Taking those targets from the arrangement, and adding each parked stage's start, is only tested.
+- No run completes with a stage away from its `return_to`, unless its arrangement lists that stage.
+  A `return_to` is never changed, and is only cleared as Parked stages says. That it's set, and that
+  runs do clear it, is only tested.
 - The last move that a new run lists for a stage with backlash goes in that direction by more than
   twice the tolerance.
 - A blocked run names at least one stage, and only real ones.
@@ -265,6 +268,8 @@ description as it was sent, and writing replies.
 - That simulated motors, on one fixed and 75 drawn beamlines, never collide through lost and late
   polls, cancels, silences, new keys and power losses. On 30 of them, motors settle beside their
   targets, and 15 of those have backlash. Disk faults are tried on the fixed one alone.
+- That parked stages are brought back, on 20 drawn tangles whose runs are ended by cancels, drift,
+  silences and power losses.
 - Sign-in and roles, races between callers, and the built server with 100 stages.
 
 **The planner's work is bounded,** so a plan isn't always the shortest, and isn't always found. That

@@ -70,12 +70,26 @@ pub fn stays_lost(was: Stage?, now: Stage?, is_by_controller: Bool) -> Bool {
 pub fn keeps_its_position(was: Stage?, now: Stage?) -> Bool {
   (some(earlier), some(later)) = (was, now) else return true
   :resting(position) = earlier.whereabouts else return true
-  Design { travel, parking, tolerance, backlash, .. } = later.design
-  is_kept = later.design == Design { ..earlier.design, travel, parking, tolerance, backlash }
+  Design { travel, tolerance, .. } = later.design
+  is_kept = has_same_geometry(earlier.design, later.design)
     and travel.has(position)
     and travel.has(position + earlier.jitter)
     and earlier.jitter.abs() <= tolerance
   later.whereabouts == if is_kept { :resting(position) } else { :lost(:not_reported) }
+}
+
+// Apart from runs, a `return_to` is lost just when a description makes it another place, or puts it
+// outside the travel.
+pub fn keeps_its_return(was: Stage?, now: Stage?) -> Bool {
+  (some(earlier), some(later)) = (was, now) else return true
+  return_to = earlier.return_to else return true
+  is_kept = has_same_geometry(earlier.design, later.design) and later.design.travel.has(return_to)
+  later.return_to == if is_kept { some(return_to) } else { none }
+}
+
+fn has_same_geometry(earlier: Design, later: Design) -> Bool {
+  Design { travel, parking, tolerance, backlash, .. } = later
+  later == Design { ..earlier, travel, parking, tolerance, backlash }
 }
 
 pub fn keeps_last_poll(was: Stage?, now: Stage?) -> Bool {

@@ -136,6 +136,7 @@ pub State is saved_state.Stored {
 
     guard_motion(before, after, edit tx)
     guard_runs(before, after, edit tx)
+    guard_returns(before, after, edit tx)
     guard_access(before, after, edit tx)
     guard_limits(before, after, edit tx)
   }
@@ -205,6 +206,40 @@ fn guard_runs(before: State, after: State, edit tx: Tx) {
   stages_stay = has_same_designs(before, after) or after.active_run() is none
   kept_stages = tx.keeps_rule("no stage is changed during a run", stages_stay)
   proved require kept_stages
+}
+
+fn guard_returns(before: State, after: State, edit tx: Tx) {
+  all_are_back = after.runs.all_changes(before.runs, (_, was, now) => {
+    run = now else return true
+    run.status is not :complete or before.stages.all().to_list().all(((name, stage)) => {
+      return_to = stage.return_to else return true
+      after.stages.get(name)?.whereabouts == some(:resting(return_to))
+        or (was is none and lists_stage(after, run, name))
+    })
+  })
+
+  tx.guard_rule("a run is complete only when every parked stage is back", all_are_back)
+
+  keeps_returns = after.stages.all_changes(before.stages, (name, was, now) => {
+    safety.keeps_its_return(was, now)
+      or (now?.return_to is none and run_clears_return(before, after, name))
+  })
+
+  tx.guard_rule("a parked stage isn't forgotten", keeps_returns)
+}
+
+// Whether a run has completed, or one whose arrangement lists the stage has started.
+fn run_clears_return(before: State, after: State, stage: Str) -> Bool {
+  not after.runs.all_changes(before.runs, (_, was, now) => {
+    run = now else return true
+    has_started = was is none and run.status is :running
+    not (run.status is :complete or (has_started and lists_stage(after, run, stage)))
+  })
+}
+
+// This only holds as the run starts, since its arrangement may be changed after that.
+fn lists_stage(state: State, run: Run, stage: Str) -> Bool {
+  state.arrangements.get(run.arrangement) is some(saved) and saved.positions.has(stage)
 }
 
 fn guard_access(before: State, after: State, edit tx: Tx) {

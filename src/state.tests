@@ -159,6 +159,64 @@ test "a run isn't complete while a stage that it parked is still away" {
     == if sample_at == 50 { "" } else { "a run is complete only when every stage is in place" }
 }
 
+// The detector is at "far", and the sample belongs at 50.
+fn owing_return(sample_at: Position, run: Status) -> State {
+  var state = crossing(:resting(sample_at), run)
+  state.place("detector", :resting(100))
+  expect state.stages.update("sample", sample => sample.return_to = 50)
+  state
+}
+
+fn State.list_sample(edit self) {
+  @arrangements.put("far", Arrangement { positions: Map.of_pairs([("sample", 0)]) })
+}
+
+test "a run isn't complete while a stage that an earlier one parked is away, unless it lists it" {
+  (sample_at, is_new, is_listed) = (each(0, 50), each(false, true), each(false, true))
+  var before = owing_return(sample_at, if is_new { :canceled } else { :running })
+  if is_listed { before.list_sample() }
+  broken = broken_by(:scientist, before, state => {
+    state.runs.put(if is_new { "2" } else { "1" }, run_that_is(:complete))
+    state.set_returns(_ => none)
+  })
+
+  rule = "a run is complete only when every parked stage is back"
+  expect broken == if sample_at == 50 or (is_new and is_listed) { "" } else { rule }
+}
+
+test "a return_to is never changed, and a new run only clears it if it starts and lists the stage" {
+  blocked: Status = :blocked(Blockage { reason: :silent, stages: ["sample"] })
+  (status, is_listed) = (each(Status.running, blocked), each(false, true))
+  return_to: Position? = each(none, 0)
+  var before = owing_return(0, :canceled)
+  if is_listed { before.list_sample() }
+  broken = broken_by(:scientist, before, state => {
+    state.add_run("2", run_that_is(status))
+    expect state.stages.update("sample", sample => sample.return_to = return_to)
+  })
+
+  may_clear = status is :running and is_listed and return_to is none
+  expect broken == if may_clear { "" } else { "a parked stage isn't forgotten" }
+}
+
+test "a cancel or new parking doesn't clear a return_to, and a new axis has to" {
+  rule = "a parked stage isn't forgotten"
+  canceling = broken_by(:scientist, owing_return(0, :running), state => {
+    state.runs.put("1", run_that_is(:canceled))
+    state.set_returns(_ => none)
+  })
+
+  expect canceling == rule
+
+  (design, return_to): (Design, Position?) =
+    each((cube(50, 0, :y, [100]), none), (cube(50, 0, :z), 50))
+  describing = broken_by(:engineer, owing_return(0, :canceled), state => {
+    state.stages.put("sample", Stage { design, return_to })
+  })
+
+  expect describing == rule
+}
+
 fn broken_by_naming(stages: List<Text>) -> Text {
   blocked = run_that_is(:blocked(Blockage { reason: :no_way_through, stages }))
   broken_by(:watchdog, crossing(:resting(0)), state => state.runs.put("1", blocked))
