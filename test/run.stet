@@ -1,6 +1,6 @@
 // Runs the built server at its largest size, over real sockets and files: a detector has to cross
 // 99 screens, each of which is parked and brought back, and the server is killed on the way. Then
-// the same is done with backlash on every stage.
+// the same is done with backlash on every stage, and once more with a cancel and a retry.
 //
 // This starts in an empty folder, with the program's path in PROGRAM and its address in URL.
 import exec
@@ -144,6 +144,14 @@ fn main() {
   slack_run = begin(api, edit motors)
   if slack_run.moves.size != 3 * screens + 2 { panic("the plan has {slack_run.moves.size} moves") }
   finish(api, slack_run, edit motors, edit server, detector_at: 4_999)
+
+  // This run is canceled once every screen is parked, so the retry has to bring them all back.
+  put(api, "/arrangements/far", `{"positions":{"detector":0}}`)
+  put(api, "/stages/detector", cube(0, 50, "x", []))
+  canceled = begin(api, edit motors)
+  while motors[1..].any(motor => motor.position == 50) { poll_all(edit motors) }
+  _ = api.post_json<Run>("/runs/{canceled.id}/cancel", json.object().finish())
+  finish(api, begin(api, edit motors), edit motors, edit server, detector_at: 0)
 
   if exec.stop(server, :term, 10s) is not :exited(0) { panic("the server didn't stop cleanly") }
 }
