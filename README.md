@@ -204,7 +204,8 @@ at each end of its last move, and can't settle past a limit at a turn. Putting t
   own goes on record.
 - A report that a stage is still moving never frees any of its path. A stage is only taken to be at
   rest where it said that it was. One that's outside its limits, or moving other than along a move
-  that it was sent, is lost. A poll changes nothing about any other stage.
+  that it was sent, is lost. A poll changes nothing about any other stage but its `return_to`, and
+  that only if it leaves no run running.
 - A resting stage that reports any other position or any motion, or a moving one that's off its
   path or has gone backward, has that recorded as drift, even after a hold or a silence.
 - It's also drift if a stage that the run is waiting for keeps polling, but stops short or stays at

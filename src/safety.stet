@@ -87,6 +87,19 @@ pub fn keeps_its_return(was: Stage?, now: Stage?) -> Bool {
   later.return_to == if is_kept { some(return_to) } else { none }
 }
 
+pub spec fn differs_only_in_return(was: Stage?, now: Stage?) -> Bool {
+  (some(earlier), some(later)) = (was, now) else return was is none and now is none
+
+  // A new field won't compile until it's listed here.
+  Stage { design, whereabouts, sequence, heard_at, last_drift, jitter, return_to: _ } = later
+  identical(design, earlier.design)
+    and identical(whereabouts, earlier.whereabouts)
+    and sequence == earlier.sequence
+    and heard_at == earlier.heard_at
+    and last_drift == earlier.last_drift
+    and jitter == earlier.jitter
+}
+
 fn has_same_geometry(earlier: Design, later: Design) -> Bool {
   Design { travel, parking, tolerance, backlash, .. } = later
   later == Design { ..earlier, travel, parking, tolerance, backlash }

@@ -131,8 +131,14 @@ pub fn poll(edit state: State, name: Str, report: Report, now: Moment) -> Order 
     state.active_run() is none
   }
 
-  // A poll changes nothing that's known of any other stage, and no run but the one that's running.
-  claim state.stages.differs_only_at((old state).stages, name)
+  // A poll changes nothing that's known of any other stage, apart from its `return_to` as the run
+  // ends, and no run but the one that's running.
+  claim state.stages.differs_only_at((old state).stages, name) or state.active_run() is none
+  claim every other: Text {
+    other == name
+      or safety.differs_only_in_return((old state).stages.row(other), state.stages.row(other))
+  }
+
   claim every id: Text {
     (old state).runs.row(id)?.status == :running
       or identical(state.runs.row(id), (old state).runs.row(id))
