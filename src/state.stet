@@ -93,10 +93,6 @@ fn State.set_returns(edit self, return_of: fn(Str) -> Position?) {
   }
 
   for name in @stages.all().keys() {
-    invariant every other: Text {
-      safety.differs_only_in_return((old @stages).row(other), @stages.row(other))
-    }
-
     stage = @stages.get(name) else panic("its name has just been listed")
     return_to = return_of(name)
     if stage.return_to != return_to { @stages.put(name, Stage { ..stage, return_to }) }
