@@ -52,11 +52,11 @@ None.
   if both are within the new travel, and within the new tolerance of each other. Otherwise it's lost.
 - A stage's `backlash` is -1,000,000 to 1,000,000 steps, and 0 if it's left out or was saved without
   one. Positive means that it finishes toward higher steps.
-- A move that reaches a stage's destination is made a pair as README.md says, even if the stage has to
-  leave again later. A move's length and direction go by `position`, and not by `reported`.
+- A move that reaches a stage's destination is made a pair as README.md says, even if the stage has
+  to leave again later. A move's length and direction go by `position`, and not by `reported`.
 - No description or arrangement is refused for leaving no room to take up backlash.
-- A parking position isn't a turn, so it may be right at a limit, even for a stage that comes by way of
-  it for lack of room to turn.
+- A parking position isn't a turn, so it may be right at a limit, even for a stage that comes by way
+  of it for lack of room to turn.
 - The search for a plan is bounded, so it may miss one.
 - The 10 s limits follow the machine's clock, which shouldn't be stepped.
 - Only engineers save arrangements.

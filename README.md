@@ -174,7 +174,21 @@ limit switches or an emergency stop.
   a position outside its limits stops everything, until it reports rest within them.
 - A run waits, until it's canceled, for a stage that was told to hold and keeps moving. That happens
   when a stage that went silent on a move is heard moving again during a later run.
+- A run can be complete while a stage that it has no target for is silent in the middle of a move.
 - A drifted stage at rest is taken to be where it says, so check that before starting another run.
+- Two stages that touch, as after drift, can't be moved even to part them. Move one by hand.
+- A stage that's at its target is in place even if it got there against its backlash, as after a
+  cancel. Send it away and back to take up the slack.
+- An arrangement or a description that leaves no room to turn for backlash is saved. Only a run finds
+  that out.
+- Arrangements are in steps, so a new `mm_per_step`, `box` or `axis` changes where they take a stage,
+  with no warning. Save them again.
+- The service's own faults can look like a stage's. A controller that stops short on an error or no
+  reply has `drifted`, and an outage of 10 s ends a run as `silent`, naming the next stage to move.
+- `/healthz` is 200 even when nothing can be saved, as on a full disk. Polls and cancels then get 507
+  or 503, and a run whose cancel failed goes on if saving works again within 10 s.
+- If the data's journal is cut short, or the data is replaced by a copy, a stage that was sent a move
+  may be shown as resting. Stop every motor, and let each poll, before starting a run.
 - A poll that can't be read, as when its position is a fraction or past 64 bits, gets 400 and counts
   as no poll. It doesn't stop the other stages.
 - To retire a stage whose controller died while it was moving, make it safe, issue it a new key, and
@@ -190,7 +204,8 @@ wherever each is within tolerance of its path, even between steps.
 
 **Proved of one move to a destination:** it stays single, turns or is ruled out just as Backlash says.
 If the stage has backlash, its motor finishes in that direction, wherever it is within its tolerance
-at each end of its last move, and can't settle past a limit at a turn. Putting those moves in a plan is only tested.
+at each end of its last move, and can't settle past a limit at a turn. Putting those moves in a plan
+is only tested.
 
 **Proved of every poll,** taking each report as the position that it counts as (see Tolerance)
 - A move that's sent is on record, ends within the stage's limits, and can't touch any other stage's
@@ -276,5 +291,6 @@ description as it was sent, and writing replies.
 **The planner's work is bounded,** so a plan isn't always the shortest, and isn't always found. That
 shows when several stages can only be parked once others have been. One such tangle of 7 stages gets
 15 moves where 13 would do. `search_limit` has been seen, though there was a plan, with as few as 9
-stages, and with 26 that have at most two parking positions each. Removing parking positions that
+stages, with 26 that have at most two parking positions each, and with a chain of 75 that each park
+across the next. Removing parking positions that
 aren't needed helps, above all from the stages that cross the others.

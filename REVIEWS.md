@@ -1,5 +1,8 @@
 # Reviews
 
+The owner has settled every case below. The parked stage in case 1, and cases 2, 3 and 8, were
+changed. The rest stay as built, and README.md gives their limits.
+
 ## 2027-01-07, at cedda75
 
 **No bug found.** All of this was tried on the built server, over HTTP.
@@ -36,8 +39,7 @@ sample and `far`.
    a move from 10000 to 1950 so that it stops at 2000. A new run to 2000 is `complete` with no moves.
    The ticket asks for that.
 5. **Should an arrangement that leaves no room for backlash be refused?** With `backlash` 50, a target
-   of 0 to 49 is saved, but its run from 2000 gets `no_way_through`, naming just the detector. See
-   the open question in NOTES.md.
+   of 0 to 49 is saved, but its run from 2000 gets `no_way_through`, naming just the detector.
 6. **Should the planner try harder before `search_limit`?** It gives up within half a second on
    beamlines that are simpler than README.md's example. Two of 3,200 small drawn tangles did so with
    9 stages, though they had plans of 14 and 15 moves. The 26 stages below get it too, and get a plan
