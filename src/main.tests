@@ -6,18 +6,13 @@ import server/access_test { Customer }
 import server/request_search
 import server/scenarios { Reply, TestClient, anonymous, as_user, kill, power_loss, start, wait }
 import ./geometry { Travel }
-import ./run { PlannedMove }
+import ./scenes/calls {
+  Motor, begin, cancel, engineer, last_drift, latest_run, plan_of, planned_moves,
+  position_and_reported, return_of, save, scientist, stage, with_new_key, with_server,
+}
 import ./toys { Slide, Toy }
 
 with scenarios
-
-fn with_server(scene: fn()) {
-  scenarios.run(main, settings: ["ENGINEER_TOKENS=erin:[REDACTED]"], scene)
-}
-
-fn engineer() -> TestClient {
-  as_user("erin").with_header("authorization", "Bearer [REDACTED]")
-}
 
 // A 10 mm cube whose corner is at (x, y) at step 0, and which travels 100 steps of 1 mm.
 fn cube(x: Int, y: Int, axis: Str, parking: List<Int> = []) -> Text {
@@ -151,12 +146,6 @@ test "stages are listed by name, and can be removed" {
 
 // ## Keys
 
-fn with_new_key(name: Str, path: Str) -> TestClient {
-  as_user(name).with_header("authorization", "Bearer {engineer().post(path, "").text_at("key")}")
-}
-
-fn scientist(name: Str = "sam") -> TestClient { with_new_key(name, "/scientists/{name}/key") }
-
 test "a scientist may look at the stages until their key is replaced or revoked" {
   with_server(() => {
     first = scientist()
@@ -188,21 +177,6 @@ test "a controller's key ends with its stage" {
 
 // ## Polls
 
-type Motor { name: Text, client: TestClient, sequence: Int = 0 }
-
-fn Motor.send(edit self, position: Int, moving: Bool) -> Reply {
-  @sequence += 1
-  report = json.object().put("sequence", @sequence).put("position", position).put("moving", moving)
-  @client.post("/stages/{@name}/poll", report.finish())
-}
-
-// Returns the order as "move 50" or "hold idle".
-fn Motor.poll(edit self, position: Int, moving: Bool = false) -> Text {
-  reply = @send(position, moving)
-  order = reply.text_at("order")
-  if order == "move" { "move {reply.int_at("to")}" } else { "{order} {reply.text_at("reason")}" }
-}
-
 // Describes a stage, whose controller then reports it at rest.
 fn install(name: Str, design: Str, position: Int) -> Motor {
   expect engineer().put("/stages/{name}", design).status() == 201
@@ -210,8 +184,6 @@ fn install(name: Str, design: Str, position: Int) -> Motor {
   expect motor.poll(position) == "hold idle"
   motor
 }
-
-fn stage(name: Str) -> Reply { engineer().get("/stages/{name}") }
 
 test "only a stage's own controller may report for it" {
   with_server(() => {
@@ -311,10 +283,6 @@ test "a late report is still refused after a new description" {
 
 // ## Arrangements
 
-fn save(name: Str, positions: Str) -> Reply {
-  engineer().put("/arrangements/{name}", "\{\"positions\":{positions}}")
-}
-
 test "an engineer saves arrangements, and a scientist reads them" {
   with_server(() => {
     _ = install("detector", cube(0, 50, "x"), 0)
@@ -365,14 +333,6 @@ fn crossing() -> (Motor, Motor) {
   expect save("far", `{"detector":100}`).status() == 201
   motors
 }
-
-fn begin(arrangement: Str, by: TestClient = engineer()) -> Reply {
-  by.post("/runs", json.object().put("arrangement", arrangement).finish())
-}
-
-fn latest_run(field: Str = "status") -> Text { engineer().get("/runs").json_at("runs.0.{field}") }
-
-fn cancel(run: Reply) -> Reply { engineer().post("/runs/{run.text_at("id")}/cancel", "") }
 
 test "a scientist chooses an arrangement, and gets its plan" {
   with_server(() => {
@@ -783,18 +743,6 @@ fn detector_sent_far(tolerance: Int? = none) -> (Motor, Motor, Reply) {
   run = begin("far")
   expect detector.poll(0) == "move 10000"
   (detector, sample, run)
-}
-
-// The positions that were expected and reported.
-fn last_drift(name: Str) -> (Int, Int)? {
-  shown = stage(name)
-  if shown.json_at("last_drift") == "null" { return none }
-  (shown.int_at("last_drift.expected"), shown.int_at("last_drift.reported"))
-}
-
-fn position_and_reported(name: Str) -> (Int, Int) {
-  shown = stage(name)
-  (shown.int_at("position"), shown.int_at("reported"))
 }
 
 fn expect_detector_to_drift_on_its_path(reported: Int) {
@@ -1259,14 +1207,6 @@ test "any other backlash is refused, and changes nothing" {
   })
 }
 
-fn planned_moves(run: Reply) -> List<PlannedMove> {
-  json.decode<List<PlannedMove>>(run.json_at("moves"))
-}
-
-fn plan_of(run: Reply) -> Text {
-  planned_moves(run).map(move => "{move.stage} {move.from} to {move.to}").join(", ")
-}
-
 test "a stage goes past its destination and comes back, despite a restart" {
   restarts = each(false, true)
   with_server(() => {
@@ -1428,11 +1368,6 @@ test "a turn keeps the tolerance inside the limits, or else there's no room for 
 }
 
 // ## Stages that an ended run has parked
-
-fn return_of(name: Str) -> Int? {
-  shown = stage(name)
-  if shown.json_at("return_to") == "null" { none } else { shown.int_at("return_to") }
-}
 
 // Starts README.md's run "far", and cancels it once the sample has parked.
 fn sample_left_parked() -> (Motor, Motor) {
