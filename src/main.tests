@@ -14,7 +14,7 @@ import ./toys { Slide, Toy }
 
 with scenarios
 
-// A 10 mm cube whose corner is at (x, y) at step 0, and which travels 100 steps of 1 mm.
+// A 10 mm cube whose corner is at (x, y) at step 0, and which travels 10,000 steps of 0.01 mm.
 fn cube(x: Int, y: Int, axis: Str, parking: List<Int> = []) -> Text {
   extent = json.object().put("min", 0).put("max", 10)
   box = json
@@ -26,8 +26,8 @@ fn cube(x: Int, y: Int, axis: Str, parking: List<Int> = []) -> Text {
     .object()
     .object("box", box)
     .put("axis", axis)
-    .put("mm_per_step", 1)
-    .object("travel", json.object().put("min", 0).put("max", 100))
+    .put("mm_per_step", 0.01)
+    .object("travel", json.object().put("min", 0).put("max", 10_000))
     .put("parking", parking)
     .finish()
 }
@@ -40,23 +40,23 @@ test "an engineer describes a stage, and it survives a crash" {
     expect engineer().put("/stages/detector", cube(0, 50, "x")).status() == 201
     kill()
     start([])
-    again = engineer().put("/stages/detector", cube(0, 50, "x", [100]))
-    expect again.status() == 200 and again.int_at("design.parking.0") == 100
+    again = engineer().put("/stages/detector", cube(0, 50, "x", [10_000]))
+    expect again.status() == 200 and again.int_at("design.parking.0") == 10_000
   })
 }
 
 test "a description that makes no sense is refused" {
-  good = cube(0, 50, "x", [100])
+  good = cube(0, 50, "x", [10_000])
   bad = each(
     cube(0, 50, "w"),
-    cube(0, 50, "x", [101]),
+    cube(0, 50, "x", [10_001]),
     cube(0, 50, "x", [0, 1, 2, 3, 4, 5, 6, 7, 8]),
     cube(1_000_000, 50, "x"),
-    good.replace("[100]", "[0.5]"),
-    good.replace(`"mm_per_step":1`, `"mm_per_step":0`),
-    good.replace(`"mm_per_step":1`, `"mm_per_step":0.0000000015`),
+    good.replace("[10000]", "[0.5]"),
+    good.replace(`"mm_per_step":0.01`, `"mm_per_step":0`),
+    good.replace(`"mm_per_step":0.01`, `"mm_per_step":0.0000000015`),
     good.replace(`"max":60`, `"max":49`),
-    good.replace(`"max":100`, `"max":2147483648`),
+    good.replace(`"max":10000`, `"max":2147483648`),
   )
   with_server(() => {
     expect engineer().put("/stages/detector", bad).status() == 400
@@ -67,7 +67,7 @@ test "a description that makes no sense is refused" {
 fn describe_with_length(field: Str, number: Str) -> Reply {
   design = cube(-1_000_000, 50, "x")
   engineer().put("/stages/detector", match field {
-    "mm_per_step" => design.replace(`"mm_per_step":1`, "\"mm_per_step\":{number}")
+    "mm_per_step" => design.replace(`"mm_per_step":0.01`, "\"mm_per_step\":{number}")
     "box.x.max" => design.replace("-999990", number)
     else => panic("no test sends that field")
   })
@@ -191,7 +191,7 @@ test "only a stage's own controller may report for it" {
     sample = install("sample", cube(50, 0, "y"), 0)
     for client in [sample.client, scientist("detector"), engineer()] {
       var impostor = Motor { name: "detector", client, sequence: 10 }
-      expect impostor.send(5, false).status() == 403
+      expect impostor.send(500, false).status() == 403
     }
 
     expect stage("detector").int_at("position") == 0
@@ -200,71 +200,71 @@ test "only a stage's own controller may report for it" {
 
 test "a stage that's found somewhere else has drifted" {
   with_server(() => {
-    var detector = install("detector", cube(0, 50, "x"), 20)
-    expect detector.poll(20) == "hold idle" and stage("detector").json_at("last_drift") == "null"
+    var detector = install("detector", cube(0, 50, "x"), 2_000)
+    expect detector.poll(2_000) == "hold idle" and stage("detector").json_at("last_drift") == "null"
 
-    expect detector.poll(21) == "hold idle"
+    expect detector.poll(2_001) == "hold idle"
     drifted = stage("detector")
-    expect drifted.int_at("position") == 21
-    expect drifted.int_at("last_drift.expected") == 20
-      and drifted.int_at("last_drift.reported") == 21
+    expect drifted.int_at("position") == 2_001
+    expect drifted.int_at("last_drift.expected") == 2_000
+      and drifted.int_at("last_drift.reported") == 2_001
   })
 }
 
 test "a stage that's outside its limits or moves by itself is lost until it rests within them" {
   (position, moving, loss) = each(
-    (101, false, "out_of_limits"),
+    (10_001, false, "out_of_limits"),
     (-1, true, "out_of_limits"),
     (Int.max_value(), false, "out_of_limits"),
-    (20, true, "runaway"),
+    (2_000, true, "runaway"),
   )
   with_server(() => {
-    var detector = install("detector", cube(0, 50, "x"), 20)
+    var detector = install("detector", cube(0, 50, "x"), 2_000)
     expect detector.poll(position, moving) == "hold lost"
     lost = stage("detector")
     expect lost.text_at("lost_because") == loss and lost.json_at("position") == "null"
     expect lost.int_at("last_drift.reported") == position
     expect engineer().delete("/stages/detector").status() == 409
 
-    expect detector.poll(100) == "hold idle" and stage("detector").text_at("status") == "resting"
+    expect detector.poll(10_000) == "hold idle" and stage("detector").text_at("status") == "resting"
   })
 }
 
 test "a report that arrives late is refused, and a new key starts the count again" {
   with_server(() => {
-    var detector = install("detector", cube(0, 50, "x"), 20)
+    var detector = install("detector", cube(0, 50, "x"), 2_000)
     var delayed = copy detector
-    _ = detector.poll(30)
-    expect delayed.send(20, false).text_at("error") == "stale_poll"
-    expect stage("detector").int_at("position") == 30
+    _ = detector.poll(3_000)
+    expect delayed.send(2_000, false).text_at("error") == "stale_poll"
+    expect stage("detector").int_at("position") == 3_000
 
     var replacement = Motor {
       name: "detector",
       client: with_new_key("new", "/stages/detector/key"),
     }
 
-    expect replacement.poll(30) == "hold idle" and detector.send(30, false).status() == 401
+    expect replacement.poll(3_000) == "hold idle" and detector.send(3_000, false).status() == 401
   })
 }
 
 test "a poll that races its key's replacement doesn't count after it" {
   with_server(() => {
-    detector = install("detector", cube(0, 50, "x"), 20)
+    detector = install("detector", cube(0, 50, "x"), 2_000)
     replies = simulate(only: [], () => tasks.map_index(2, i => {
       var motor = copy detector
-      if i == 0 { engineer().post("/stages/detector/key", "") } else { motor.send(20, false) }
+      if i == 0 { engineer().post("/stages/detector/key", "") } else { motor.send(2_000, false) }
     }))
 
     expect replies[1].status() is 200 | 401
     client = as_user("new").with_header("authorization", "Bearer {replies[0].text_at("key")}")
     var replacement = Motor { name: "detector", client }
-    expect replacement.poll(20) == "hold idle"
+    expect replacement.poll(2_000) == "hold idle"
   })
 }
 
 test "a stage has to report again once its geometry changes" {
   with_server(() => {
-    _ = install("detector", cube(0, 50, "x"), 20)
+    _ = install("detector", cube(0, 50, "x"), 2_000)
     expect engineer().put("/stages/detector", cube(0, 50, "x")).text_at("status") == "resting"
     changed = engineer().put("/stages/detector", cube(0, 50, "y"))
     expect changed.text_at("lost_because") == "not_reported"
@@ -273,11 +273,12 @@ test "a stage has to report again once its geometry changes" {
 
 test "a late report is still refused after a new description" {
   with_server(() => {
-    var detector = install("detector", cube(0, 50, "x"), 20)
+    var detector = install("detector", cube(0, 50, "x"), 2_000)
     var delayed = copy detector
-    _ = detector.poll(30)
-    expect engineer().put("/stages/detector", cube(0, 50, "y")).int_at("last_drift.reported") == 30
-    expect delayed.send(20, false).text_at("error") == "stale_poll"
+    _ = detector.poll(3_000)
+    expect engineer().put("/stages/detector", cube(0, 50, "y")).int_at("last_drift.reported")
+      == 3_000
+    expect delayed.send(2_000, false).text_at("error") == "stale_poll"
   })
 }
 
@@ -286,12 +287,12 @@ test "a late report is still refused after a new description" {
 test "an engineer saves arrangements, and a scientist reads them" {
   with_server(() => {
     _ = install("detector", cube(0, 50, "x"), 0)
-    expect save("far", `{"detector":90}`).status() == 201
-    expect save("far", `{"detector":100}`).status() == 200
+    expect save("far", `{"detector":9000}`).status() == 201
+    expect save("far", `{"detector":10000}`).status() == 200
 
     sam = scientist()
     expect sam.get("/arrangements").json_at("arrangements") == `["far"]`
-    expect sam.get("/arrangements/far").int_at("positions.detector") == 100
+    expect sam.get("/arrangements/far").int_at("positions.detector") == 10_000
     expect sam.delete("/arrangements/far").status() == 403
 
     expect engineer().delete("/arrangements/far").status() == 204
@@ -305,8 +306,9 @@ test "an arrangement that can't exist is refused" {
     _ = install("sample", cube(50, 0, "y"), 0)
     expect save("bad", `{}`).status() == 400
     expect save("bad", `{"ghost":0}`).text_at("error") == "unknown_stage"
-    expect save("bad", `{"detector":101}`).text_at("error") == "out_of_limits"
-    expect save("bad", `{"detector":40,"sample":40}`).json_at("names") == `["detector","sample"]`
+    expect save("bad", `{"detector":10001}`).text_at("error") == "out_of_limits"
+    expect save("bad", `{"detector":4000,"sample":4000}`).json_at("names")
+      == `["detector","sample"]`
     expect engineer().get("/arrangements").int_at("arrangements.size") == 0
   })
 }
@@ -314,25 +316,17 @@ test "an arrangement that can't exist is refused" {
 test "a stage keeps the travel that its arrangements need" {
   with_server(() => {
     _ = install("detector", cube(0, 50, "x"), 0)
-    _ = save("far", `{"detector":100}`)
-    shorter = cube(0, 50, "x").replace(`"max":100`, `"max":99`)
+    _ = save("far", `{"detector":10000}`)
+    shorter = cube(0, 50, "x").replace(`"max":10000`, `"max":9999`)
     expect engineer().put("/stages/detector", shorter).json_at("names") == `["far"]`
     expect engineer().delete("/stages/detector").text_at("error") == "in_arrangement"
 
-    _ = save("far", `{"detector":99}`)
+    _ = save("far", `{"detector":9999}`)
     expect engineer().put("/stages/detector", shorter).status() == 200
   })
 }
 
 // ## Runs
-
-// The sample is in the detector's path, and can be parked at 0. The two paths cross where each
-// stage is from 40 to 60.
-fn crossing() -> (Motor, Motor) {
-  motors = (install("detector", cube(0, 50, "x"), 0), install("sample", cube(50, 0, "y", [0]), 50))
-  expect save("far", `{"detector":100}`).status() == 201
-  motors
-}
 
 test "a scientist chooses an arrangement, and gets its plan" {
   with_server(() => {
@@ -342,9 +336,9 @@ test "a scientist chooses an arrangement, and gets its plan" {
 
     run = begin("far", sam)
     expect run.status() == 201 and run.text_at("started_by") == "scientist:sam"
-    expect run.json_at("moves.0") == `{"stage":"sample","from":50,"to":0}`
-    expect run.json_at("moves.1") == `{"stage":"detector","from":0,"to":100}`
-    expect run.json_at("moves.2") == `{"stage":"sample","from":0,"to":50}`
+    expect run.json_at("moves.0") == `{"stage":"sample","from":5000,"to":0}`
+    expect run.json_at("moves.1") == `{"stage":"detector","from":0,"to":10000}`
+    expect run.json_at("moves.2") == `{"stage":"sample","from":0,"to":5000}`
     expect sam.get("/runs/{run.text_at("id")}").text_at("status") == "running"
   })
 }
@@ -381,7 +375,7 @@ test "a run that's repeated with its idempotency key starts once" {
 test "a run with nothing to move is complete" {
   with_server(() => {
     _ = crossing()
-    _ = save("home", `{"detector":0,"sample":50}`)
+    _ = save("home", `{"detector":0,"sample":5000}`)
     expect begin("home").text_at("status") == "complete"
   })
 }
@@ -400,17 +394,17 @@ test "a run that has no plan names the stages that block it" {
 }
 
 test "a stray stage stops the others, whatever an engineer does to it" {
-  (position, moving) = each((101, false), (20, true))
+  (position, moving) = each((10_001, false), (2_000, true))
   with_server(() => {
     _ = crossing()
-    var stray = install("stray", cube(0, 200, "x"), 20)
+    var stray = install("stray", cube(0, 200, "x"), 2_000)
     _ = stray.poll(position, moving)
     expect engineer().put("/stages/stray", cube(0, 400, "x")).status() == 200
     stray = Motor { name: "stray", client: with_new_key("new", "/stages/stray/key") }
     expect engineer().delete("/stages/stray").text_at("error") == "stage_moving"
     expect begin("far").json_at("blocked") == `{"reason":"position_unknown","stages":["stray"]}`
 
-    _ = stray.poll(20)
+    _ = stray.poll(2_000)
     expect engineer().delete("/stages/stray").status() == 204
   })
 }
@@ -430,8 +424,8 @@ test "drift ends the run" {
 fn halfway() -> (Motor, Motor, Reply) {
   var (detector, sample) = crossing()
   run = begin("far")
-  expect sample.poll(50) == "move 0" and sample.poll(0) == "hold waiting"
-  expect detector.poll(0) == "move 100" and detector.poll(70, moving: true) == "move 100"
+  expect sample.poll(5_000) == "move 0" and sample.poll(0) == "hold waiting"
+  expect detector.poll(0) == "move 10000" and detector.poll(7_000, moving: true) == "move 10000"
   (detector, sample, run)
 }
 
@@ -440,15 +434,15 @@ test "the stages move one at a time until the run is complete" {
     var (detector, sample) = crossing()
     _ = begin("far")
     expect detector.poll(0) == "hold waiting"
-    expect sample.poll(50) == "move 0"
+    expect sample.poll(5_000) == "move 0"
 
     // The sample is out of the way, but it hasn't stopped.
     expect sample.poll(0, moving: true) == "move 0" and detector.poll(0) == "hold waiting"
     expect sample.poll(0) == "hold waiting"
-    expect detector.poll(0) == "move 100" and sample.poll(0) == "hold waiting"
-    expect detector.poll(100) == "hold waiting"
-    expect sample.poll(0) == "move 50" and latest_run() == `"running"`
-    expect sample.poll(50) == "hold idle" and latest_run() == `"complete"`
+    expect detector.poll(0) == "move 10000" and sample.poll(0) == "hold waiting"
+    expect detector.poll(10_000) == "hold waiting"
+    expect sample.poll(0) == "move 5000" and latest_run() == `"running"`
+    expect sample.poll(5_000) == "hold idle" and latest_run() == `"complete"`
   })
 }
 
@@ -461,8 +455,8 @@ test "a run keeps to its arrangement as it was at the start" {
       expect save("far", `{"detector":0,"sample":1}`).status() == 200
     }
 
-    expect detector.poll(100) == "hold waiting" and sample.poll(0) == "move 50"
-    expect sample.poll(50) == "hold idle" and latest_run() == `"complete"`
+    expect detector.poll(10_000) == "hold waiting" and sample.poll(0) == "move 5000"
+    expect sample.poll(5_000) == "hold idle" and latest_run() == `"complete"`
   })
 }
 
@@ -471,11 +465,11 @@ test "a move whose reply was lost is sent again, until the stage has had 10 s to
     var (_, sample) = crossing()
     _ = begin("far")
     for _ in 0..4 {
-      expect sample.poll(50) == "move 0"
+      expect sample.poll(5_000) == "move 0"
       wait(3s)
     }
 
-    expect sample.poll(50) == "hold idle" and latest_run("drifted.drift.expected") == "0"
+    expect sample.poll(5_000) == "hold idle" and latest_run("drifted.drift.expected") == "0"
   })
 }
 
@@ -483,35 +477,36 @@ test "a stage that says it's moving but hasn't left its start after 10 s has dri
   with_server(() => {
     var (_, sample) = crossing()
     _ = begin("far")
-    expect sample.poll(50) == "move 0"
+    expect sample.poll(5_000) == "move 0"
     for _ in 0..3 {
       wait(3s)
-      expect sample.poll(50, moving: true) == "move 0"
+      expect sample.poll(5_000, moving: true) == "move 0"
     }
 
     wait(3s)
-    expect sample.poll(50, moving: true) == "hold idle"
+    expect sample.poll(5_000, moving: true) == "hold idle"
     expect latest_run("drifted.drift.expected") == "0"
-      and latest_run("drifted.drift.reported") == "50"
+      and latest_run("drifted.drift.reported") == "5000"
 
     // It may yet come free, so it keeps its path until it says that it has stopped.
-    expect sample.poll(50, moving: true) == "hold idle"
-    expect stage("sample").json_at("path") == `{"from":50,"to":0}`
-    expect sample.poll(48) == "hold idle" and stage("sample").int_at("last_drift.reported") == 50
+    expect sample.poll(5_000, moving: true) == "hold idle"
+    expect stage("sample").json_at("path") == `{"from":5000,"to":0}`
+    expect sample.poll(4_800) == "hold idle"
+      and stage("sample").int_at("last_drift.reported") == 5_000
   })
 }
 
 test "a stage that stops short or leaves its path has drifted" {
   (position, moving, order) = each(
-    (20, false, "hold idle"),
-    (51, false, "hold idle"),
-    (51, true, "hold lost"),
+    (2_000, false, "hold idle"),
+    (5_001, false, "hold idle"),
+    (5_001, true, "hold lost"),
     (-1, false, "hold lost"),
   )
   with_server(() => {
     var (detector, sample) = crossing()
     _ = begin("far")
-    expect sample.poll(50) == "move 0" and sample.poll(position, moving) == order
+    expect sample.poll(5_000) == "move 0" and sample.poll(position, moving) == order
     expect latest_run("drifted.drift.reported") == "{position}" and detector.poll(0) == "hold idle"
   })
 }
@@ -521,7 +516,7 @@ test "a stage that left its start and is found there again has drifted" {
     var (detector, _, _) = halfway()
     if each(false, true) { expect detector.poll(0, moving: true) == "hold idle" }
     expect detector.poll(0) == "hold idle"
-    expect latest_run("drifted.drift.expected") == "100"
+    expect latest_run("drifted.drift.expected") == "10000"
       and latest_run("drifted.drift.reported") == "0"
   })
 }
@@ -529,7 +524,7 @@ test "a stage that left its start and is found there again has drifted" {
 test "a moving stage is told to hold once another drifts" {
   with_server(() => {
     var (detector, sample, _) = halfway()
-    expect sample.poll(1) == "hold idle" and detector.poll(71, moving: true) == "hold idle"
+    expect sample.poll(1) == "hold idle" and detector.poll(7_100, moving: true) == "hold idle"
   })
 }
 
@@ -539,15 +534,15 @@ test "a canceled move keeps its path until the stage has stopped, even through a
     _ = cancel(run)
     power_loss()
     start([])
-    expect detector.poll(72, moving: true) == "hold idle"
-    expect stage("detector").json_at("path") == `{"from":0,"to":100}`
+    expect detector.poll(7_200, moving: true) == "hold idle"
+    expect stage("detector").json_at("path") == `{"from":0,"to":10000}`
     expect begin("far").json_at("blocked") == `{"reason":"still_moving","stages":["detector"]}`
     expect engineer().put("/stages/detector", cube(0, 0, "z")).text_at("error") == "stage_moving"
     expect engineer().delete("/stages/detector").text_at("error") == "stage_moving"
 
-    expect detector.poll(73) == "hold idle" and stage("detector").json_at("last_drift") == "null"
+    expect detector.poll(7_300) == "hold idle" and stage("detector").json_at("last_drift") == "null"
     _ = begin("far")
-    expect detector.poll(73) == "move 100"
+    expect detector.poll(7_300) == "move 10000"
   })
 }
 
@@ -556,9 +551,9 @@ test "a repeated idempotency key doesn't bring back a move that was canceled" {
     var (detector, _, run) = halfway()
     detector.client = detector.client.with_header("idempotency-key", "k")
     var repeat = copy detector
-    expect detector.poll(71, moving: true) == "move 100"
+    expect detector.poll(7_100, moving: true) == "move 10000"
     _ = cancel(run)
-    expect repeat.send(71, true).text_at("error") == "stale_poll"
+    expect repeat.send(7_100, true).text_at("error") == "stale_poll"
   })
 }
 
@@ -572,7 +567,7 @@ test "a run is blocked once the stage that it's waiting for has been silent for 
     wait(2s)
     expect latest_run("blocked") == `{"reason":"silent","stages":["detector"]}`
     expect stage("detector").json_at("silent") == "true"
-    expect detector.poll(80, moving: true) == "hold idle"
+    expect detector.poll(8_000, moving: true) == "hold idle"
   })
 }
 
@@ -582,23 +577,23 @@ test "a run doesn't resume after a long outage" {
     kill()
     wait(1m)
     start([])
-    expect detector.poll(80) == "hold idle" and latest_run("blocked.reason") == `"silent"`
+    expect detector.poll(8_000) == "hold idle" and latest_run("blocked.reason") == `"silent"`
   })
 }
 
 test "a stage that goes silent while moving occupies its whole path" {
   with_server(() => {
-    // The detector was last heard at 70, which is past the sample's path.
+    // The detector was last heard at 7000, which is past the sample's path.
     var (detector, sample, _) = halfway()
     wait(11s)
     _ = sample.poll(0)
-    _ = save("in", `{"sample":40}`)
+    _ = save("in", `{"sample":4000}`)
     expect begin("in").json_at("blocked") == `{"reason":"silent","stages":["detector"]}`
     expect begin("far").json_at("blocked") == `{"reason":"silent","stages":["detector"]}`
 
-    _ = detector.poll(100)
+    _ = detector.poll(10_000)
     _ = begin("in")
-    expect sample.poll(0) == "move 40"
+    expect sample.poll(0) == "move 4000"
   })
 }
 
@@ -611,7 +606,7 @@ test "a silent stage keeps its path through a cancel, a new key and a descriptio
     expect engineer().delete("/arrangements/far").status() == 204
     expect engineer().put("/stages/detector", cube(0, 0, "z")).text_at("error") == "stage_moving"
     expect engineer().delete("/stages/detector").text_at("error") == "stage_moving"
-    expect stage("detector").json_at("path") == `{"from":0,"to":100}`
+    expect stage("detector").json_at("path") == `{"from":0,"to":10000}`
   })
 }
 
@@ -622,7 +617,7 @@ test "a poll that can't be read counts as no poll" {
     wait(9s)
     report = `{"sequence":99,"position":N,"moving":false}`.replace("N", position)
     expect detector.client.post("/stages/detector/poll", report).status() == 400
-    expect latest_run() == `"running"` and stage("detector").int_at("position") == 70
+    expect latest_run() == `"running"` and stage("detector").int_at("position") == 7_000
     wait(2s)
     expect latest_run("blocked") == `{"reason":"silent","stages":["detector"]}`
   })
@@ -633,7 +628,7 @@ test "a stage that died while moving is retired by a new key and a report of res
     _ = halfway()
     wait(1h)
     var stand_in = Motor { name: "detector", client: with_new_key("new", "/stages/detector/key") }
-    expect stand_in.poll(80) == "hold idle"
+    expect stand_in.poll(8_000) == "hold idle"
     expect engineer().delete("/arrangements/far").status() == 204
     expect engineer().delete("/stages/detector").status() == 204
   })
@@ -644,16 +639,17 @@ test "other stages move around a silent one, but wait if it's heard moving again
     var (detector, sample, _) = halfway()
     wait(11s)
     _ = sample.poll(0)
-    _ = save("near", `{"sample":39}`)
+    _ = save("near", `{"sample":3999}`)
     expect begin("near").text_at("status") == "running"
 
     is_back = each(false, true)
     if is_back {
-      expect detector.poll(90, moving: true) == "hold waiting" and sample.poll(0) == "hold waiting"
-      expect detector.poll(91) == "hold waiting"
+      expect detector.poll(9_000, moving: true) == "hold waiting"
+        and sample.poll(0) == "hold waiting"
+      expect detector.poll(9_100) == "hold waiting"
     }
 
-    expect sample.poll(0) == "move 39" and sample.poll(39) == "hold idle"
+    expect sample.poll(0) == "move 3999" and sample.poll(3_999) == "hold idle"
     expect latest_run() == `"complete"`
   })
 }
@@ -663,10 +659,11 @@ test "a run waits until it's canceled for a stage that was told to hold and keep
     var (detector, sample, _) = halfway()
     wait(11s)
     _ = sample.poll(0)
-    _ = save("near", `{"sample":39}`)
+    _ = save("near", `{"sample":3999}`)
     run = begin("near")
     for _ in 0..20 {
-      expect detector.poll(90, moving: true) == "hold waiting" and sample.poll(0) == "hold waiting"
+      expect detector.poll(9_000, moving: true) == "hold waiting"
+        and sample.poll(0) == "hold waiting"
       wait(8s)
     }
 
@@ -684,17 +681,17 @@ test "a stage that's silent at rest isn't parked" {
 }
 
 test "just the silent stages that block a run and could be moved are named, in order" {
-  (parking, named): (List<Int>, Str) = each(([100], `["lower","upper"]`), ([], `["lower"]`))
+  (parking, named): (List<Int>, Str) = each(([10_000], `["lower","upper"]`), ([], `["lower"]`))
   with_server(() => {
     // A slit stands at each of the sample's parking positions.
     var (detector, sample) = crossing()
-    _ = engineer().put("/stages/sample", cube(50, 0, "y", [100, 0]))
-    _ = install("upper", cube(0, 100, "x", parking), 50)
-    _ = install("lower", cube(0, 0, "x", [100]), 50)
-    _ = install("bystander", cube(0, 200, "x", [100]), 50)
+    _ = engineer().put("/stages/sample", cube(50, 0, "y", [10_000, 0]))
+    _ = install("upper", cube(0, 100, "x", parking), 5_000)
+    _ = install("lower", cube(0, 0, "x", [10_000]), 5_000)
+    _ = install("bystander", cube(0, 200, "x", [10_000]), 5_000)
     wait(10s)
     _ = detector.poll(0)
-    _ = sample.poll(50)
+    _ = sample.poll(5_000)
     run = begin("far")
     expect run.text_at("blocked.reason") == "silent" and run.json_at("blocked.stages") == named
   })
@@ -704,21 +701,14 @@ test "a silent stage is in place only if it came to rest at its target" {
   (moving, status) = each((false, "complete"), (true, "blocked"))
   with_server(() => {
     var (detector, _, _) = halfway()
-    _ = detector.poll(100, moving)
+    _ = detector.poll(10_000, moving)
     wait(11s)
-    _ = save("there", `{"detector":100,"sample":0}`)
+    _ = save("there", `{"detector":10000,"sample":0}`)
     expect begin("there").text_at("status") == status
   })
 }
 
 // ## README.md's beamline
-
-// The same cube, with 10,000 steps of 0.01 mm.
-fn fine_cube(x: Int, y: Int, axis: Str, parking: List<Int> = []) -> Text {
-  cube(x, y, axis, parking)
-    .replace(`"mm_per_step":1`, `"mm_per_step":0.01`)
-    .replace(`"max":100`, `"max":10000`)
-}
 
 // Adds a tolerance to a description, unless it's none.
 fn with_tolerance(design: Str, tolerance: Int?) -> Text {
@@ -726,20 +716,22 @@ fn with_tolerance(design: Str, tolerance: Int?) -> Text {
   design.replace(`"axis"`, "\"tolerance\":{steps},\"axis\"")
 }
 
-fn fine_crossing(
-  sample_at: Int = 0,
+// The sample is in the detector's path, and can be parked at 0. The two paths cross where each
+// stage is from 4000 to 6000.
+fn crossing(
+  sample_at: Int = 5_000,
   parking: List<Int> = [0],
   tolerance: Int? = none,
 ) -> (Motor, Motor) {
-  detector = install("detector", with_tolerance(fine_cube(0, 50, "x"), tolerance), 0)
-  sample = install("sample", with_tolerance(fine_cube(50, 0, "y", parking), tolerance), sample_at)
+  detector = install("detector", with_tolerance(cube(0, 50, "x"), tolerance), 0)
+  sample = install("sample", with_tolerance(cube(50, 0, "y", parking), tolerance), sample_at)
   expect save("far", `{"detector":10000}`).status() == 201
   (detector, sample)
 }
 
 // Starts the run "far", whose only move is then sent to the detector.
 fn detector_sent_far(tolerance: Int? = none) -> (Motor, Motor, Reply) {
-  var (detector, sample) = fine_crossing(tolerance: tolerance)
+  var (detector, sample) = crossing(sample_at: 0, tolerance: tolerance)
   run = begin("far")
   expect detector.poll(0) == "move 10000"
   (detector, sample, run)
@@ -842,35 +834,35 @@ test "a stage that was told to hold hasn't jammed, however long it takes to stop
 
 test "a description that only changes parking doesn't hide drift" {
   with_server(() => {
-    var (_, sample) = fine_crossing(sample_at: 5_000)
-    described = engineer().put("/stages/sample", fine_cube(50, 0, "y", [0, 10_000]))
+    var (_, sample) = crossing()
+    described = engineer().put("/stages/sample", cube(50, 0, "y", [0, 10_000]))
     expect described.text_at("status") == "resting" and described.int_at("position") == 5_000
     expect sample.poll(4_000) == "hold idle" and last_drift("sample") == (5_000, 4_000)
   })
 }
 
 fn sample_with_travel(steps: Int) -> Text {
-  fine_cube(50, 0, "y", [0]).replace(`"max":10000`, "\"max\":{steps}")
+  cube(50, 0, "y", [0]).replace(`"max":10000`, "\"max\":{steps}")
 }
 
 test "a description whose travel still reaches a resting stage keeps its position" {
   with_server(() => {
-    _ = fine_crossing(sample_at: 5_000)
+    _ = crossing()
     described = engineer().put("/stages/sample", sample_with_travel(5_000))
     expect described.text_at("status") == "resting" and described.int_at("position") == 5_000
   })
 }
 
 test "any other new description leaves a stage lost until it reports, and that isn't drift" {
-  original = fine_cube(50, 0, "y", [0])
+  original = cube(50, 0, "y", [0])
   changed = each(
     sample_with_travel(4_999),
     original.replace("0.01", "0.02"),
-    fine_cube(50, 0, "z", [0]),
-    fine_cube(51, 0, "y", [0]),
+    cube(50, 0, "z", [0]),
+    cube(51, 0, "y", [0]),
   )
   with_server(() => {
-    var (_, sample) = fine_crossing(sample_at: 5_000)
+    var (_, sample) = crossing()
     for design in [changed, changed.replace("[0]", "[1]")] {
       described = engineer().put("/stages/sample", design)
       expect described.text_at("status") == "lost"
@@ -883,7 +875,7 @@ test "any other new description leaves a stage lost until it reports, and that i
 
 test "a silent stage that could be parked is named alone, until it polls" {
   with_server(() => {
-    var (detector, sample) = fine_crossing(sample_at: 5_000)
+    var (detector, sample) = crossing()
     wait(10s)
     _ = detector.poll(0)
     expect begin("far").json_at("blocked") == `{"reason":"silent","stages":["sample"]}`
@@ -896,7 +888,7 @@ test "a stage with nowhere else to park leaves no way through, silent or not" {
   parking: List<Int> = each([], [5_000])
   silence = each(0s, 10s)
   with_server(() => {
-    var (detector, _) = fine_crossing(sample_at: 5_000, parking)
+    var (detector, _) = crossing(parking: parking)
     wait(silence)
     _ = detector.poll(0)
     expect begin("far").json_at("blocked")
@@ -907,7 +899,7 @@ test "a stage with nowhere else to park leaves no way through, silent or not" {
 test "a silent stage whose unfinished move is in the way is named alone, and keeps its path" {
   parking: List<Int> = each([0], [])
   with_server(() => {
-    var (detector, sample) = fine_crossing(parking: parking)
+    var (detector, sample) = crossing(sample_at: 0, parking: parking)
     _ = save("in", `{"sample":5000}`)
     _ = begin("in")
     expect sample.poll(0) == "move 5000"
@@ -935,7 +927,7 @@ test "a tolerance is shown in the design, and is 0 if it's left out" {
 test "any other tolerance is refused, and changes nothing" {
   bad = each("-1", "1.5", "1000001")
   with_server(() => {
-    _ = fine_crossing(sample_at: 5_000, tolerance: 2)
+    _ = crossing(tolerance: 2)
     before = stage("sample").body
     design = with_tolerance(sample_with_travel(10_000), 77).replace("77", bad)
     expect engineer().put("/stages/sample", design).status() == 400
@@ -949,7 +941,7 @@ test "a stage is parked if it may be in the way within its tolerance" {
     (3_998, 3, `{"stage":"sample","from":0,"to":3998}`),
   )
   with_server(() => {
-    _ = fine_crossing(sample_at, tolerance: 2)
+    _ = crossing(sample_at, tolerance: 2)
     run = begin("far")
     expect run.int_at("moves.size") == moves and run.json_at("moves.{moves - 1}") == last
   })
@@ -957,7 +949,7 @@ test "a stage is parked if it may be in the way within its tolerance" {
 
 test "a move takes up its stage's tolerance beyond its end" {
   with_server(() => {
-    _ = fine_crossing(sample_at: 5_000, parking: [], tolerance: 2)
+    _ = crossing(parking: [], tolerance: 2)
     _ = save("near", `{"detector":3998}`)
     expect begin("near").text_at("blocked.reason") == "no_way_through"
     _ = save("near", `{"detector":3997}`)
@@ -967,7 +959,7 @@ test "a move takes up its stage's tolerance beyond its end" {
 
 test "an arrangement isn't saved if its stages may touch within their tolerances" {
   with_server(() => {
-    _ = fine_crossing(tolerance: 2)
+    _ = crossing(sample_at: 0, tolerance: 2)
     refused = save("close", `{"detector":3998,"sample":3998}`)
     expect refused.status() == 409 and refused.text_at("error") == "collision"
     expect save("close", `{"detector":3998,"sample":3997}`).status() == 201
@@ -980,7 +972,7 @@ test "an arrangement isn't saved if its stages may touch within their tolerances
 test "a silent stage takes up its tolerance beyond the end of its path" {
   to = each(3_997, 3_998)
   with_server(() => {
-    var (detector, sample) = fine_crossing(tolerance: 2)
+    var (detector, sample) = crossing(sample_at: 0, tolerance: 2)
     _ = save("in", json.object().put("sample", to).finish())
     _ = begin("in")
     expect sample.poll(0) == "move {to}"
@@ -999,7 +991,7 @@ test "a silent stage takes up its tolerance beyond the end of its path" {
 
 test "jitter doesn't shift a resting stage's position, so creep adds up to drift" {
   with_server(() => {
-    var (_, sample) = fine_crossing(sample_at: 5_000, tolerance: 2)
+    var (_, sample) = crossing(tolerance: 2)
     for position in [4_998, 5_001, 5_002] {
       expect sample.poll(position) == "hold idle" and last_drift("sample") is none
       expect position_and_reported("sample") == (5_000, position)
@@ -1017,7 +1009,7 @@ test "jitter doesn't shift a resting stage's position, so creep adds up to drift
 
 // Takes the run "far" as far as sending its last move, with each stage stopping 2 steps short.
 fn sample_sent_back() -> Motor {
-  var (detector, sample) = fine_crossing(sample_at: 5_000, tolerance: 2)
+  var (detector, sample) = crossing(tolerance: 2)
   _ = begin("far")
   expect sample.poll(5_000) == "move 0" and sample.poll(2) == "hold waiting"
   expect detector.poll(0) == "move 10000" and detector.poll(9_998) == "hold waiting"
@@ -1074,7 +1066,7 @@ test "a jammed stage that flickers still stalls" {
 
 test "a move that's shorter than the tolerance is still sent, and only arrives after that" {
   with_server(() => {
-    var detector = install("detector", with_tolerance(fine_cube(0, 50, "x"), 2), 100)
+    var detector = install("detector", with_tolerance(cube(0, 50, "x"), 2), 100)
     _ = save("nudge", `{"detector":101}`)
     expect begin("nudge").int_at("moves.size") == 1
     expect detector.poll(101) == "move 101" and latest_run() == `"running"`
@@ -1086,7 +1078,7 @@ test "a move that's shorter than the tolerance is still sent, and only arrives a
 test "neither the limits nor a resting stage's motion get any tolerance" {
   (position, moving, loss) = each((-1, false, "out_of_limits"), (1, true, "runaway"))
   with_server(() => {
-    var (_, sample) = fine_crossing(tolerance: 2)
+    var (_, sample) = crossing(sample_at: 0, tolerance: 2)
     expect sample.poll(position, moving) == "hold lost" and last_drift("sample") == (0, position)
     expect stage("sample").text_at("lost_because") == loss
     expect stage("sample").json_at("reported") == "null"
@@ -1113,7 +1105,7 @@ test "a description keeps a position only if the latest report fits its travel a
     (2, 5_001, false),
   )
   with_server(() => {
-    var (_, sample) = fine_crossing(sample_at: 5_000, tolerance: 2)
+    var (_, sample) = crossing(tolerance: 2)
     _ = sample.poll(5_002)
     described = describe_sample(tolerance, travel)
     if is_kept {
@@ -1132,7 +1124,7 @@ test "README.md's run always completes with one report in ten off by a step" {
   with_server(() => {
     // As README.md advises, the tolerance covers the whole spread, and the limits leave room for
     // it.
-    designs = [fine_cube(0, 50, "x"), fine_cube(50, 0, "y", [0])].map(design => {
+    designs = [cube(0, 50, "x"), cube(50, 0, "y", [0])].map(design => {
       with_tolerance(design, 2).replace(`{"min":0,"max":10000}`, `{"min":-2,"max":10002}`)
     })
 
@@ -1160,13 +1152,13 @@ fn with_backlash(design: Str, steps: Int) -> Text {
 }
 
 fn describe_detector(backlash: Int, parking: List<Int> = []) -> Reply {
-  engineer().put("/stages/detector", with_backlash(fine_cube(0, 50, "x", parking), backlash))
+  engineer().put("/stages/detector", with_backlash(cube(0, 50, "x", parking), backlash))
 }
 
 // README.md's beamline, with an arrangement "near" that has the detector at 2000.
 fn slack_crossing(detector_at: Int, backlash: Int = 50, sample_at: Int = 0) -> (Motor, Motor) {
-  detector = install("detector", with_backlash(fine_cube(0, 50, "x"), backlash), detector_at)
-  sample = install("sample", fine_cube(50, 0, "y", [0]), sample_at)
+  detector = install("detector", with_backlash(cube(0, 50, "x"), backlash), detector_at)
+  sample = install("sample", cube(50, 0, "y", [0]), sample_at)
   expect save("far", `{"detector":10000}`).status() == 201
   expect save("near", `{"detector":2000}`).status() == 201
   (detector, sample)
@@ -1180,7 +1172,7 @@ test "a new backlash is shown in the design, and neither loses a position nor hi
     expect described.text_at("status") == "resting"
     expect described.int_at("design.backlash") == backlash
 
-    expect engineer().put("/stages/detector", fine_cube(0, 50, "x")).int_at("design.backlash") == 0
+    expect engineer().put("/stages/detector", cube(0, 50, "x")).int_at("design.backlash") == 0
     expect position_and_reported("detector") == (7_000, 7_000)
     expect detector.poll(7_001) == "hold idle" and last_drift("detector") == (7_000, 7_001)
   })
@@ -1188,7 +1180,7 @@ test "a new backlash is shown in the design, and neither loses a position nor hi
 
 test "a new backlash keeps a report that's beside the position" {
   with_server(() => {
-    var (_, sample) = fine_crossing(sample_at: 5_000, tolerance: 2)
+    var (_, sample) = crossing(tolerance: 2)
     _ = sample.poll(5_002)
     design = with_backlash(with_tolerance(sample_with_travel(10_000), 2), 30)
     expect engineer().put("/stages/sample", design).status() == 200
@@ -1201,7 +1193,7 @@ test "any other backlash is refused, and changes nothing" {
   with_server(() => {
     _ = slack_crossing(7_000)
     before = stage("detector").body
-    design = with_backlash(fine_cube(0, 50, "x"), 77).replace("77", bad)
+    design = with_backlash(cube(0, 50, "x"), 77).replace("77", bad)
     expect engineer().put("/stages/detector", design).status() == 400
     expect stage("detector").body == before
   })
@@ -1247,7 +1239,7 @@ test "a parked stage takes up its backlash only on its way back" {
     each((-30, "sample 1000 to 5030, sample 5030 to 5000"), (30, "sample 1000 to 5000"))
   with_server(() => {
     _ = slack_crossing(0, sample_at: 5_000)
-    _ = engineer().put("/stages/sample", with_backlash(fine_cube(50, 0, "y", [1_000]), backlash))
+    _ = engineer().put("/stages/sample", with_backlash(cube(50, 0, "y", [1_000]), backlash))
     expect plan_of(begin("far")) == "sample 5000 to 1000, detector 0 to 10000, {way_back}"
   })
 }
@@ -1296,7 +1288,7 @@ test "a stage that's only in the way of the overshoot is parked, or else named" 
       == "sample 5000 to 0, detector 0 to 4000, detector 4000 to 3950, sample 0 to 5000"
 
     _ = cancel(run)
-    _ = engineer().put("/stages/sample", fine_cube(50, 0, "y"))
+    _ = engineer().put("/stages/sample", cube(50, 0, "y"))
     expect begin("close").json_at("blocked")
       == `{"reason":"no_way_through","stages":["detector","sample"]}`
     _ = save("close", `{"detector":3949}`)
@@ -1307,8 +1299,8 @@ test "a stage that's only in the way of the overshoot is parked, or else named" 
 // ## Backlash with a tolerance
 
 fn loose_detector(position: Int, backlash: Int, tolerance: Int, parking: List<Int> = []) -> Motor {
-  design = with_backlash(with_tolerance(fine_cube(0, 50, "x", parking), tolerance), backlash)
-  _ = install("sample", fine_cube(50, 0, "y", [0]), 0)
+  design = with_backlash(with_tolerance(cube(0, 50, "x", parking), tolerance), backlash)
+  _ = install("sample", cube(50, 0, "y", [0]), 0)
   install("detector", design, position)
 }
 
@@ -1371,7 +1363,7 @@ test "a turn keeps the tolerance inside the limits, or else there's no room for 
 
 // Starts README.md's run "far", and cancels it once the sample has parked.
 fn sample_left_parked() -> (Motor, Motor) {
-  var (detector, sample) = fine_crossing(sample_at: 5_000)
+  var (detector, sample) = crossing()
   expect return_of("sample") is none
   run = begin("far")
   expect return_of("sample") == 5_000 and return_of("detector") is none
@@ -1395,7 +1387,7 @@ test "a retry brings back the stage that a canceled run parked, despite a restar
 
 test "a stage that drifts on its way to parking still returns to where it began" {
   with_server(() => {
-    var (detector, sample) = fine_crossing(sample_at: 5_000)
+    var (detector, sample) = crossing()
     _ = begin("far")
     expect sample.poll(5_000) == "move 0" and sample.poll(4_500) == "hold idle"
     expect latest_run() == `"drifted"`
@@ -1412,7 +1404,7 @@ test "any arrangement that leaves a parked stage out brings it back, and takes u
   (backlash, plan) = each((0, "sample 0 to 5000"), (-30, "sample 0 to 5030, sample 5030 to 5000"))
   with_server(() => {
     _ = sample_left_parked()
-    _ = engineer().put("/stages/sample", with_backlash(fine_cube(50, 0, "y", [0]), backlash))
+    _ = engineer().put("/stages/sample", with_backlash(cube(50, 0, "y", [0]), backlash))
     _ = save("home", `{"detector":0}`)
     expect plan_of(begin("home")) == plan
   })
@@ -1431,7 +1423,7 @@ test "a run whose arrangement lists a parked stage clears its return_to as it st
 
 test "a stage that never left keeps its return_to until a run completes, even while it's silent" {
   with_server(() => {
-    _ = fine_crossing(sample_at: 5_000)
+    _ = crossing()
     _ = cancel(begin("far"))
     wait(10s)
     expect return_of("sample") == 5_000
@@ -1463,13 +1455,13 @@ test "an arrangement that takes a parked stage's place is blocked, and names bot
 
 test "a description keeps a return_to just while it's the same place, and within the travel" {
   (design, kept): (Text, Int?) = each(
-    (fine_cube(50, 0, "y", [0, 1_000]), 5_000),
+    (cube(50, 0, "y", [0, 1_000]), 5_000),
     (with_backlash(with_tolerance(sample_with_travel(5_000), 2), 30), 5_000),
-    (fine_cube(50, 0, "y").replace(`"min":0,"max":10000`, `"min":1,"max":10000`), 5_000),
+    (cube(50, 0, "y").replace(`"min":0,"max":10000`, `"min":1,"max":10000`), 5_000),
     (sample_with_travel(4_999), none),
-    (fine_cube(50, 0, "y", [0]).replace("0.01", "0.02"), none),
-    (fine_cube(50, 0, "z", [0]), none),
-    (fine_cube(51, 0, "y", [0]), none),
+    (cube(50, 0, "y", [0]).replace("0.01", "0.02"), none),
+    (cube(50, 0, "z", [0]), none),
+    (cube(51, 0, "y", [0]), none),
   )
   with_server(() => {
     var (_, sample) = sample_left_parked()
@@ -1813,7 +1805,7 @@ test "a cancel that races a poll either stops the move or leaves its path taken"
     run = begin("far")
     replies = simulate(only: [], () => tasks.map_index(2, i => {
       var motor = copy sample
-      if i == 0 { motor.send(50, false) } else { cancel(run) }
+      if i == 0 { motor.send(5_000, false) } else { cancel(run) }
     }))
 
     was_sent = replies[0].text_at("order") == "move"
@@ -1827,14 +1819,14 @@ test "a run that races a drift never follows a plan from the old position" {
     (detector, _) = crossing()
     replies = simulate(only: [], () => tasks.map_index(2, i => {
       var motor = copy detector
-      if i == 0 { motor.send(5, false) } else { begin("far") }
+      if i == 0 { motor.send(500, false) } else { begin("far") }
     }))
 
     if replies[1].status() == 409 {
       expect replies[1].text_at("error") == "changed"
     } else {
       expect latest_run()
-        == if replies[1].int_at("moves.1.from") == 5 { `"running"` } else { `"drifted"` }
+        == if replies[1].int_at("moves.1.from") == 500 { `"running"` } else { `"drifted"` }
     }
   })
 }
@@ -1844,14 +1836,14 @@ test "a run that races a drift never follows a plan from the old position" {
 // Everyone shares the one beamline, so these tests are about roles.
 fn set_up_customer(name: Str) -> Customer {
   y = if name == access_test.names[0] { 0 } else { 200 }
-  var motor = install(name, cube(0, y, "x", [50]), 0)
+  var motor = install(name, cube(0, y, "x", [5_000]), 0)
   _ = install("{name}-slit", cube(0, y + 50, "x"), 0)
-  _ = save(name, json.object().put(name, 100).put("{name}-slit", 0).finish())
+  _ = save(name, json.object().put(name, 10_000).put("{name}-slit", 0).finish())
   sam = scientist(name)
 
   _ = begin(name, sam)
   _ = motor.poll(0)
-  _ = motor.poll(100)
+  _ = motor.poll(10_000)
   _ = save("{name}-home", json.object().put(name, 0).finish())
   _ = cancel(begin("{name}-home", sam))
   Customer {
