@@ -6,6 +6,9 @@ import server/access_test { Customer }
 import server/request_search
 import server/scenarios { Reply, TestClient, anonymous, as_user, kill, power_loss, start, wait }
 import ./geometry { Travel }
+import ./scenes/beamline {
+  Description, connect, cube, describe, describe_with, install, readme_detector, readme_sample,
+}
 import ./scenes/calls {
   Motor, begin, cancel, engineer, last_drift, latest_run, plan_of, planned_moves,
   position_and_reported, return_of, save, scientist, stage, with_new_key, with_server,
@@ -14,63 +17,39 @@ import ./toys { Slide, Toy }
 
 with scenarios
 
-// A 10 mm cube whose corner is at (x, y) at step 0, and which travels 10,000 steps of 0.01 mm.
-fn cube(x: Int, y: Int, axis: Str, parking: List<Int> = []) -> Text {
-  extent = json.object().put("min", 0).put("max", 10)
-  box = json
-    .object()
-    .object("x", json.object().put("min", x).put("max", x + 10))
-    .object("y", json.object().put("min", y).put("max", y + 10))
-    .object("z", extent)
-  json
-    .object()
-    .object("box", box)
-    .put("axis", axis)
-    .put("mm_per_step", 0.01)
-    .object("travel", json.object().put("min", 0).put("max", 10_000))
-    .put("parking", parking)
-    .finish()
-}
-
 // ## Stages
 
 test "an engineer describes a stage, and it survives a crash" {
   with_server(() => {
-    expect anonymous().put("/stages/detector", cube(0, 50, "x")).status() == 401
-    expect engineer().put("/stages/detector", cube(0, 50, "x")).status() == 201
+    expect anonymous().put("/stages/detector", json.encode(readme_detector)).status() == 401
+    expect describe("detector", readme_detector).status() == 201
     kill()
     start([])
-    again = engineer().put("/stages/detector", cube(0, 50, "x", [10_000]))
+    again = describe("detector", cube(0, 50, "x", [10_000]))
     expect again.status() == 200 and again.int_at("design.parking.0") == 10_000
   })
 }
 
 test "a description that makes no sense is refused" {
-  good = cube(0, 50, "x", [10_000])
-  bad = each(
-    cube(0, 50, "w"),
-    cube(0, 50, "x", [10_001]),
-    cube(0, 50, "x", [0, 1, 2, 3, 4, 5, 6, 7, 8]),
-    cube(1_000_000, 50, "x"),
-    good.replace("[10000]", "[0.5]"),
-    good.replace(`"mm_per_step":0.01`, `"mm_per_step":0`),
-    good.replace(`"mm_per_step":0.01`, `"mm_per_step":0.0000000015`),
-    good.replace(`"max":60`, `"max":49`),
-    good.replace(`"max":10000`, `"max":2147483648`),
+  (field, bad) = each(
+    ("axis", `"w"`),
+    ("parking", "[10001]"),
+    ("parking", "[0, 1, 2, 3, 4, 5, 6, 7, 8]"),
+    ("parking", "[0.5]"),
+    ("box.x", `{"min": 1000000, "max": 1000010}`),
+    ("box.y.max", "49"),
+    ("mm_per_step", "0"),
+    ("mm_per_step", "0.0000000015"),
+    ("travel.max", "2147483648"),
   )
   with_server(() => {
-    expect engineer().put("/stages/detector", bad).status() == 400
+    expect describe_with("detector", readme_detector, field, bad).status() == 400
   })
 }
 
-// Describes a stage with this text in place of one of its lengths.
+// This box starts as low as any may, so that only the limits on a length can refuse its end.
 fn describe_with_length(field: Str, number: Str) -> Reply {
-  design = cube(-1_000_000, 50, "x")
-  engineer().put("/stages/detector", match field {
-    "mm_per_step" => design.replace(`"mm_per_step":0.01`, "\"mm_per_step\":{number}")
-    "box.x.max" => design.replace("-999990", number)
-    else => panic("no test sends that field")
-  })
+  describe_with("detector", cube(-1_000_000, 50, "x"), field, number)
 }
 
 test "a length with more than nine places is told so, however it's written" {
@@ -123,17 +102,15 @@ test "a length is refused just when it breaks a limit, and is told one that it b
 
 test "there are at most 100 stages" {
   with_server(() => {
-    for i in 0..100 {
-      expect engineer().put("/stages/s{i}", cube(0, 0, "x")).status() == 201
-    }
+    for i in 0..100 { expect describe("s{i}", cube(0, 0, "x")).status() == 201 }
 
-    expect engineer().put("/stages/extra", cube(0, 0, "x")).status() == 409
+    expect describe("extra", cube(0, 0, "x")).status() == 409
   })
 }
 
 test "stages are listed by name, and can be removed" {
   with_server(() => {
-    for name in ["sample", "detector"] { _ = engineer().put("/stages/{name}", cube(0, 50, "x")) }
+    for name in ["sample", "detector"] { _ = describe("{name}", readme_detector) }
     expect engineer().get("/stages").text_at("stages.0.name") == "detector"
     expect engineer().get("/stages/sample").text_at("design.axis") == "x"
 
@@ -150,7 +127,7 @@ test "a scientist may look at the stages until their key is replaced or revoked"
   with_server(() => {
     first = scientist()
     expect first.get("/stages").status() == 200
-    expect first.put("/stages/detector", cube(0, 50, "x")).status() == 403
+    expect first.put("/stages/detector", json.encode(readme_detector)).status() == 403
     expect first.post("/scientists/friend/key", "").status() == 403
 
     second = scientist()
@@ -165,29 +142,21 @@ test "a scientist may look at the stages until their key is replaced or revoked"
 test "a controller's key ends with its stage" {
   with_server(() => {
     expect engineer().post("/stages/detector/key", "").status() == 404
-    _ = engineer().put("/stages/detector", cube(0, 50, "x"))
+    _ = describe("detector", readme_detector)
     controller = with_new_key("detector", "/stages/detector/key")
     expect controller.get("/stages").status() == 403
 
     _ = engineer().delete("/stages/detector")
-    _ = engineer().put("/stages/detector", cube(0, 50, "x"))
+    _ = describe("detector", readme_detector)
     expect controller.get("/stages").status() == 401
   })
 }
 
 // ## Polls
 
-// Describes a stage, whose controller then reports it at rest.
-fn install(name: Str, design: Str, position: Int) -> Motor {
-  expect engineer().put("/stages/{name}", design).status() == 201
-  var motor = Motor { name, client: with_new_key(name, "/stages/{name}/key") }
-  expect motor.poll(position) == "hold idle"
-  motor
-}
-
 test "only a stage's own controller may report for it" {
   with_server(() => {
-    _ = install("detector", cube(0, 50, "x"), 0)
+    _ = install("detector", readme_detector, 0)
     sample = install("sample", cube(50, 0, "y"), 0)
     for client in [sample.client, scientist("detector"), engineer()] {
       var impostor = Motor { name: "detector", client, sequence: 10 }
@@ -200,7 +169,7 @@ test "only a stage's own controller may report for it" {
 
 test "a stage that's found somewhere else has drifted" {
   with_server(() => {
-    var detector = install("detector", cube(0, 50, "x"), 2_000)
+    var detector = install("detector", readme_detector, 2_000)
     expect detector.poll(2_000) == "hold idle" and stage("detector").json_at("last_drift") == "null"
 
     expect detector.poll(2_001) == "hold idle"
@@ -219,7 +188,7 @@ test "a stage that's outside its limits or moves by itself is lost until it rest
     (2_000, true, "runaway"),
   )
   with_server(() => {
-    var detector = install("detector", cube(0, 50, "x"), 2_000)
+    var detector = install("detector", readme_detector, 2_000)
     expect detector.poll(position, moving) == "hold lost"
     lost = stage("detector")
     expect lost.text_at("lost_because") == loss and lost.json_at("position") == "null"
@@ -232,7 +201,7 @@ test "a stage that's outside its limits or moves by itself is lost until it rest
 
 test "a report that arrives late is refused, and a new key starts the count again" {
   with_server(() => {
-    var detector = install("detector", cube(0, 50, "x"), 2_000)
+    var detector = install("detector", readme_detector, 2_000)
     var delayed = copy detector
     _ = detector.poll(3_000)
     expect delayed.send(2_000, false).text_at("error") == "stale_poll"
@@ -249,7 +218,7 @@ test "a report that arrives late is refused, and a new key starts the count agai
 
 test "a poll that races its key's replacement doesn't count after it" {
   with_server(() => {
-    detector = install("detector", cube(0, 50, "x"), 2_000)
+    detector = install("detector", readme_detector, 2_000)
     replies = simulate(only: [], () => tasks.map_index(2, i => {
       var motor = copy detector
       if i == 0 { engineer().post("/stages/detector/key", "") } else { motor.send(2_000, false) }
@@ -264,20 +233,19 @@ test "a poll that races its key's replacement doesn't count after it" {
 
 test "a stage has to report again once its geometry changes" {
   with_server(() => {
-    _ = install("detector", cube(0, 50, "x"), 2_000)
-    expect engineer().put("/stages/detector", cube(0, 50, "x")).text_at("status") == "resting"
-    changed = engineer().put("/stages/detector", cube(0, 50, "y"))
+    _ = install("detector", readme_detector, 2_000)
+    expect describe("detector", readme_detector).text_at("status") == "resting"
+    changed = describe("detector", cube(0, 50, "y"))
     expect changed.text_at("lost_because") == "not_reported"
   })
 }
 
 test "a late report is still refused after a new description" {
   with_server(() => {
-    var detector = install("detector", cube(0, 50, "x"), 2_000)
+    var detector = install("detector", readme_detector, 2_000)
     var delayed = copy detector
     _ = detector.poll(3_000)
-    expect engineer().put("/stages/detector", cube(0, 50, "y")).int_at("last_drift.reported")
-      == 3_000
+    expect describe("detector", cube(0, 50, "y")).int_at("last_drift.reported") == 3_000
     expect delayed.send(2_000, false).text_at("error") == "stale_poll"
   })
 }
@@ -286,7 +254,7 @@ test "a late report is still refused after a new description" {
 
 test "an engineer saves arrangements, and a scientist reads them" {
   with_server(() => {
-    _ = install("detector", cube(0, 50, "x"), 0)
+    _ = install("detector", readme_detector, 0)
     expect save("far", `{"detector":9000}`).status() == 201
     expect save("far", `{"detector":10000}`).status() == 200
 
@@ -302,7 +270,7 @@ test "an engineer saves arrangements, and a scientist reads them" {
 
 test "an arrangement that can't exist is refused" {
   with_server(() => {
-    _ = install("detector", cube(0, 50, "x"), 0)
+    _ = install("detector", readme_detector, 0)
     _ = install("sample", cube(50, 0, "y"), 0)
     expect save("bad", `{}`).status() == 400
     expect save("bad", `{"ghost":0}`).text_at("error") == "unknown_stage"
@@ -315,14 +283,14 @@ test "an arrangement that can't exist is refused" {
 
 test "a stage keeps the travel that its arrangements need" {
   with_server(() => {
-    _ = install("detector", cube(0, 50, "x"), 0)
+    _ = install("detector", readme_detector, 0)
     _ = save("far", `{"detector":10000}`)
-    shorter = cube(0, 50, "x").replace(`"max":10000`, `"max":9999`)
-    expect engineer().put("/stages/detector", shorter).json_at("names") == `["far"]`
+    shorter = readme_detector.with_travel(0, 9_999)
+    expect describe("detector", shorter).json_at("names") == `["far"]`
     expect engineer().delete("/stages/detector").text_at("error") == "in_arrangement"
 
     _ = save("far", `{"detector":9999}`)
-    expect engineer().put("/stages/detector", shorter).status() == 200
+    expect describe("detector", shorter).status() == 200
   })
 }
 
@@ -348,7 +316,7 @@ test "until a run is canceled, no other starts and no stage is changed" {
     _ = crossing()
     run = begin("far")
     expect begin("far").text_at("error") == "run_in_progress"
-    expect engineer().put("/stages/slit", cube(0, 0, "z")).text_at("error") == "run_in_progress"
+    expect describe("slit", cube(0, 0, "z")).text_at("error") == "run_in_progress"
     expect engineer().delete("/stages/sample").text_at("error") == "run_in_progress"
 
     for _ in 0..2 { expect cancel(run).text_at("status") == "canceled" }
@@ -388,7 +356,7 @@ test "a run that has no plan names the stages that block it" {
     expect begin("far").json_at("blocked")
       == `{"reason":"no_way_through","stages":["detector","pillar"]}`
 
-    _ = engineer().put("/stages/new", cube(0, 400, "x"))
+    _ = describe("new", cube(0, 400, "x"))
     expect begin("far").json_at("blocked") == `{"reason":"position_unknown","stages":["new"]}`
   })
 }
@@ -399,7 +367,7 @@ test "a stray stage stops the others, whatever an engineer does to it" {
     _ = crossing()
     var stray = install("stray", cube(0, 200, "x"), 2_000)
     _ = stray.poll(position, moving)
-    expect engineer().put("/stages/stray", cube(0, 400, "x")).status() == 200
+    expect describe("stray", cube(0, 400, "x")).status() == 200
     stray = Motor { name: "stray", client: with_new_key("new", "/stages/stray/key") }
     expect engineer().delete("/stages/stray").text_at("error") == "stage_moving"
     expect begin("far").json_at("blocked") == `{"reason":"position_unknown","stages":["stray"]}`
@@ -537,7 +505,7 @@ test "a canceled move keeps its path until the stage has stopped, even through a
     expect detector.poll(7_200, moving: true) == "hold idle"
     expect stage("detector").json_at("path") == `{"from":0,"to":10000}`
     expect begin("far").json_at("blocked") == `{"reason":"still_moving","stages":["detector"]}`
-    expect engineer().put("/stages/detector", cube(0, 0, "z")).text_at("error") == "stage_moving"
+    expect describe("detector", cube(0, 0, "z")).text_at("error") == "stage_moving"
     expect engineer().delete("/stages/detector").text_at("error") == "stage_moving"
 
     expect detector.poll(7_300) == "hold idle" and stage("detector").json_at("last_drift") == "null"
@@ -604,7 +572,7 @@ test "a silent stage keeps its path through a cancel, a new key and a descriptio
     expect cancel(run).text_at("status") == "blocked"
     _ = with_new_key("new", "/stages/detector/key")
     expect engineer().delete("/arrangements/far").status() == 204
-    expect engineer().put("/stages/detector", cube(0, 0, "z")).text_at("error") == "stage_moving"
+    expect describe("detector", cube(0, 0, "z")).text_at("error") == "stage_moving"
     expect engineer().delete("/stages/detector").text_at("error") == "stage_moving"
     expect stage("detector").json_at("path") == `{"from":0,"to":10000}`
   })
@@ -615,7 +583,7 @@ test "a poll that can't be read counts as no poll" {
   with_server(() => {
     (detector, _, _) = halfway()
     wait(9s)
-    report = `{"sequence":99,"position":N,"moving":false}`.replace("N", position)
+    report = `{"sequence":99,"moving":false,"position":` + position + "}"
     expect detector.client.post("/stages/detector/poll", report).status() == 400
     expect latest_run() == `"running"` and stage("detector").int_at("position") == 7_000
     wait(2s)
@@ -685,7 +653,7 @@ test "just the silent stages that block a run and could be moved are named, in o
   with_server(() => {
     // A slit stands at each of the sample's parking positions.
     var (detector, sample) = crossing()
-    _ = engineer().put("/stages/sample", cube(50, 0, "y", [10_000, 0]))
+    _ = describe("sample", cube(50, 0, "y", [10_000, 0]))
     _ = install("upper", cube(0, 100, "x", parking), 5_000)
     _ = install("lower", cube(0, 0, "x", [10_000]), 5_000)
     _ = install("bystander", cube(0, 200, "x", [10_000]), 5_000)
@@ -710,12 +678,6 @@ test "a silent stage is in place only if it came to rest at its target" {
 
 // ## README.md's beamline
 
-// Adds a tolerance to a description, unless it's none.
-fn with_tolerance(design: Str, tolerance: Int?) -> Text {
-  steps = tolerance else return design
-  design.replace(`"axis"`, "\"tolerance\":{steps},\"axis\"")
-}
-
 // The sample is in the detector's path, and can be parked at 0. The two paths cross where each
 // stage is from 4000 to 6000.
 fn crossing(
@@ -723,8 +685,8 @@ fn crossing(
   parking: List<Int> = [0],
   tolerance: Int? = none,
 ) -> (Motor, Motor) {
-  detector = install("detector", with_tolerance(cube(0, 50, "x"), tolerance), 0)
-  sample = install("sample", with_tolerance(cube(50, 0, "y", parking), tolerance), sample_at)
+  detector = install("detector", Description { ..readme_detector, tolerance }, 0)
+  sample = install("sample", Description { ..readme_sample, parking, tolerance }, sample_at)
   expect save("far", `{"detector":10000}`).status() == 201
   (detector, sample)
 }
@@ -835,36 +797,31 @@ test "a stage that was told to hold hasn't jammed, however long it takes to stop
 test "a description that only changes parking doesn't hide drift" {
   with_server(() => {
     var (_, sample) = crossing()
-    described = engineer().put("/stages/sample", cube(50, 0, "y", [0, 10_000]))
+    described = describe("sample", cube(50, 0, "y", [0, 10_000]))
     expect described.text_at("status") == "resting" and described.int_at("position") == 5_000
     expect sample.poll(4_000) == "hold idle" and last_drift("sample") == (5_000, 4_000)
   })
 }
 
-fn sample_with_travel(steps: Int) -> Text {
-  cube(50, 0, "y", [0]).replace(`"max":10000`, "\"max\":{steps}")
-}
-
 test "a description whose travel still reaches a resting stage keeps its position" {
   with_server(() => {
     _ = crossing()
-    described = engineer().put("/stages/sample", sample_with_travel(5_000))
+    described = describe("sample", readme_sample.with_travel(0, 5_000))
     expect described.text_at("status") == "resting" and described.int_at("position") == 5_000
   })
 }
 
 test "any other new description leaves a stage lost until it reports, and that isn't drift" {
-  original = cube(50, 0, "y", [0])
   changed = each(
-    sample_with_travel(4_999),
-    original.replace("0.01", "0.02"),
+    readme_sample.with_travel(0, 4_999),
+    Description { ..readme_sample, mm_per_step: 0.02 },
     cube(50, 0, "z", [0]),
     cube(51, 0, "y", [0]),
   )
   with_server(() => {
     var (_, sample) = crossing()
-    for design in [changed, changed.replace("[0]", "[1]")] {
-      described = engineer().put("/stages/sample", design)
+    for design in [changed, Description { ..changed, parking: [1] }] {
+      described = describe("sample", design)
       expect described.text_at("status") == "lost"
       expect described.text_at("lost_because") == "not_reported"
     }
@@ -913,7 +870,7 @@ test "a silent stage whose unfinished move is in the way is named alone, and kee
 // ## Tolerance
 
 fn describe_sample(tolerance: Int?, travel: Int = 10_000) -> Reply {
-  engineer().put("/stages/sample", with_tolerance(sample_with_travel(travel), tolerance))
+  describe("sample", Description { ..readme_sample, tolerance }.with_travel(0, travel))
 }
 
 test "a tolerance is shown in the design, and is 0 if it's left out" {
@@ -929,8 +886,8 @@ test "any other tolerance is refused, and changes nothing" {
   with_server(() => {
     _ = crossing(tolerance: 2)
     before = stage("sample").body
-    design = with_tolerance(sample_with_travel(10_000), 77).replace("77", bad)
-    expect engineer().put("/stages/sample", design).status() == 400
+    design = Description { ..readme_sample, tolerance: 2 }
+    expect describe_with("sample", design, "tolerance", bad).status() == 400
     expect stage("sample").body == before
   })
 }
@@ -1066,7 +1023,7 @@ test "a jammed stage that flickers still stalls" {
 
 test "a move that's shorter than the tolerance is still sent, and only arrives after that" {
   with_server(() => {
-    var detector = install("detector", with_tolerance(cube(0, 50, "x"), 2), 100)
+    var detector = install("detector", Description { ..readme_detector, tolerance: 2 }, 100)
     _ = save("nudge", `{"detector":101}`)
     expect begin("nudge").int_at("moves.size") == 1
     expect detector.poll(101) == "move 101" and latest_run() == `"running"`
@@ -1124,8 +1081,8 @@ test "README.md's run always completes with one report in ten off by a step" {
   with_server(() => {
     // As README.md advises, the tolerance covers the whole spread, and the limits leave room for
     // it.
-    designs = [cube(0, 50, "x"), cube(50, 0, "y", [0])].map(design => {
-      with_tolerance(design, 2).replace(`{"min":0,"max":10000}`, `{"min":-2,"max":10002}`)
+    designs = [readme_detector, readme_sample].map(design => {
+      Description { ..design, tolerance: 2 }.with_travel(-2, 10_002)
     })
 
     var motors = [install("detector", designs[0], -1), install("sample", designs[1], 5_001)]
@@ -1147,18 +1104,14 @@ test "README.md's run always completes with one report in ten off by a step" {
 
 // ## Backlash
 
-fn with_backlash(design: Str, steps: Int) -> Text {
-  design.replace(`"axis"`, "\"backlash\":{steps},\"axis\"")
-}
-
 fn describe_detector(backlash: Int, parking: List<Int> = []) -> Reply {
-  engineer().put("/stages/detector", with_backlash(cube(0, 50, "x", parking), backlash))
+  describe("detector", Description { ..readme_detector, parking, backlash })
 }
 
 // README.md's beamline, with an arrangement "near" that has the detector at 2000.
 fn slack_crossing(detector_at: Int, backlash: Int = 50, sample_at: Int = 0) -> (Motor, Motor) {
-  detector = install("detector", with_backlash(cube(0, 50, "x"), backlash), detector_at)
-  sample = install("sample", cube(50, 0, "y", [0]), sample_at)
+  detector = install("detector", Description { ..readme_detector, backlash }, detector_at)
+  sample = install("sample", readme_sample, sample_at)
   expect save("far", `{"detector":10000}`).status() == 201
   expect save("near", `{"detector":2000}`).status() == 201
   (detector, sample)
@@ -1172,7 +1125,7 @@ test "a new backlash is shown in the design, and neither loses a position nor hi
     expect described.text_at("status") == "resting"
     expect described.int_at("design.backlash") == backlash
 
-    expect engineer().put("/stages/detector", cube(0, 50, "x")).int_at("design.backlash") == 0
+    expect describe("detector", readme_detector).int_at("design.backlash") == 0
     expect position_and_reported("detector") == (7_000, 7_000)
     expect detector.poll(7_001) == "hold idle" and last_drift("detector") == (7_000, 7_001)
   })
@@ -1182,8 +1135,8 @@ test "a new backlash keeps a report that's beside the position" {
   with_server(() => {
     var (_, sample) = crossing(tolerance: 2)
     _ = sample.poll(5_002)
-    design = with_backlash(with_tolerance(sample_with_travel(10_000), 2), 30)
-    expect engineer().put("/stages/sample", design).status() == 200
+    design = Description { ..readme_sample, tolerance: 2, backlash: 30 }
+    expect describe("sample", design).status() == 200
     expect position_and_reported("sample") == (5_000, 5_002)
   })
 }
@@ -1193,8 +1146,8 @@ test "any other backlash is refused, and changes nothing" {
   with_server(() => {
     _ = slack_crossing(7_000)
     before = stage("detector").body
-    design = with_backlash(cube(0, 50, "x"), 77).replace("77", bad)
-    expect engineer().put("/stages/detector", design).status() == 400
+    design = Description { ..readme_detector, backlash: 50 }
+    expect describe_with("detector", design, "backlash", bad).status() == 400
     expect stage("detector").body == before
   })
 }
@@ -1239,7 +1192,7 @@ test "a parked stage takes up its backlash only on its way back" {
     each((-30, "sample 1000 to 5030, sample 5030 to 5000"), (30, "sample 1000 to 5000"))
   with_server(() => {
     _ = slack_crossing(0, sample_at: 5_000)
-    _ = engineer().put("/stages/sample", with_backlash(cube(50, 0, "y", [1_000]), backlash))
+    _ = describe("sample", Description { ..readme_sample, parking: [1_000], backlash })
     expect plan_of(begin("far")) == "sample 5000 to 1000, detector 0 to 10000, {way_back}"
   })
 }
@@ -1288,7 +1241,7 @@ test "a stage that's only in the way of the overshoot is parked, or else named" 
       == "sample 5000 to 0, detector 0 to 4000, detector 4000 to 3950, sample 0 to 5000"
 
     _ = cancel(run)
-    _ = engineer().put("/stages/sample", cube(50, 0, "y"))
+    _ = describe("sample", cube(50, 0, "y"))
     expect begin("close").json_at("blocked")
       == `{"reason":"no_way_through","stages":["detector","sample"]}`
     _ = save("close", `{"detector":3949}`)
@@ -1299,8 +1252,8 @@ test "a stage that's only in the way of the overshoot is parked, or else named" 
 // ## Backlash with a tolerance
 
 fn loose_detector(position: Int, backlash: Int, tolerance: Int, parking: List<Int> = []) -> Motor {
-  design = with_backlash(with_tolerance(cube(0, 50, "x", parking), tolerance), backlash)
-  _ = install("sample", cube(50, 0, "y", [0]), 0)
+  design = Description { ..readme_detector, parking, tolerance, backlash }
+  _ = install("sample", readme_sample, 0)
   install("detector", design, position)
 }
 
@@ -1404,7 +1357,7 @@ test "any arrangement that leaves a parked stage out brings it back, and takes u
   (backlash, plan) = each((0, "sample 0 to 5000"), (-30, "sample 0 to 5030, sample 5030 to 5000"))
   with_server(() => {
     _ = sample_left_parked()
-    _ = engineer().put("/stages/sample", with_backlash(cube(50, 0, "y", [0]), backlash))
+    _ = describe("sample", Description { ..readme_sample, backlash })
     _ = save("home", `{"detector":0}`)
     expect plan_of(begin("home")) == plan
   })
@@ -1454,19 +1407,19 @@ test "an arrangement that takes a parked stage's place is blocked, and names bot
 }
 
 test "a description keeps a return_to just while it's the same place, and within the travel" {
-  (design, kept): (Text, Int?) = each(
+  (design, kept): (Description, Int?) = each(
     (cube(50, 0, "y", [0, 1_000]), 5_000),
-    (with_backlash(with_tolerance(sample_with_travel(5_000), 2), 30), 5_000),
-    (cube(50, 0, "y").replace(`"min":0,"max":10000`, `"min":1,"max":10000`), 5_000),
-    (sample_with_travel(4_999), none),
-    (cube(50, 0, "y", [0]).replace("0.01", "0.02"), none),
+    (Description { ..readme_sample, tolerance: 2, backlash: 30 }.with_travel(0, 5_000), 5_000),
+    (Description { ..readme_sample, parking: [] }.with_travel(1, 10_000), 5_000),
+    (readme_sample.with_travel(0, 4_999), none),
+    (Description { ..readme_sample, mm_per_step: 0.02 }, none),
     (cube(50, 0, "z", [0]), none),
     (cube(51, 0, "y", [0]), none),
   )
   with_server(() => {
     var (_, sample) = sample_left_parked()
     if each(false, true) { expect sample.poll(-1) == "hold lost" }
-    expect engineer().put("/stages/sample", design).status() == 200
+    expect describe("sample", design).status() == 200
     expect return_of("sample") == kept
   })
 }
@@ -1511,8 +1464,11 @@ fn Rig.drawn(edit rng: random.Rng, kind: toys.Kind) -> Rig {
 
 fn Rig.of(beamline: List<Toy>, arrangements: List<List<Int>>) -> Rig {
   starts = toys.starts(beamline)
-  motors =
-    List.filled_by(starts.size, i => install("s{i}", json.encode(beamline[i].design()), starts[i]))
+  motors = List.filled_by(starts.size, i => {
+    expect engineer().put("/stages/s{i}", json.encode(beamline[i].design())).status() == 201
+    connect("s{i}", starts[i])
+  })
+
   for choice, layout in arrangements {
     positions = Map.of_pairs(List.filled_by(layout.size, i => ("s{i}", layout[i])))
     expect save("a{choice}", json.encode(positions)).status() == 201

@@ -1,0 +1,62 @@
+// Describes stages, and sets up README.md's beamline.
+import json { Json }
+import server/scenarios { Reply }
+import ./calls { Motor, engineer, save, with_new_key }
+
+// What an engineer sends. Unlike a Design, it needn't make sense, and leaves out what's none.
+pub data Description is Json {
+  box: Outline,
+  axis: Text,
+  mm_per_step: F64 = 0.01,
+  travel: Limits = Limits { min: 0, max: 10_000 },
+  parking: List<Int> = [],
+  tolerance: Int? = none,
+  backlash: Int? = none,
+}
+
+pub data Outline { x: Limits, y: Limits, z: Limits }
+pub data Limits { min: Int, max: Int }
+
+// A 10 mm cube whose corner is at (x, y) at step 0.
+pub fn cube(x: Int, y: Int, axis: Str, parking: List<Int> = []) -> Description {
+  box = Outline {
+    x: Limits { min: x, max: x + 10 },
+    y: Limits { min: y, max: y + 10 },
+    z: Limits { min: 0, max: 10 },
+  }
+
+  Description { box, axis, parking }
+}
+
+// Their paths cross where each is from 4000 to 6000.
+pub const readme_detector = cube(0, 50, "x")
+pub const readme_sample = cube(50, 0, "y", [0])
+
+pub fn Description.with_travel(self, min: Int, max: Int) -> Description {
+  Description { ..self, travel: Limits { min, max } }
+}
+
+pub fn describe(name: Str, description: Description) -> Reply {
+  engineer().put("/stages/{name}", json.encode(description))
+}
+
+// Sends JSON just as it's written, in place of a field that the description has, such as
+// "box.x.max".
+pub fn describe_with(name: Str, description: Description, field: Str, written: Str) -> Reply {
+  var tree = json.decode<json.Tree>(json.encode(description))
+  value = json.decode<json.Tree>(written)
+  expect tree.edit_at(field.split('.').list(), usual => usual = value) is not none
+  engineer().put("/stages/{name}", json.encode(tree))
+}
+
+// Issues a stage's key, with which its controller reports it at rest.
+pub fn connect(name: Str, position: Int) -> Motor {
+  var motor = Motor { name, client: with_new_key(name, "/stages/{name}/key") }
+  expect motor.poll(position) == "hold idle"
+  motor
+}
+
+pub fn install(name: Str, description: Description, position: Int) -> Motor {
+  expect describe(name, description).status() == 201
+  connect(name, position)
+}
