@@ -7,7 +7,8 @@ import server/request_search
 import server/scenarios { Reply, TestClient, anonymous, as_user, kill, power_loss, start, wait }
 import ./geometry { Travel }
 import ./scenes/beamline {
-  Description, connect, cube, describe, describe_with, install, readme_detector, readme_sample,
+  Description, detector_sent_far, halfway, set_up, connect, cube, describe, describe_with, install,
+  readme_detector, readme_sample,
 }
 import ./scenes/calls {
   Motor, begin, cancel, engineer, last_drift, latest_run, plan_of, planned_moves,
@@ -298,7 +299,7 @@ test "a stage keeps the travel that its arrangements need" {
 
 test "a scientist chooses an arrangement, and gets its plan" {
   with_server(() => {
-    _ = crossing()
+    _ = set_up()
     sam = scientist()
     expect begin("nowhere", sam).status() == 404
 
@@ -313,7 +314,7 @@ test "a scientist chooses an arrangement, and gets its plan" {
 
 test "until a run is canceled, no other starts and no stage is changed" {
   with_server(() => {
-    _ = crossing()
+    _ = set_up()
     run = begin("far")
     expect begin("far").text_at("error") == "run_in_progress"
     expect describe("slit", cube(0, 0, "z")).text_at("error") == "run_in_progress"
@@ -326,7 +327,7 @@ test "until a run is canceled, no other starts and no stage is changed" {
 
 test "of two runs that are started at once, one is refused" {
   with_server(() => {
-    _ = crossing()
+    _ = set_up()
     statuses = simulate(only: [], () => tasks.map_index(2, _ => begin("far").status()))
     expect statuses.sorted() == [201, 409]
   })
@@ -334,7 +335,7 @@ test "of two runs that are started at once, one is refused" {
 
 test "a run that's repeated with its idempotency key starts once" {
   with_server(() => {
-    _ = crossing()
+    _ = set_up()
     erin = engineer().with_header("idempotency-key", "k")
     expect begin("far", erin).text_at("id") == begin("far", erin).text_at("id")
   })
@@ -342,7 +343,7 @@ test "a run that's repeated with its idempotency key starts once" {
 
 test "a run with nothing to move is complete" {
   with_server(() => {
-    _ = crossing()
+    _ = set_up()
     _ = save("home", `{"detector":0,"sample":5000}`)
     expect begin("home").text_at("status") == "complete"
   })
@@ -350,7 +351,7 @@ test "a run with nothing to move is complete" {
 
 test "a run that has no plan names the stages that block it" {
   with_server(() => {
-    _ = crossing()
+    _ = set_up()
     _ = install("bystander", cube(0, 200, "x"), 0)
     _ = install("pillar", cube(90, 50, "z"), 0)
     expect begin("far").json_at("blocked")
@@ -364,7 +365,7 @@ test "a run that has no plan names the stages that block it" {
 test "a stray stage stops the others, whatever an engineer does to it" {
   (position, moving) = each((10_001, false), (2_000, true))
   with_server(() => {
-    _ = crossing()
+    _ = set_up()
     var stray = install("stray", cube(0, 200, "x"), 2_000)
     _ = stray.poll(position, moving)
     expect describe("stray", cube(0, 400, "x")).status() == 200
@@ -379,7 +380,7 @@ test "a stray stage stops the others, whatever an engineer does to it" {
 
 test "drift ends the run" {
   with_server(() => {
-    var (detector, _) = crossing()
+    var (detector, _) = set_up()
     _ = begin("far")
     expect detector.poll(1) == "hold idle"
     expect latest_run() == `"drifted"` and latest_run("drifted.stage") == `"detector"`
@@ -388,18 +389,9 @@ test "drift ends the run" {
 
 // ## Moves
 
-// Starts the run "far", and parks the sample. The detector is then halfway through its move.
-fn halfway() -> (Motor, Motor, Reply) {
-  var (detector, sample) = crossing()
-  run = begin("far")
-  expect sample.poll(5_000) == "move 0" and sample.poll(0) == "hold waiting"
-  expect detector.poll(0) == "move 10000" and detector.poll(7_000, moving: true) == "move 10000"
-  (detector, sample, run)
-}
-
 test "the stages move one at a time until the run is complete" {
   with_server(() => {
-    var (detector, sample) = crossing()
+    var (detector, sample) = set_up()
     _ = begin("far")
     expect detector.poll(0) == "hold waiting"
     expect sample.poll(5_000) == "move 0"
@@ -430,7 +422,7 @@ test "a run keeps to its arrangement as it was at the start" {
 
 test "a move whose reply was lost is sent again, until the stage has had 10 s to start" {
   with_server(() => {
-    var (_, sample) = crossing()
+    var (_, sample) = set_up()
     _ = begin("far")
     for _ in 0..4 {
       expect sample.poll(5_000) == "move 0"
@@ -443,7 +435,7 @@ test "a move whose reply was lost is sent again, until the stage has had 10 s to
 
 test "a stage that says it's moving but hasn't left its start after 10 s has drifted" {
   with_server(() => {
-    var (_, sample) = crossing()
+    var (_, sample) = set_up()
     _ = begin("far")
     expect sample.poll(5_000) == "move 0"
     for _ in 0..3 {
@@ -472,7 +464,7 @@ test "a stage that stops short or leaves its path has drifted" {
     (-1, false, "hold lost"),
   )
   with_server(() => {
-    var (detector, sample) = crossing()
+    var (detector, sample) = set_up()
     _ = begin("far")
     expect sample.poll(5_000) == "move 0" and sample.poll(position, moving) == order
     expect latest_run("drifted.drift.reported") == "{position}" and detector.poll(0) == "hold idle"
@@ -641,7 +633,7 @@ test "a run waits until it's canceled for a stage that was told to hold and keep
 
 test "a stage that's silent at rest isn't parked" {
   with_server(() => {
-    var (detector, _) = crossing()
+    var (detector, _) = set_up()
     wait(11s)
     _ = detector.poll(0)
     expect begin("far").json_at("blocked") == `{"reason":"silent","stages":["sample"]}`
@@ -652,7 +644,7 @@ test "just the silent stages that block a run and could be moved are named, in o
   (parking, named): (List<Int>, Str) = each(([10_000], `["lower","upper"]`), ([], `["lower"]`))
   with_server(() => {
     // A slit stands at each of the sample's parking positions.
-    var (detector, sample) = crossing()
+    var (detector, sample) = set_up()
     _ = describe("sample", cube(50, 0, "y", [10_000, 0]))
     _ = install("upper", cube(0, 100, "x", parking), 5_000)
     _ = install("lower", cube(0, 0, "x", [10_000]), 5_000)
@@ -677,27 +669,6 @@ test "a silent stage is in place only if it came to rest at its target" {
 }
 
 // ## README.md's beamline
-
-// The sample is in the detector's path, and can be parked at 0. The two paths cross where each
-// stage is from 4000 to 6000.
-fn crossing(
-  sample_at: Int = 5_000,
-  parking: List<Int> = [0],
-  tolerance: Int? = none,
-) -> (Motor, Motor) {
-  detector = install("detector", Description { ..readme_detector, tolerance }, 0)
-  sample = install("sample", Description { ..readme_sample, parking, tolerance }, sample_at)
-  expect save("far", `{"detector":10000}`).status() == 201
-  (detector, sample)
-}
-
-// Starts the run "far", whose only move is then sent to the detector.
-fn detector_sent_far(tolerance: Int? = none) -> (Motor, Motor, Reply) {
-  var (detector, sample) = crossing(sample_at: 0, tolerance: tolerance)
-  run = begin("far")
-  expect detector.poll(0) == "move 10000"
-  (detector, sample, run)
-}
 
 fn expect_detector_to_drift_on_its_path(reported: Int) {
   expect latest_run() == `"drifted"` and latest_run("drifted.stage") == `"detector"`
@@ -796,7 +767,7 @@ test "a stage that was told to hold hasn't jammed, however long it takes to stop
 
 test "a description that only changes parking doesn't hide drift" {
   with_server(() => {
-    var (_, sample) = crossing()
+    var (_, sample) = set_up()
     described = describe("sample", cube(50, 0, "y", [0, 10_000]))
     expect described.text_at("status") == "resting" and described.int_at("position") == 5_000
     expect sample.poll(4_000) == "hold idle" and last_drift("sample") == (5_000, 4_000)
@@ -805,7 +776,7 @@ test "a description that only changes parking doesn't hide drift" {
 
 test "a description whose travel still reaches a resting stage keeps its position" {
   with_server(() => {
-    _ = crossing()
+    _ = set_up()
     described = describe("sample", readme_sample.with_travel(0, 5_000))
     expect described.text_at("status") == "resting" and described.int_at("position") == 5_000
   })
@@ -819,7 +790,7 @@ test "any other new description leaves a stage lost until it reports, and that i
     cube(51, 0, "y", [0]),
   )
   with_server(() => {
-    var (_, sample) = crossing()
+    var (_, sample) = set_up()
     for design in [changed, Description { ..changed, parking: [1] }] {
       described = describe("sample", design)
       expect described.text_at("status") == "lost"
@@ -832,7 +803,7 @@ test "any other new description leaves a stage lost until it reports, and that i
 
 test "a silent stage that could be parked is named alone, until it polls" {
   with_server(() => {
-    var (detector, sample) = crossing()
+    var (detector, sample) = set_up()
     wait(10s)
     _ = detector.poll(0)
     expect begin("far").json_at("blocked") == `{"reason":"silent","stages":["sample"]}`
@@ -845,7 +816,7 @@ test "a stage with nowhere else to park leaves no way through, silent or not" {
   parking: List<Int> = each([], [5_000])
   silence = each(0s, 10s)
   with_server(() => {
-    var (detector, _) = crossing(parking: parking)
+    var (detector, _) = set_up(sample: Description { ..readme_sample, parking })
     wait(silence)
     _ = detector.poll(0)
     expect begin("far").json_at("blocked")
@@ -856,7 +827,7 @@ test "a stage with nowhere else to park leaves no way through, silent or not" {
 test "a silent stage whose unfinished move is in the way is named alone, and keeps its path" {
   parking: List<Int> = each([0], [])
   with_server(() => {
-    var (detector, sample) = crossing(sample_at: 0, parking: parking)
+    var (detector, sample) = set_up(sample: Description { ..readme_sample, parking }, sample_at: 0)
     _ = save("in", `{"sample":5000}`)
     _ = begin("in")
     expect sample.poll(0) == "move 5000"
@@ -869,25 +840,24 @@ test "a silent stage whose unfinished move is in the way is named alone, and kee
 
 // ## Tolerance
 
-fn describe_sample(tolerance: Int?, travel: Int = 10_000) -> Reply {
-  describe("sample", Description { ..readme_sample, tolerance }.with_travel(0, travel))
-}
+const jittery_detector = Description { ..readme_detector, tolerance: 2 }
+const jittery_sample = Description { ..readme_sample, tolerance: 2 }
 
 test "a tolerance is shown in the design, and is 0 if it's left out" {
   (tolerance, shown): (Int?, Int) = each((none, 0), (0, 0), (1_000_000, 1_000_000))
   with_server(() => {
-    expect describe_sample(2).int_at("design.tolerance") == 2
-    expect describe_sample(tolerance).int_at("design.tolerance") == shown
+    expect describe("sample", jittery_sample).int_at("design.tolerance") == 2
+    expect describe("sample", Description { ..readme_sample, tolerance }).int_at("design.tolerance")
+      == shown
   })
 }
 
 test "any other tolerance is refused, and changes nothing" {
   bad = each("-1", "1.5", "1000001")
   with_server(() => {
-    _ = crossing(tolerance: 2)
+    _ = set_up(jittery_detector, jittery_sample)
     before = stage("sample").body
-    design = Description { ..readme_sample, tolerance: 2 }
-    expect describe_with("sample", design, "tolerance", bad).status() == 400
+    expect describe_with("sample", jittery_sample, "tolerance", bad).status() == 400
     expect stage("sample").body == before
   })
 }
@@ -898,7 +868,7 @@ test "a stage is parked if it may be in the way within its tolerance" {
     (3_998, 3, `{"stage":"sample","from":0,"to":3998}`),
   )
   with_server(() => {
-    _ = crossing(sample_at, tolerance: 2)
+    _ = set_up(jittery_detector, jittery_sample, sample_at: sample_at)
     run = begin("far")
     expect run.int_at("moves.size") == moves and run.json_at("moves.{moves - 1}") == last
   })
@@ -906,7 +876,7 @@ test "a stage is parked if it may be in the way within its tolerance" {
 
 test "a move takes up its stage's tolerance beyond its end" {
   with_server(() => {
-    _ = crossing(parking: [], tolerance: 2)
+    _ = set_up(jittery_detector, Description { ..jittery_sample, parking: [] })
     _ = save("near", `{"detector":3998}`)
     expect begin("near").text_at("blocked.reason") == "no_way_through"
     _ = save("near", `{"detector":3997}`)
@@ -916,20 +886,20 @@ test "a move takes up its stage's tolerance beyond its end" {
 
 test "an arrangement isn't saved if its stages may touch within their tolerances" {
   with_server(() => {
-    _ = crossing(sample_at: 0, tolerance: 2)
+    _ = set_up(jittery_detector, jittery_sample, sample_at: 0)
     refused = save("close", `{"detector":3998,"sample":3998}`)
     expect refused.status() == 409 and refused.text_at("error") == "collision"
     expect save("close", `{"detector":3998,"sample":3997}`).status() == 201
 
     // A description isn't refused for making them touch.
-    expect describe_sample(3).status() == 200
+    expect describe("sample", Description { ..readme_sample, tolerance: 3 }).status() == 200
   })
 }
 
 test "a silent stage takes up its tolerance beyond the end of its path" {
   to = each(3_997, 3_998)
   with_server(() => {
-    var (detector, sample) = crossing(sample_at: 0, tolerance: 2)
+    var (detector, sample) = set_up(jittery_detector, jittery_sample, sample_at: 0)
     _ = save("in", json.object().put("sample", to).finish())
     _ = begin("in")
     expect sample.poll(0) == "move {to}"
@@ -948,7 +918,7 @@ test "a silent stage takes up its tolerance beyond the end of its path" {
 
 test "jitter doesn't shift a resting stage's position, so creep adds up to drift" {
   with_server(() => {
-    var (_, sample) = crossing(tolerance: 2)
+    var (_, sample) = set_up(jittery_detector, jittery_sample)
     for position in [4_998, 5_001, 5_002] {
       expect sample.poll(position) == "hold idle" and last_drift("sample") is none
       expect position_and_reported("sample") == (5_000, position)
@@ -966,7 +936,7 @@ test "jitter doesn't shift a resting stage's position, so creep adds up to drift
 
 // Takes the run "far" as far as sending its last move, with each stage stopping 2 steps short.
 fn sample_sent_back() -> Motor {
-  var (detector, sample) = crossing(tolerance: 2)
+  var (detector, sample) = set_up(jittery_detector, jittery_sample)
   _ = begin("far")
   expect sample.poll(5_000) == "move 0" and sample.poll(2) == "hold waiting"
   expect detector.poll(0) == "move 10000" and detector.poll(9_998) == "hold waiting"
@@ -997,7 +967,7 @@ test "a stage that overshoots by more than its tolerance is a runaway" {
 
 test "a moving stage has gone backward only once that's beyond its tolerance" {
   with_server(() => {
-    var (detector, _, _) = detector_sent_far(tolerance: 2)
+    var (detector, _, _) = detector_sent_far(jittery_detector, jittery_sample)
     expect detector.poll(2) == "move 10000"
     for position in [7_000, 6_998] { expect detector.poll(position, moving: true) == "move 10000" }
     expect detector.poll(6_997, moving: true) == "hold idle"
@@ -1007,7 +977,7 @@ test "a moving stage has gone backward only once that's beyond its tolerance" {
 
 test "a jammed stage that flickers still stalls" {
   with_server(() => {
-    var (detector, sample, _) = detector_sent_far(tolerance: 2)
+    var (detector, sample, _) = detector_sent_far(jittery_detector, jittery_sample)
     expect detector.poll(3_000, moving: true) == "move 10000"
     for second in 1..=10 {
       wait(1s)
@@ -1023,7 +993,7 @@ test "a jammed stage that flickers still stalls" {
 
 test "a move that's shorter than the tolerance is still sent, and only arrives after that" {
   with_server(() => {
-    var detector = install("detector", Description { ..readme_detector, tolerance: 2 }, 100)
+    var detector = install("detector", jittery_detector, 100)
     _ = save("nudge", `{"detector":101}`)
     expect begin("nudge").int_at("moves.size") == 1
     expect detector.poll(101) == "move 101" and latest_run() == `"running"`
@@ -1035,7 +1005,7 @@ test "a move that's shorter than the tolerance is still sent, and only arrives a
 test "neither the limits nor a resting stage's motion get any tolerance" {
   (position, moving, loss) = each((-1, false, "out_of_limits"), (1, true, "runaway"))
   with_server(() => {
-    var (_, sample) = crossing(sample_at: 0, tolerance: 2)
+    var (_, sample) = set_up(jittery_detector, jittery_sample, sample_at: 0)
     expect sample.poll(position, moving) == "hold lost" and last_drift("sample") == (0, position)
     expect stage("sample").text_at("lost_because") == loss
     expect stage("sample").json_at("reported") == "null"
@@ -1047,7 +1017,7 @@ test "neither the limits nor a resting stage's motion get any tolerance" {
 
 test "a stage may arrive at a limit whatever its last report was off by" {
   with_server(() => {
-    var (detector, _, _) = detector_sent_far(tolerance: 2)
+    var (detector, _, _) = detector_sent_far(jittery_detector, jittery_sample)
     expect detector.poll(2) == "move 10000" and detector.poll(10_000) == "hold idle"
     expect position_and_reported("detector") == (10_000, 10_000)
   })
@@ -1062,15 +1032,17 @@ test "a description keeps a position only if the latest report fits its travel a
     (2, 5_001, false),
   )
   with_server(() => {
-    var (_, sample) = crossing(tolerance: 2)
+    var (_, sample) = set_up(jittery_detector, jittery_sample)
     _ = sample.poll(5_002)
-    described = describe_sample(tolerance, travel)
+    design = Description { ..readme_sample, tolerance }.with_travel(0, travel)
+    described = describe("sample", design)
     if is_kept {
       expect described.int_at("position") == 5_000 and described.int_at("reported") == 5_002
     } else {
       expect described.text_at("lost_because") == "not_reported"
       expect described.json_at("position") == "null" and described.json_at("reported") == "null"
-      expect describe_sample(5).text_at("lost_because") == "not_reported"
+      again = describe("sample", Description { ..readme_sample, tolerance: 5 })
+      expect again.text_at("lost_because") == "not_reported"
       expect sample.poll(5_001) == "hold idle" and position_and_reported("sample") == (5_001, 5_001)
     }
   })
@@ -1104,24 +1076,18 @@ test "README.md's run always completes with one report in ten off by a step" {
 
 // ## Backlash
 
-fn describe_detector(backlash: Int, parking: List<Int> = []) -> Reply {
-  describe("detector", Description { ..readme_detector, parking, backlash })
-}
+const slack_detector = Description { ..readme_detector, backlash: 50 }
 
-// README.md's beamline, with an arrangement "near" that has the detector at 2000.
-fn slack_crossing(detector_at: Int, backlash: Int = 50, sample_at: Int = 0) -> (Motor, Motor) {
-  detector = install("detector", Description { ..readme_detector, backlash }, detector_at)
-  sample = install("sample", readme_sample, sample_at)
-  expect save("far", `{"detector":10000}`).status() == 201
-  expect save("near", `{"detector":2000}`).status() == 201
-  (detector, sample)
+fn send_detector(to: Int) -> Reply {
+  _ = save("there", json.object().put("detector", to).finish())
+  begin("there")
 }
 
 test "a new backlash is shown in the design, and neither loses a position nor hides drift" {
   backlash = each(-1_000_000, 0, 1_000_000)
   with_server(() => {
-    var (detector, _) = slack_crossing(7_000)
-    described = describe_detector(backlash)
+    var (detector, _) = set_up(slack_detector, detector_at: 7_000, sample_at: 0)
+    described = describe("detector", Description { ..readme_detector, backlash })
     expect described.text_at("status") == "resting"
     expect described.int_at("design.backlash") == backlash
 
@@ -1133,7 +1099,7 @@ test "a new backlash is shown in the design, and neither loses a position nor hi
 
 test "a new backlash keeps a report that's beside the position" {
   with_server(() => {
-    var (_, sample) = crossing(tolerance: 2)
+    var (_, sample) = set_up(jittery_detector, jittery_sample)
     _ = sample.poll(5_002)
     design = Description { ..readme_sample, tolerance: 2, backlash: 30 }
     expect describe("sample", design).status() == 200
@@ -1144,10 +1110,9 @@ test "a new backlash keeps a report that's beside the position" {
 test "any other backlash is refused, and changes nothing" {
   bad = each("1.5", "1000001", "-1000001")
   with_server(() => {
-    _ = slack_crossing(7_000)
+    _ = set_up(slack_detector, detector_at: 7_000, sample_at: 0)
     before = stage("detector").body
-    design = Description { ..readme_detector, backlash: 50 }
-    expect describe_with("detector", design, "backlash", bad).status() == 400
+    expect describe_with("detector", slack_detector, "backlash", bad).status() == 400
     expect stage("detector").body == before
   })
 }
@@ -1155,8 +1120,8 @@ test "any other backlash is refused, and changes nothing" {
 test "a stage goes past its destination and comes back, despite a restart" {
   restarts = each(false, true)
   with_server(() => {
-    var (detector, _) = slack_crossing(10_000)
-    expect plan_of(begin("near")) == "detector 10000 to 1950, detector 1950 to 2000"
+    var (detector, _) = set_up(slack_detector, detector_at: 10_000, sample_at: 0)
+    expect plan_of(send_detector(2_000)) == "detector 10000 to 1950, detector 1950 to 2000"
     expect detector.poll(10_000) == "move 1950"
     if restarts {
       kill()
@@ -1181,8 +1146,8 @@ test "only a move that would finish against the backlash becomes two" {
     (-50, 10_000, "detector 10000 to 2000"),
   )
   with_server(() => {
-    _ = slack_crossing(from, backlash)
-    expect plan_of(begin("near")) == plan
+    _ = set_up(Description { ..readme_detector, backlash }, detector_at: from, sample_at: 0)
+    expect plan_of(send_detector(2_000)) == plan
     expect latest_run() == if plan.is_empty() { `"complete"` } else { `"running"` }
   })
 }
@@ -1191,7 +1156,7 @@ test "a parked stage takes up its backlash only on its way back" {
   (backlash, way_back) =
     each((-30, "sample 1000 to 5030, sample 5030 to 5000"), (30, "sample 1000 to 5000"))
   with_server(() => {
-    _ = slack_crossing(0, sample_at: 5_000)
+    _ = set_up(slack_detector)
     _ = describe("sample", Description { ..readme_sample, parking: [1_000], backlash })
     expect plan_of(begin("far")) == "sample 5000 to 1000, detector 0 to 10000, {way_back}"
   })
@@ -1199,12 +1164,12 @@ test "a parked stage takes up its backlash only on its way back" {
 
 test "after a cancel between the two moves, a new run has just the second" {
   with_server(() => {
-    var (detector, _) = slack_crossing(10_000)
-    run = begin("near")
+    var (detector, _) = set_up(slack_detector, detector_at: 10_000, sample_at: 0)
+    run = send_detector(2_000)
     expect detector.poll(10_000) == "move 1950" and detector.poll(1_950) == "move 2000"
     _ = cancel(run)
     expect detector.poll(1_950) == "hold idle" and last_drift("detector") is none
-    expect plan_of(begin("near")) == "detector 1950 to 2000"
+    expect plan_of(send_detector(2_000)) == "detector 1950 to 2000"
   })
 }
 
@@ -1212,19 +1177,21 @@ test "backlash is taken up as far as a limit, and past that the run is blocked" 
   (from, limit) = each((9_000, 0), (1_000, 10_000))
   room = 2_000 - limit
   with_server(() => {
-    var (detector, _) = slack_crossing(from, room + room.sign())
-    expect begin("near").json_at("blocked") == `{"reason":"no_way_through","stages":["detector"]}`
+    design = Description { ..readme_detector, backlash: room + room.sign() }
+    var (detector, _) = set_up(design, detector_at: from, sample_at: 0)
+    expect send_detector(2_000).json_at("blocked")
+      == `{"reason":"no_way_through","stages":["detector"]}`
     expect detector.poll(from) == "hold idle"
 
-    _ = describe_detector(room)
-    expect plan_of(begin("near")) == "detector {from} to {limit}, detector {limit} to 2000"
+    _ = describe("detector", Description { ..readme_detector, backlash: room })
+    expect plan_of(send_detector(2_000)) == "detector {from} to {limit}, detector {limit} to 2000"
   })
 }
 
 test "with no room for its backlash, a stage comes by way of parking on the right side" {
   with_server(() => {
-    _ = slack_crossing(10_000)
-    _ = describe_detector(50, [30, 5, 0])
+    _ = set_up(slack_detector, detector_at: 10_000, sample_at: 0)
+    _ = describe("detector", Description { ..slack_detector, parking: [30, 5, 0] })
     _ = save("edge", `{"detector":0}`)
     expect begin("edge").json_at("blocked") == `{"reason":"no_way_through","stages":["detector"]}`
     _ = save("edge", `{"detector":5}`)
@@ -1234,7 +1201,7 @@ test "with no room for its backlash, a stage comes by way of parking on the righ
 
 test "a stage that's only in the way of the overshoot is parked, or else named" {
   with_server(() => {
-    _ = slack_crossing(0, -50, sample_at: 5_000)
+    _ = set_up(Description { ..readme_detector, backlash: -50 })
     _ = save("close", `{"detector":3950}`)
     run = begin("close")
     expect plan_of(run)
@@ -1251,17 +1218,6 @@ test "a stage that's only in the way of the overshoot is parked, or else named" 
 
 // ## Backlash with a tolerance
 
-fn loose_detector(position: Int, backlash: Int, tolerance: Int, parking: List<Int> = []) -> Motor {
-  design = Description { ..readme_detector, parking, tolerance, backlash }
-  _ = install("sample", readme_sample, 0)
-  install("detector", design, position)
-}
-
-fn send_detector(to: Int) -> Reply {
-  _ = save("there", json.object().put("detector", to).finish())
-  begin("there")
-}
-
 test "a move stays single only if it goes the right way by more than twice the tolerance" {
   (backlash, to, plan) = each(
     (50, 2_002, "detector 2000 to 1952, detector 1952 to 2002"),
@@ -1273,7 +1229,8 @@ test "a move stays single only if it goes the right way by more than twice the t
     (0, 2_002, "detector 2000 to 2002"),
   )
   with_server(() => {
-    var detector = loose_detector(2_000, backlash, tolerance: 5)
+    design = Description { ..readme_detector, backlash, tolerance: 5 }
+    var (detector, _) = set_up(design, detector_at: 2_000, sample_at: 0)
     _ = detector.poll(2_005)
     expect plan_of(send_detector(to)) == plan
   })
@@ -1281,7 +1238,8 @@ test "a move stays single only if it goes the right way by more than twice the t
 
 test "a small backlash turns far enough away that the motor has to come back" {
   with_server(() => {
-    var detector = loose_detector(9_000, backlash: 4, tolerance: 5)
+    design = Description { ..readme_detector, backlash: 4, tolerance: 5 }
+    var (detector, _) = set_up(design, detector_at: 9_000, sample_at: 0)
     expect plan_of(send_detector(2_000)) == "detector 9000 to 1989, detector 1989 to 2000"
     expect detector.poll(9_000) == "move 1989"
     for _ in 0..2 {
@@ -1303,7 +1261,8 @@ test "a turn keeps the tolerance inside the limits, or else there's no room for 
     (-50, 9_949, [], ""),
   )
   with_server(() => {
-    _ = loose_detector(2_000, backlash, tolerance: 2, parking)
+    design = Description { ..readme_detector, backlash, tolerance: 2, parking }
+    _ = set_up(design, detector_at: 2_000, sample_at: 0)
     run = send_detector(to)
     expect plan_of(run) == plan
     if plan.is_empty() {
@@ -1316,7 +1275,7 @@ test "a turn keeps the tolerance inside the limits, or else there's no room for 
 
 // Starts README.md's run "far", and cancels it once the sample has parked.
 fn sample_left_parked() -> (Motor, Motor) {
-  var (detector, sample) = crossing()
+  var (detector, sample) = set_up()
   expect return_of("sample") is none
   run = begin("far")
   expect return_of("sample") == 5_000 and return_of("detector") is none
@@ -1340,7 +1299,7 @@ test "a retry brings back the stage that a canceled run parked, despite a restar
 
 test "a stage that drifts on its way to parking still returns to where it began" {
   with_server(() => {
-    var (detector, sample) = crossing()
+    var (detector, sample) = set_up()
     _ = begin("far")
     expect sample.poll(5_000) == "move 0" and sample.poll(4_500) == "hold idle"
     expect latest_run() == `"drifted"`
@@ -1376,7 +1335,7 @@ test "a run whose arrangement lists a parked stage clears its return_to as it st
 
 test "a stage that never left keeps its return_to until a run completes, even while it's silent" {
   with_server(() => {
-    _ = crossing()
+    _ = set_up()
     _ = cancel(begin("far"))
     wait(10s)
     expect return_of("sample") == 5_000
@@ -1757,7 +1716,7 @@ test "no stages collide if the server crashes or its disk fails as it issues a m
 
 test "a cancel that races a poll either stops the move or leaves its path taken" {
   with_server(() => {
-    (_, sample) = crossing()
+    (_, sample) = set_up()
     run = begin("far")
     replies = simulate(only: [], () => tasks.map_index(2, i => {
       var motor = copy sample
@@ -1772,7 +1731,7 @@ test "a cancel that races a poll either stops the move or leaves its path taken"
 
 test "a run that races a drift never follows a plan from the old position" {
   with_server(() => {
-    (detector, _) = crossing()
+    (detector, _) = set_up()
     replies = simulate(only: [], () => tasks.map_index(2, i => {
       var motor = copy detector
       if i == 0 { motor.send(500, false) } else { begin("far") }

@@ -1,7 +1,7 @@
 // Describes stages, and sets up README.md's beamline.
 import json { Json }
 import server/scenarios { Reply }
-import ./calls { Motor, engineer, save, with_new_key }
+import ./calls { Motor, begin, engineer, save, with_new_key }
 
 // What an engineer sends. Unlike a Design, it needn't make sense, and leaves out what's none.
 pub data Description is Json {
@@ -59,4 +59,39 @@ pub fn connect(name: Str, position: Int) -> Motor {
 pub fn install(name: Str, description: Description, position: Int) -> Motor {
   expect describe(name, description).status() == 201
   connect(name, position)
+}
+
+// Installs the detector and the sample, and saves "far". As they are by default, the sample is in
+// the detector's way, and can be parked at 0.
+pub fn set_up(
+  detector: Description = readme_detector,
+  sample: Description = readme_sample,
+  detector_at: Int = 0,
+  sample_at: Int = 5_000,
+) -> (Motor, Motor) {
+  motors = (install("detector", detector, detector_at), install("sample", sample, sample_at))
+  expect save("far", `{"detector":10000}`).status() == 201
+  motors
+}
+
+// ## Partway through "far"
+
+// The sample is already out of the way, so the run's only move has been sent to the detector.
+pub fn detector_sent_far(
+  detector: Description = readme_detector,
+  sample: Description = readme_sample,
+) -> (Motor, Motor, Reply) {
+  var motors = set_up(detector, sample, sample_at: 0)
+  run = begin("far")
+  expect motors.0.poll(0) == "move 10000"
+  (motors.0, motors.1, run)
+}
+
+// The sample has been parked, and the detector has passed its path and is still moving.
+pub fn halfway() -> (Motor, Motor, Reply) {
+  var (detector, sample) = set_up()
+  run = begin("far")
+  expect sample.poll(5_000) == "move 0" and sample.poll(0) == "hold waiting"
+  expect detector.poll(0) == "move 10000" and detector.poll(7_000, moving: true) == "move 10000"
+  (detector, sample, run)
 }
