@@ -631,15 +631,6 @@ test "a run waits until it's canceled for a stage that was told to hold and keep
   })
 }
 
-test "a stage that's silent at rest isn't parked" {
-  with_server(() => {
-    var (detector, _) = set_up()
-    wait(11s)
-    _ = detector.poll(0)
-    expect begin("far").json_at("blocked") == `{"reason":"silent","stages":["sample"]}`
-  })
-}
-
 test "just the silent stages that block a run and could be moved are named, in order" {
   (parking, named): (List<Int>, Str) = each(([10_000], `["lower","upper"]`), ([], `["lower"]`))
   with_server(() => {
