@@ -32,6 +32,10 @@ pub fn cube(x: Int, y: Int, axis: Str, parking: List<Int> = []) -> Description {
 pub const readme_detector = cube(0, 50, "x")
 pub const readme_sample = cube(50, 0, "y", [0])
 
+pub const jittery_detector = Description { ..readme_detector, tolerance: 2 }
+pub const jittery_sample = Description { ..readme_sample, tolerance: 2 }
+pub const slack_detector = Description { ..readme_detector, backlash: 50 }
+
 pub fn Description.with_travel(self, min: Int, max: Int) -> Description {
   Description { ..self, travel: Limits { min, max } }
 }
@@ -94,4 +98,14 @@ pub fn halfway() -> (Motor, Motor, Reply) {
   expect sample.poll(5_000) == "move 0" and sample.poll(0) == "hold waiting"
   expect detector.poll(0) == "move 10000" and detector.poll(7_000, moving: true) == "move 10000"
   (detector, sample, run)
+}
+
+// The last move has been sent, and each of the others stopped 2 steps short, within tolerance.
+pub fn sample_sent_back() -> Motor {
+  var (detector, sample) = set_up(jittery_detector, jittery_sample)
+  _ = begin("far")
+  expect sample.poll(5_000) == "move 0" and sample.poll(2) == "hold waiting"
+  expect detector.poll(0) == "move 10000" and detector.poll(9_998) == "hold waiting"
+  expect sample.poll(2) == "move 5000"
+  sample
 }
