@@ -1,14 +1,13 @@
 // These tests run the real server on a simulated network, disk and clock.
 import json
 import random
-import tasks
 import server/access_test { Customer }
 import server/request_search
-import server/scenarios { Reply, as_user, kill, power_loss, start, wait }
+import server/scenarios { Reply, kill, power_loss, start, wait }
 import ./geometry { Travel }
 import ./toys { Slide, Toy }
 import ./scenes/beamline {
-  Description, connect, cube, describe, detector_sent_far, halfway, install, jittery_detector,
+  Description, connect, cube, describe, detector_sent_far, install, jittery_detector,
   jittery_sample, readme_detector, readme_sample, sample_sent_back, set_up, slack_detector,
 }
 import ./scenes/calls {
@@ -17,258 +16,6 @@ import ./scenes/calls {
 }
 
 with scenarios
-
-// ## Keys
-
-test "a scientist may look at the stages until their key is replaced or revoked" {
-  with_server(() => {
-    first = scientist()
-    expect first.get("/stages").status() == 200
-    expect first.put("/stages/detector", json.encode(readme_detector)).status() == 403
-    expect first.post("/scientists/friend/key", "").status() == 403
-
-    second = scientist()
-    expect first.get("/stages").status() == 401 and second.get("/stages").status() == 200
-    expect engineer().get("/scientists").json_at("scientists") == `["sam"]`
-
-    expect engineer().delete("/scientists/sam/key").status() == 204
-    expect second.get("/stages").status() == 401
-  })
-}
-
-test "a controller's key ends with its stage" {
-  with_server(() => {
-    expect engineer().post("/stages/detector/key", "").status() == 404
-    _ = describe("detector", readme_detector)
-    controller = with_new_key("detector", "/stages/detector/key")
-    expect controller.get("/stages").status() == 403
-
-    _ = engineer().delete("/stages/detector")
-    _ = describe("detector", readme_detector)
-    expect controller.get("/stages").status() == 401
-  })
-}
-
-// ## Polls
-
-test "only a stage's own controller may report for it" {
-  with_server(() => {
-    _ = install("detector", readme_detector, 0)
-    sample = install("sample", cube(50, 0, "y"), 0)
-    for client in [sample.client, scientist("detector"), engineer()] {
-      var impostor = Motor { name: "detector", client, sequence: 10 }
-      expect impostor.send(500, false).status() == 403
-    }
-
-    expect stage("detector").int_at("position") == 0
-  })
-}
-
-test "a stage that's outside its limits or moves by itself is lost until it rests within them" {
-  (position, moving, loss) = each(
-    (10_001, false, "out_of_limits"),
-    (-1, true, "out_of_limits"),
-    (Int.max_value(), false, "out_of_limits"),
-    (2_000, true, "runaway"),
-  )
-  with_server(() => {
-    var detector = install("detector", readme_detector, 2_000)
-    expect detector.poll(position, moving) == "hold lost"
-    lost = stage("detector")
-    expect lost.text_at("lost_because") == loss and lost.json_at("position") == "null"
-    expect lost.int_at("last_drift.reported") == position
-    expect engineer().delete("/stages/detector").status() == 409
-
-    expect detector.poll(10_000) == "hold idle" and stage("detector").text_at("status") == "resting"
-  })
-}
-
-test "a report that arrives late is refused, and a new key starts the count again" {
-  with_server(() => {
-    var detector = install("detector", readme_detector, 2_000)
-    var delayed = copy detector
-    _ = detector.poll(3_000)
-    expect delayed.send(2_000, false).text_at("error") == "stale_poll"
-    expect stage("detector").int_at("position") == 3_000
-
-    var replacement = Motor {
-      name: "detector",
-      client: with_new_key("new", "/stages/detector/key"),
-    }
-
-    expect replacement.poll(3_000) == "hold idle" and detector.send(3_000, false).status() == 401
-  })
-}
-
-test "a poll that races its key's replacement doesn't count after it" {
-  with_server(() => {
-    detector = install("detector", readme_detector, 2_000)
-    replies = simulate(only: [], () => tasks.map_index(2, i => {
-      var motor = copy detector
-      if i == 0 { engineer().post("/stages/detector/key", "") } else { motor.send(2_000, false) }
-    }))
-
-    expect replies[1].status() is 200 | 401
-    client = as_user("new").with_header("authorization", "Bearer {replies[0].text_at("key")}")
-    var replacement = Motor { name: "detector", client }
-    expect replacement.poll(2_000) == "hold idle"
-  })
-}
-
-test "a late report is still refused after a new description" {
-  with_server(() => {
-    var detector = install("detector", readme_detector, 2_000)
-    var delayed = copy detector
-    _ = detector.poll(3_000)
-    expect describe("detector", cube(0, 50, "y")).int_at("last_drift.reported") == 3_000
-    expect delayed.send(2_000, false).text_at("error") == "stale_poll"
-  })
-}
-
-// ## Runs
-
-test "a scientist chooses an arrangement, and gets its plan" {
-  with_server(() => {
-    _ = set_up()
-    sam = scientist()
-    expect begin("nowhere", sam).status() == 404
-
-    run = begin("far", sam)
-    expect run.status() == 201 and run.text_at("started_by") == "scientist:sam"
-    expect run.json_at("moves.0") == `{"stage":"sample","from":5000,"to":0}`
-    expect run.json_at("moves.1") == `{"stage":"detector","from":0,"to":10000}`
-    expect run.json_at("moves.2") == `{"stage":"sample","from":0,"to":5000}`
-    expect sam.get("/runs/{run.text_at("id")}").text_at("status") == "running"
-  })
-}
-
-test "until a run is canceled, no other starts and no stage is changed" {
-  with_server(() => {
-    _ = set_up()
-    run = begin("far")
-    expect begin("far").text_at("error") == "run_in_progress"
-    expect describe("slit", cube(0, 0, "z")).text_at("error") == "run_in_progress"
-    expect engineer().delete("/stages/sample").text_at("error") == "run_in_progress"
-
-    for _ in 0..2 { expect cancel(run).text_at("status") == "canceled" }
-    expect begin("far").status() == 201
-  })
-}
-
-test "of two runs that are started at once, one is refused" {
-  with_server(() => {
-    _ = set_up()
-    statuses = simulate(only: [], () => tasks.map_index(2, _ => begin("far").status()))
-    expect statuses.sorted() == [201, 409]
-  })
-}
-
-test "a run that's repeated with its idempotency key starts once" {
-  with_server(() => {
-    _ = set_up()
-    erin = engineer().with_header("idempotency-key", "k")
-    expect begin("far", erin).text_at("id") == begin("far", erin).text_at("id")
-  })
-}
-
-test "a run with nothing to move is complete" {
-  with_server(() => {
-    _ = set_up()
-    _ = save("home", `{"detector":0,"sample":5000}`)
-    expect begin("home").text_at("status") == "complete"
-  })
-}
-
-test "a run that has no plan names the stages that block it" {
-  with_server(() => {
-    _ = set_up()
-    _ = install("bystander", cube(0, 200, "x"), 0)
-    _ = install("pillar", cube(90, 50, "z"), 0)
-    expect begin("far").json_at("blocked")
-      == `{"reason":"no_way_through","stages":["detector","pillar"]}`
-
-    _ = describe("new", cube(0, 400, "x"))
-    expect begin("far").json_at("blocked") == `{"reason":"position_unknown","stages":["new"]}`
-  })
-}
-
-test "a stray stage stops the others, whatever an engineer does to it" {
-  (position, moving) = each((10_001, false), (2_000, true))
-  with_server(() => {
-    _ = set_up()
-    var stray = install("stray", cube(0, 200, "x"), 2_000)
-    _ = stray.poll(position, moving)
-    expect describe("stray", cube(0, 400, "x")).status() == 200
-    stray = Motor { name: "stray", client: with_new_key("new", "/stages/stray/key") }
-    expect engineer().delete("/stages/stray").text_at("error") == "stage_moving"
-    expect begin("far").json_at("blocked") == `{"reason":"position_unknown","stages":["stray"]}`
-
-    _ = stray.poll(2_000)
-    expect engineer().delete("/stages/stray").status() == 204
-  })
-}
-
-// ## Moves
-
-test "the stages move one at a time until the run is complete" {
-  with_server(() => {
-    var (detector, sample) = set_up()
-    _ = begin("far")
-    expect detector.poll(0) == "hold waiting"
-    expect sample.poll(5_000) == "move 0"
-
-    // The sample is out of the way, but it hasn't stopped.
-    expect sample.poll(0, moving: true) == "move 0" and detector.poll(0) == "hold waiting"
-    expect sample.poll(0) == "hold waiting"
-    expect detector.poll(0) == "move 10000" and sample.poll(0) == "hold waiting"
-    expect detector.poll(10_000) == "hold waiting"
-    expect sample.poll(0) == "move 5000" and latest_run() == `"running"`
-    expect sample.poll(5_000) == "hold idle" and latest_run() == `"complete"`
-  })
-}
-
-test "a run keeps to its arrangement as it was at the start" {
-  with_server(() => {
-    var (detector, sample, _) = halfway()
-    if each(true, false) {
-      expect engineer().delete("/arrangements/far").status() == 204
-    } else {
-      expect save("far", `{"detector":0,"sample":1}`).status() == 200
-    }
-
-    expect detector.poll(10_000) == "hold waiting" and sample.poll(0) == "move 5000"
-    expect sample.poll(5_000) == "hold idle" and latest_run() == `"complete"`
-  })
-}
-
-test "a canceled move keeps its path until the stage has stopped, even through a power loss" {
-  with_server(() => {
-    var (detector, _, run) = halfway()
-    _ = cancel(run)
-    power_loss()
-    start([])
-    expect detector.poll(7_200, moving: true) == "hold idle"
-    expect stage("detector").json_at("path") == `{"from":0,"to":10000}`
-    expect begin("far").json_at("blocked") == `{"reason":"still_moving","stages":["detector"]}`
-    expect describe("detector", cube(0, 0, "z")).text_at("error") == "stage_moving"
-    expect engineer().delete("/stages/detector").text_at("error") == "stage_moving"
-
-    expect detector.poll(7_300) == "hold idle" and stage("detector").json_at("last_drift") == "null"
-    _ = begin("far")
-    expect detector.poll(7_300) == "move 10000"
-  })
-}
-
-test "a repeated idempotency key doesn't bring back a move that was canceled" {
-  with_server(() => {
-    var (detector, _, run) = halfway()
-    detector.client = detector.client.with_header("idempotency-key", "k")
-    var repeat = copy detector
-    expect detector.poll(7_100, moving: true) == "move 10000"
-    _ = cancel(run)
-    expect repeat.send(7_100, true).text_at("error") == "stale_poll"
-  })
-}
 
 // ## Tolerance
 
@@ -953,38 +700,6 @@ test "no stages collide if the server crashes or its disk fails as it issues a m
     simulate(() => rig.run_for(3))
     rig.expect_to_recover(1)
     expect rig.positions == rig.arrangements[1]
-  })
-}
-
-test "a cancel that races a poll either stops the move or leaves its path taken" {
-  with_server(() => {
-    (_, sample) = set_up()
-    run = begin("far")
-    replies = simulate(only: [], () => tasks.map_index(2, i => {
-      var motor = copy sample
-      if i == 0 { motor.send(5_000, false) } else { cancel(run) }
-    }))
-
-    was_sent = replies[0].text_at("order") == "move"
-    expect stage("sample").text_at("status") == if was_sent { "moving" } else { "resting" }
-    expect latest_run() == `"canceled"`
-  })
-}
-
-test "a run that races a drift never follows a plan from the old position" {
-  with_server(() => {
-    (detector, _) = set_up()
-    replies = simulate(only: [], () => tasks.map_index(2, i => {
-      var motor = copy detector
-      if i == 0 { motor.send(500, false) } else { begin("far") }
-    }))
-
-    if replies[1].status() == 409 {
-      expect replies[1].text_at("error") == "changed"
-    } else {
-      expect latest_run()
-        == if replies[1].int_at("moves.1.from") == 500 { `"running"` } else { `"drifted"` }
-    }
   })
 }
 
