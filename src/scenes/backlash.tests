@@ -166,3 +166,15 @@ test "a turn keeps the tolerance inside the limits, or else there's no room for 
     }
   })
 }
+
+test "a parking position isn't a turn, so a stage may come by way of one that's right at a limit" {
+  with_server(() => {
+    design = Description { ..slack_detector, tolerance: 2, parking: [0] }
+    _ = set_up(design, detector_at: 2_000, sample_at: 0)
+    run = send_detector(5)
+    expect plan_of(run) == "detector 2000 to 0, detector 0 to 5"
+    _ = cancel(run)
+    expect send_detector(4).json_at("blocked")
+      == `{"reason":"no_way_through","stages":["detector"]}`
+  })
+}

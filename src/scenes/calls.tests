@@ -23,10 +23,15 @@ pub fn scientist(name: Str = "sam") -> TestClient { with_new_key(name, "/scienti
 
 pub data Motor { name: Text, client: TestClient, sequence: Int = 0 }
 
+pub fn Motor.send_as(self, sequence: Int, position: Int, moving: Bool = false) -> Reply {
+  report = json.object().put("sequence", sequence).put("position", position).put("moving", moving)
+  @client.post("/stages/{@name}/poll", report.finish())
+}
+
+// Sends a report with the next sequence.
 pub fn Motor.send(edit self, position: Int, moving: Bool) -> Reply {
   @sequence += 1
-  report = json.object().put("sequence", @sequence).put("position", position).put("moving", moving)
-  @client.post("/stages/{@name}/poll", report.finish())
+  @send_as(@sequence, position, moving)
 }
 
 // Returns the order as "move 50" or "hold idle".
@@ -67,7 +72,9 @@ pub fn begin(arrangement: Str, by: TestClient = engineer()) -> Reply {
   by.post("/runs", json.object().put("arrangement", arrangement).finish())
 }
 
-pub fn cancel(run: Reply) -> Reply { engineer().post("/runs/{run.text_at("id")}/cancel", "") }
+pub fn cancel(run: Reply, by: TestClient = engineer()) -> Reply {
+  by.post("/runs/{run.text_at("id")}/cancel", "")
+}
 
 pub fn latest_run(field: Str = "status") -> Text {
   engineer().get("/runs").json_at("runs.0.{field}")

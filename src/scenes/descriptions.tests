@@ -50,6 +50,15 @@ test "there are at most 100 stages" {
   })
 }
 
+test "a stage's name is at most 64 lower-case letters, digits, - or _" {
+  with_server(() => {
+    expect describe("a".repeat(64), readme_detector).status() == 201
+    for name in ["a".repeat(65), "Detector", "a.b"] {
+      expect describe(name, readme_detector).status() == 404
+    }
+  })
+}
+
 // ## What's refused
 
 test "a description that makes no sense is refused" {

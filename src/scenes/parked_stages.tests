@@ -1,8 +1,8 @@
 // Stages that an ended run has parked, and their `return_to`.
 import json
 import server/scenarios { power_loss, start, wait }
-import ./beamline { Description, cube, describe, readme_sample, set_up }
-import ./calls { Motor, begin, cancel, latest_run, plan_of, return_of, save, with_server }
+import ./beamline { Description, cube, describe, install, readme_sample, set_up }
+import ./calls { Motor, begin, cancel, engineer, latest_run, plan_of, return_of, save, with_server }
 
 with scenarios
 
@@ -113,5 +113,15 @@ test "a description keeps a return_to just while it's the same place, and within
     if each(false, true) { expect sample.poll(-1) == "hold lost" }
     expect describe("sample", design).status() == 200
     expect return_of("sample") == kept
+  })
+}
+
+test "a parked stage can be removed, and its return_to goes with it" {
+  with_server(() => {
+    _ = sample_left_parked()
+    expect engineer().delete("/stages/sample").status() == 204
+    _ = install("sample", readme_sample, 0)
+    expect return_of("sample") is none
+    expect plan_of(begin("far")) == "detector 0 to 10000"
   })
 }

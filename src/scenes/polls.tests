@@ -7,6 +7,18 @@ with scenarios
 
 // ## Stale polls
 
+test "a sequence starts from 1 or more, and a repeat is told what to exceed" {
+  with_server(() => {
+    (_, sample) = set_up()
+    expect sample.send_as(0, 5_000).status() == 400
+    expect sample.send_as(7, 5_000).text_at("order") == "hold"
+    repeat = sample.send_as(7, 5_000)
+    expect repeat.status() == 409 and repeat.text_at("error") == "stale_poll"
+    expect repeat.text_at("message") == "The sequence has to be above 7."
+    expect sample.send_as(8, 5_000).text_at("order") == "hold"
+  })
+}
+
 test "a report that arrives late is refused, and a new key starts the count again" {
   with_server(() => {
     var detector = install("detector", readme_detector, 2_000)

@@ -1,6 +1,6 @@
 // How a run starts, goes on and ends.
 import tasks
-import server/scenarios { power_loss, start }
+import server/scenarios { Reply, power_loss, start, wait }
 import ./beamline { cube, describe, halfway, install, set_up }
 import ./calls { begin, cancel, engineer, latest_run, save, scientist, stage, with_server }
 
@@ -23,6 +23,13 @@ test "a scientist chooses an arrangement, and gets its plan" {
   })
 }
 
+test "a run is refused if no arrangement could have that name" {
+  with_server(() => {
+    _ = set_up()
+    expect begin("Far").status() == 400
+  })
+}
+
 test "a run with nothing to move is complete" {
   with_server(() => {
     _ = set_up()
@@ -41,6 +48,20 @@ test "a run that has no plan names the stages that block it" {
 
     _ = describe("new", cube(0, 400, "x"))
     expect begin("far").json_at("blocked") == `{"reason":"position_unknown","stages":["new"]}`
+  })
+}
+
+test "of stages that hinder a run for different reasons, the first by name gives its reason" {
+  (third, blocked) = each(
+    ("analyzer", `{"reason":"position_unknown","stages":["analyzer"]}`),
+    ("slit", `{"reason":"silent","stages":["detector"]}`),
+  )
+  with_server(() => {
+    var (_, sample) = set_up()
+    expect describe(third, cube(0, 200, "x")).status() == 201
+    wait(10s)
+    _ = sample.poll(5_000)
+    expect begin("far").json_at("blocked") == blocked
   })
 }
 
@@ -143,6 +164,28 @@ test "a canceled move keeps its path until the stage has stopped, even through a
   })
 }
 
+test "any scientist may cancel a run" {
+  with_server(() => {
+    _ = set_up()
+    canceled = cancel(begin("far", scientist("sam")), by: scientist("kim"))
+    expect canceled.status() == 200 and canceled.text_at("status") == "canceled"
+    expect canceled.text_at("started_by") == "scientist:sam"
+  })
+}
+
+test "canceling a complete run leaves it just as it was" {
+  with_server(() => {
+    _ = set_up()
+    _ = save("home", `{"detector":0}`)
+    run = begin("home")
+    expect run.text_at("status") == "complete"
+    wait(1s)
+    canceled = cancel(run, by: scientist())
+    expect canceled.status() == 200 and canceled.body == run.body
+    expect engineer().get("/runs/{run.text_at("id")}").body == run.body
+  })
+}
+
 test "a cancel that races a poll either stops the move or leaves its path taken" {
   with_server(() => {
     (_, sample) = set_up()
@@ -155,5 +198,53 @@ test "a cancel that races a poll either stops the move or leaves its path taken"
     was_sent = replies[0].text_at("order") == "move"
     expect stage("sample").text_at("status") == if was_sent { "moving" } else { "resting" }
     expect latest_run() == `"canceled"`
+  })
+}
+
+// ## Looking runs up
+
+test "a run that doesn't exist can't be shown or canceled" {
+  with_server(() => {
+    _ = set_up()
+    sam = scientist()
+    expect sam.get("/runs/nope").status() == 404
+    expect sam.post("/runs/nope/cancel", "").status() == 404
+  })
+}
+
+// Returns their ids, oldest first.
+fn complete_runs(count: Int) -> List<Text> {
+  _ = save("home", `{"detector":0}`)
+  List.filled_by(count, _ => {
+    run = begin("home")
+    expect run.text_at("status") == "complete"
+    run.text_at("id")
+  })
+}
+
+fn ids_in(page: Reply) -> List<Text> {
+  List.filled_by(page.int_at("runs.size"), i => page.text_at("runs.{i}.id"))
+}
+
+test "runs are listed newest first, a page at a time" {
+  with_server(() => {
+    _ = set_up()
+    ids = complete_runs(3)
+    first = engineer().get("/runs?limit=2")
+    expect ids_in(first) == [ids[2], ids[1]]
+    last = engineer().get("/runs?limit=2&from={first.text_at("next")}")
+    expect ids_in(last) == [ids[0]] and not last.contains(`"next"`)
+  })
+}
+
+test "a page has 20 runs, or from 1 to 100 if that's asked for" {
+  with_server(() => {
+    _ = set_up()
+    newest_first = complete_runs(21).reversed()
+    expect ids_in(engineer().get("/runs")) == newest_first[..20]
+    expect ids_in(engineer().get("/runs?limit=1")) == newest_first[..1]
+    longest = engineer().get("/runs?limit=100")
+    expect longest.status() == 200 and ids_in(longest) == newest_first
+    for limit in [0, 101] { expect engineer().get("/runs?limit={limit}").status() == 400 }
   })
 }

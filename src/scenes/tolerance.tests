@@ -3,8 +3,8 @@
 import random
 import server/scenarios
 import ./beamline {
-  Description, detector_sent_far, install, jittery_detector, jittery_sample, readme_detector,
-  readme_sample, sample_sent_back, set_up,
+  Description, describe, detector_sent_far, install, jittery_detector, jittery_sample,
+  readme_detector, readme_sample, sample_sent_back, set_up,
 }
 import ./calls { begin, latest_run, position_and_reported, save, with_server }
 
@@ -31,6 +31,21 @@ test "a move takes up its stage's tolerance beyond its end" {
     expect begin("near").text_at("blocked.reason") == "no_way_through"
     _ = save("near", `{"detector":3997}`)
     expect begin("near").int_at("moves.size") == 1
+  })
+}
+
+test "stages that a new tolerance makes touch are still in place, but can't be moved" {
+  with_server(() => {
+    _ = set_up(detector_at: 3_998, sample_at: 3_998)
+    expect save("close", `{"detector":3998,"sample":3998}`).status() == 201
+    expect describe("detector", jittery_detector).status() == 200
+    expect describe("sample", jittery_sample).status() == 200
+    run = begin("close")
+    expect run.text_at("status") == "complete" and run.int_at("moves.size") == 0
+
+    _ = save("home", `{"detector":0}`)
+    expect begin("home").json_at("blocked")
+      == `{"reason":"no_way_through","stages":["detector","sample"]}`
   })
 }
 
