@@ -1,7 +1,6 @@
 // A saved arrangement: the positions that some of the stages should have.
 import json { Json }
 import ./geometry { Design, Position }
-import ./stage { Stage }
 
 pub type Positions = Map<Text, Position> where it.size >= 1, "has to name a stage"
 pub data Arrangement is Json { positions: Positions }
@@ -10,9 +9,4 @@ pub data Arrangement is Json { positions: Positions }
 pub fn Arrangement.allows(self, stage: Str, design: Design?) -> Bool {
   position = @positions.get(stage) else return true
   design is some(known) and known.travel.has(position)
-}
-
-// Where a run has to leave a stage, or none if that's just wherever it is at the start.
-pub fn Arrangement.target_of(self, name: Str, stage: Stage) -> Position? {
-  @positions.get(name) else stage.return_to
 }

@@ -40,6 +40,11 @@ pub data Design {
 
 pub Design is Json
 
+// Whether each step is the same place in both.
+pub fn Design.has_geometry_of(self, other: Design) -> Bool {
+  @axis == other.axis and @mm_per_step == other.mm_per_step and @box == other.box
+}
+
 pub fn Design.is_within_tolerance(self, steps: Int, position: Position) -> Bool {
   position - @tolerance <= steps <= position + @tolerance
 }

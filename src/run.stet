@@ -18,8 +18,8 @@ pub data PlannedMove is Json { stage: Text, from: Position, to: Position }
 pub data DriftedStage { stage: Text, drift: Drift }
 pub type Status = running | complete | canceled | blocked(Blockage) | drifted(DriftedStage)
 
-// `targets` is the arrangement as it was at the start, along with the place to which each other
-// stage has to return, whether this run parks it or an earlier one did.
+// `targets` is the arrangement as it was at the start, along with each other stage's
+// `return_to`, whether this run parks it or an earlier one did.
 pub data Run {
   arrangement: Text,
   started_by: Text,
@@ -32,11 +32,7 @@ pub data Run {
 } where moves_done <= moves.size
 
 pub fn Run.follow(edit self, hops: [Hop], now: Moment) {
-  for hop in hops {
-    @moves.push(PlannedMove { stage: hop.stage, from: hop.path.from, to: hop.path.to })
-    if not @targets.has(hop.stage) { @targets[hop.stage] = hop.path.from }
-  }
-
+  @moves = hops.map(hop => PlannedMove { stage: hop.stage, from: hop.path.from, to: hop.path.to })
   if hops.is_empty() { @end(:complete, now) }
 }
 

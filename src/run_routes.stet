@@ -5,6 +5,7 @@ import server/http { Created, Reply, Request, Response }
 import server/verbs { Verbs }
 import ./access { Scientist }
 import ./run { Blockage, DriftedStage, PlannedMove, Run }
+import ./run_changes { start_run }
 import ./stage { Name }
 import ./state { database }
 import ./survey
@@ -82,26 +83,7 @@ fn start(scientist: Scientist, request: Request, choice: Choice) -> Response {
     state.refuse_during_run()
     (surveyed, plan) = planned else fail changed_meanwhile()
     if surveyed != survey.of(state, arrangement, tx.now) { fail changed_meanwhile() }
-
-    var run = Run {
-      arrangement: choice.arrangement,
-      started_by: tx.user_id,
-      started_at: tx.now,
-      targets: state.targets_of(arrangement),
-    }
-
-    id = tx.new_id()
-    match plan {
-      :moves(hops) => {
-        run.follow(hops, tx.now)
-        state.start_run(id, run, arrangement)
-      }
-      :blocked(blockage) => {
-        run.end(:blocked(blockage), tx.now)
-        state.add_run(id, run)
-      }
-    }
-
+    (id, run) = start_run(edit state, edit tx, choice.arrangement, arrangement, plan)
     Created(view(id, run)).respond()
   })
 }

@@ -2,7 +2,8 @@
 import error
 import ./clearance { Stages }
 import ./geometry { Position, Stretch }
-import ./run { Blockage, DriftedStage, Status }
+import ./run { Blockage, DriftedStage }
+import ./run_changes { end_run, finish_move }
 import ./safety
 import ./stage { Drift, Move, Report, Stage }
 import ./state { State }
@@ -249,7 +250,7 @@ fn take_report(edit state: State, name: Str, report: Report, now: Moment) {
   state.stages.put(name, stage)
   match news {
     :nothing => {}
-    :arrived => if has_turn { state.finish_move(now) }
+    :arrived => if has_turn { finish_move(edit state, now) }
     :drifted(drift) => end_run(edit state, :drifted(DriftedStage { stage: name, drift }), now)
   }
 }
@@ -304,10 +305,4 @@ pub fn silent_mover(state: State, now: Moment) -> Text? {
 pub fn end_run_if_silent(edit state: State, now: Moment) {
   name = silent_mover(state, now) else return
   end_run(edit state, :blocked(Blockage { reason: :silent, stages: [name] }), now)
-}
-
-fn end_run(edit state: State, status: Status, now: Moment) {
-  claim status is :running or state.active_run() is none
-
-  state.update_active_run(run => run.end(status, now))
 }

@@ -1,5 +1,5 @@
 import ./geometry { Design, Tolerance, Travel }
-import ./run { PlannedMove, Run }
+import ./run { PlannedMove, Run, Status }
 import ./samples { cube }
 import ./stage { Whereabouts }
 

@@ -1,6 +1,7 @@
 // What the service knows about one stage, and how its controller's reports change that.
 import json { Json }
 import ./geometry { Design, Position, Stretch }
+import ./returns
 
 // The name of a stage, an arrangement or a scientist.
 pub type Name = Text where is_name(it), "must be 1 to 64 lower-case letters, digits, - or _"
@@ -44,7 +45,7 @@ pub data Stage {
   heard_at: Moment? = none,
   last_drift: Drift? = none,
   jitter: Jitter = 0,
-  return_to: Position? = none,  // where it was before a run moved it aside
+  return_to: Position? = none,  // where it was before a run moved it aside (returns.stet)
 }
   where is_within_limits(design, whereabouts)
     and allows_jitter(design, whereabouts, jitter)
@@ -105,22 +106,17 @@ pub fn Stage.occupied(self) -> Stretch? {
 }
 
 // The stage has to report again if its steps get a new meaning, or what's known of it doesn't fit
-// its new travel and tolerance. Its `return_to` is kept just while that's the same place, and
-// within reach.
+// its new travel and tolerance.
 pub fn Stage.described_as(self, design: Design) -> Stage {
   require @whereabouts is not :underway(_)
 
-  has_same_geometry = design.axis == @design.axis
-    and design.mm_per_step == @design.mm_per_step
-    and design.box == @design.box
   fits = is_within_limits(design, @whereabouts) and allows_jitter(design, @whereabouts, @jitter)
   whereabouts: Whereabouts = match @whereabouts {
-    :resting(_) if not (has_same_geometry and fits) => :lost(:not_reported)
+    :resting(_) if not (design.has_geometry_of(@design) and fits) => :lost(:not_reported)
     else => @whereabouts
   }
 
-  return_to = if has_same_geometry and can_return(design, @return_to) { @return_to } else { none }
-  Stage { ..self, design, whereabouts, return_to }
+  Stage { ..self, design, whereabouts, return_to: returns.after_description(self, design) }
 }
 
 pub fn Stage.may_be_moving(self) -> Bool {

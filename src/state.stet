@@ -5,7 +5,7 @@ import server/saved_state { Tx }
 import server/store
 import ./access
 import ./arrangement { Arrangement }
-import ./geometry { Design, Position }
+import ./geometry { Design }
 import ./run { Run }
 import ./safety
 import ./stage { Stage }
@@ -60,43 +60,6 @@ pub fn State.refuse_during_run(self) {
 pub fn State.add_run(edit self, id: Str, take run: Run) {
   @runs.insert(id, run)
   if @runs.size() > runs_kept { _ = @runs.remove_range(:all, limit: 1) }
-}
-
-pub fn State.targets_of(self, arrangement: Arrangement) -> Map<Text, Position> {
-  var targets = Map<Text, Position>()
-  for (name, stage) in @stages.all().to_list() {
-    targets[name] = arrangement.target_of(name, stage) else continue
-  }
-
-  targets
-}
-
-// Adds a run that has a plan. The stages keep the targets that it has beyond its arrangement's, so
-// that a later run can bring them back if this one doesn't.
-pub fn State.start_run(edit self, id: Str, take run: Run, arrangement: Arrangement) {
-  @set_returns(name => {
-    if run.status is :complete or arrangement.positions.has(name) { return none }
-    run.targets.get(name)
-  })
-
-  @add_run(id, run)
-}
-
-pub fn State.finish_move(edit self, now: Moment) {
-  @update_active_run(run => run.finish_move(now))
-  if @active_run() is none { @set_returns(_ => none) }
-}
-
-fn State.set_returns(edit self, return_of: fn(Str) -> Position?) {
-  claim every name: Text {
-    safety.differs_only_in_return((old @stages).row(name), @stages.row(name))
-  }
-
-  for name in @stages.all().keys() {
-    stage = @stages.get(name) else panic("its name has just been listed")
-    return_to = return_of(name)
-    if stage.return_to != return_to { @stages.put(name, Stage { ..stage, return_to }) }
-  }
 }
 
 // The arrangements that would make no sense if a stage had this design, or none once it's removed.

@@ -1,7 +1,9 @@
 // Most of these tests break a rule on purpose. The routes never do, so nothing else would notice
 // if one were weakened or removed.
 import ./geometry { Position, Stretch, Travel }
+import ./returns
 import ./run { Blockage, PlannedMove, Status }
+import ./run_changes { finish_move, start_run }
 import ./samples { cube }
 import ./search { Hop }
 import ./stage { Drift, Loss, Move, Whereabouts }
@@ -144,13 +146,18 @@ test "a run that an earlier release planned keeps its moves, however short" {
     detector.whereabouts = :resting(100)
   })
 
-  expect broken_by(:detector, before, state => state.finish_move(Moment.epoch())) == ""
+  expect broken_by(:detector, before, state => finish_move(edit state, Moment.epoch())) == ""
 }
 
 test "a run isn't complete while a stage that it parked is still away" {
-  var run = run_that_is(:complete)
+  // The run is started elsewhere, so that it has only its own targets to go by.
+  var elsewhere = crossing(:resting(50), :canceled)
+  far = elsewhere.arrangements.get("far") else panic("it has been saved")
   path = Stretch { from: 50, to: 0 }
-  run.follow([Hop { stage: "sample", path, sweep: cube(50, 0, :y).sweep(path) }], Moment.epoch())
+  hops: List<Hop> = [Hop { stage: "sample", path, sweep: cube(50, 0, :y).sweep(path) }]
+  var tx = saved_state.fake_tx("erin", Moment.epoch(), access.engineer)
+  (_, started) = start_run(edit elsewhere, edit tx, "far", far, :moves(hops))
+  run = Run { ..started, status: :complete }
 
   sample_at = each(0, 50)
   var before = crossing(:resting(sample_at))
@@ -177,7 +184,7 @@ test "a run isn't complete while a stage that an earlier one parked is away, unl
   if is_listed { before.list_sample() }
   broken = broken_by(:scientist, before, state => {
     state.runs.put(if is_new { "2" } else { "1" }, run_that_is(:complete))
-    state.set_returns(_ => none)
+    returns.on_completion(edit state.stages)
   })
 
   rule = "a run is complete only when every parked stage is back"
@@ -203,7 +210,7 @@ test "a cancel or new parking doesn't clear a return_to, and a new axis has to" 
   rule = "a parked stage isn't forgotten"
   canceling = broken_by(:scientist, owing_return(0, :running), state => {
     state.runs.put("1", run_that_is(:canceled))
-    state.set_returns(_ => none)
+    returns.on_completion(edit state.stages)
   })
 
   expect canceling == rule

@@ -2,6 +2,7 @@
 import ./arrangement { Arrangement }
 import ./geometry { Position }
 import ./planner
+import ./returns
 import ./run { Blockage, BlockReason }
 import ./search { Hop, Piece }
 import ./stage { Stage }
@@ -15,7 +16,7 @@ pub fn of(state: State, arrangement: Arrangement, now: Moment) -> Survey {
   var pieces = List<Piece>(), awaited = List<Text>(), hindrances = List<(BlockReason, Text)>()
   for (name, stage) in state.stages.all().to_list() {
     if stage.is_silent(now) and could_give_way(stage) { awaited.push(name) }
-    match role_of(name, stage, arrangement.target_of(name, stage), now) {
+    match role_of(name, stage, returns.target_of(name, stage, arrangement), now) {
       :piece(piece) => pieces.push(piece)
       :hindrance(reason) => hindrances.push((reason, name))
     }
