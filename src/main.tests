@@ -41,7 +41,7 @@ test "each route refuses the roles that it isn't for" {
   access_test.run(with_server, set_up_customer, [:shared("/*")])
 }
 
-// This sends thousands of generated requests, and fails if one breaks a rule in state.stet, causes
+// This sends thousands of generated requests, and fails if one breaks a rule in rules.stet, causes
 // a panic or gets a 500.
 test "no sequence of requests breaks a rule" (seed: request_search.Seed) {
   request_search.run(with_server, seed, set_up_customer, except: ["POST /stages/:name/poll"])

@@ -1,12 +1,14 @@
 // Most of these tests break a rule on purpose. The routes never do, so nothing else would notice
 // if one were weakened or removed.
-import ./geometry { Position, Stretch, Travel }
+import server/saved_state
+import ./arrangement { Arrangement }
+import ./geometry { Design, Position, Stretch, Travel }
 import ./returns
 import ./run { Blockage, PlannedMove, Status }
 import ./run_changes { finish_move, start_run }
 import ./samples { cube }
 import ./search { Hop }
-import ./stage { Drift, Loss, Move, Whereabouts }
+import ./stage { Drift, Loss, Move, Stage, Whereabouts }
 
 fn run_that_is(status: Status) -> Run {
   Run {
