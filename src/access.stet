@@ -41,6 +41,8 @@ pub fn is_controller_of(stage: Str, caller_id: Str, role: Int) -> Bool {
   role == controller and caller_id == "controller:{stage}"
 }
 
+pub fn is_engineer(role: Int) -> Bool { role == engineer }
+
 pub fn sign_in(engineers: config.Tokens, request: http.SignInRequest) -> auth.SignIn<Text> {
   if auth.verify_token(request.bearer(), engineers) is some(proof) {
     return auth.by_proof(proof, engineer)

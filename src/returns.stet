@@ -3,7 +3,6 @@
 import ./arrangement { Arrangement }
 import ./clearance { Stages }
 import ./geometry { Design, Position }
-import ./safety
 import ./search { Hop }
 import ./stage { Stage }
 
@@ -54,7 +53,7 @@ pub fn after_description(stage: Stage, design: Design) -> Position? {
 
 fn set_each(edit stages: Stages, return_of: fn(Str, Stage) -> Position?) {
   claim every name: Text {
-    safety.differs_only_in_return((old stages).row(name), stages.row(name))
+    differs_only_in_return((old stages).row(name), stages.row(name))
   }
 
   for name in stages.all().keys() {
@@ -62,4 +61,17 @@ fn set_each(edit stages: Stages, return_of: fn(Str, Stage) -> Position?) {
     return_to = return_of(name, stage)
     if stage.return_to != return_to { stages.put(name, Stage { ..stage, return_to }) }
   }
+}
+
+pub spec fn differs_only_in_return(was: Stage?, becomes: Stage?) -> Bool {
+  (some(earlier), some(later)) = (was, becomes) else return was is none and becomes is none
+
+  // A new field won't compile until it's listed here.
+  Stage { design, whereabouts, sequence, heard_at, last_drift, jitter, return_to: _ } = later
+  identical(design, earlier.design)
+    and identical(whereabouts, earlier.whereabouts)
+    and sequence == earlier.sequence
+    and heard_at == earlier.heard_at
+    and last_drift == earlier.last_drift
+    and jitter == earlier.jitter
 }

@@ -1,10 +1,11 @@
 // Most of these tests break a rule on purpose. The routes never do, so nothing else would notice
 // if one were weakened or removed.
 import server/saved_state
+import ./access
 import ./arrangement { Arrangement }
 import ./geometry { Design, Position, Stretch, Travel }
 import ./returns
-import ./run { Blockage, PlannedMove, Status }
+import ./run { Blockage, PlannedMove, Run, Status }
 import ./run_changes { finish_move, start_run }
 import ./samples { cube }
 import ./search { Hop }

@@ -2,6 +2,7 @@
 import error
 import ./clearance { Stages }
 import ./geometry { Position, Stretch }
+import ./returns
 import ./run { Blockage, DriftedStage }
 import ./run_changes { end_run, finish_move }
 import ./safety
@@ -137,7 +138,7 @@ pub fn poll(edit state: State, name: Str, report: Report, now: Moment) -> Order 
   claim state.stages.differs_only_at((old state).stages, name) or state.active_run() is none
   claim every other: Text {
     other == name
-      or safety.differs_only_in_return((old state).stages.row(other), state.stages.row(other))
+      or returns.differs_only_in_return((old state).stages.row(other), state.stages.row(other))
   }
 
   claim every id: Text {

@@ -1,12 +1,14 @@
 // The stored data. Each change has to pass the rules in rules.stet, and is synced to disk before
 // its response is sent.
+part rules
+
 import error
 import server/saved_state { Tx }
 import server/store
 import ./arrangement { Arrangement }
 import ./geometry { Design }
-import ./rules
 import ./run { Run }
+import ./safety
 import ./stage { Stage }
 
 pub const runs_kept = 1_000
@@ -81,14 +83,4 @@ pub fn State.holder_of(self, hash: Str) -> KeyHolder? {
   if @controller_keys.find(it => it.hash, hash) is some((stage, _)) { return :controller(stage) }
   (name, _) = try @scientist_keys.find(it => it.hash, hash)
   :scientist(name)
-}
-
-pub State is saved_state.Stored {
-  // A key may be revoked while its request is waiting.
-  fn check_caller(self, user: saved_state.AppUser, _now: Moment) {
-    hash = user.key_hash else return
-    if @holder_of(hash) is none { fail error.new(401, code: "key_revoked") }
-  }
-
-  fn rules(before: State, after: State, edit tx: Tx) { rules.enforce(before, after, edit tx) }
 }
