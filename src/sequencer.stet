@@ -6,7 +6,7 @@ import ./returns
 import ./run { Blockage, DriftedStage }
 import ./run_changes { end_run, finish_move }
 import ./safety
-import ./stage { Drift, Move, Report, Stage }
+import ./stage { Drift, Move, Reading, Report, Stage }
 import ./state { State }
 
 pub type Order = move(Position) | hold(HoldReason)
@@ -17,7 +17,8 @@ pub type HoldReason =
   | lost     // This stage has to report that it's at rest within its limits.
 
 pub fn poll(edit state: State, name: Str, report: Report, now: Moment) -> Order {
-  spec counted = (old state).stages.row(name)?.as_counted(report) else report
+  spec reading = (old state).stages.row(name)?.as_counted(report)
+    else Reading { sent: report.position, counts_as: report.position, moving: report.moving }
 
   // **No collision.** A move is on record before it's sent. It's within the stage's limits, its
   // path and tolerance take in where the stage says it is, and nothing else can be in that space.
@@ -26,8 +27,8 @@ pub fn poll(edit state: State, name: Str, report: Report, now: Moment) -> Order 
       and stage.whereabouts is :underway(move)
       and move.path.to == to
       and stage.design.travel.min <= to <= stage.design.travel.max
-      and min(move.path.from, to) <= counted.position <= max(move.path.from, to)
-      and (report.position - counted.position).abs() <= stage.design.tolerance
+      and min(move.path.from, to) <= reading.counts_as <= max(move.path.from, to)
+      and (report.position - reading.counts_as).abs() <= stage.design.tolerance
       and clearance.is_clear(state.stages, name, stage.design, move.path)
   }
 
@@ -37,16 +38,16 @@ pub fn poll(edit state: State, name: Str, report: Report, now: Moment) -> Order 
   // **No needless hold.** Holding every stage for ever would meet all of the other claims.
   claim if succeeds
       and planned_stop(old state, name) is some(to)
-      and is_ready((old state).stages, name, counted, to, now) {
+      and is_ready((old state).stages, name, reading, to, now) {
     result == :move(to)
   }
 
   // **A move goes on until it arrives or drifts.** The claims above would let every stage be told
   // to hold once it had started, or be excused for stopping as if it weren't its turn.
   claim if succeeds and awaited_move(old state, name, now) is some(move) {
-    if move.goes_astray(counted) or move.falters(counted, last_poll(old state, name), now) {
+    if move.goes_astray(reading) or move.falters(reading, last_poll(old state, name), now) {
       result is :hold(_) and is_stopped_by_drift(state, name, move, report, now)
-    } else if report.moving or counted.position != move.path.to {
+    } else if report.moving or reading.counts_as != move.path.to {
       result == :move(move.path.to) or not is_still_clear((old state).stages, name, move)
     } else {
       true
@@ -56,7 +57,7 @@ pub fn poll(edit state: State, name: Str, report: Report, now: Moment) -> Order 
   // **No going backward,** or off the path, even after a hold or a silence.
   claim if succeeds
       and (old state).stages.row(name)?.whereabouts is some(:underway(move))
-      and move.goes_astray(counted) {
+      and move.goes_astray(reading) {
     result is :hold(_) and is_stopped_by_drift(state, name, move, report, now)
   }
 
@@ -83,14 +84,14 @@ pub fn poll(edit state: State, name: Str, report: Report, now: Moment) -> Order 
 
   // The next report is judged against what this one counts as.
   claim if succeeds and state.stages.row(name)?.whereabouts is some(:underway(move)) {
-    move.position == counted.position
+    move.position == reading.counts_as
   }
 
   // A stall counts from the first report of that position, or at the start from the move's issue.
   claim if succeeds and state.stages.row(name)?.whereabouts is some(:underway(move)) {
     move.stuck_since(now) == match (old state).stages.row(name)?.whereabouts {
-      _ if counted.position == move.path.from => move.issued_at
-      some(:underway(was)) if counted.position == was.position => {
+      _ if reading.counts_as == move.path.from => move.issued_at
+      some(:underway(was)) if reading.counts_as == was.position => {
         was.stuck_since(last_poll(old state, name))
       }
       else => now
@@ -100,9 +101,9 @@ pub fn poll(edit state: State, name: Str, report: Report, now: Moment) -> Order 
   // A move is issued when it's first sent, and sending it again forgets nothing.
   claim if succeeds and state.stages.row(name)?.whereabouts is some(:underway(move)) {
     match (old state).stages.row(name)?.whereabouts {
-      some(:underway(was)) if report.moving or counted.position != was.path.to => {
+      some(:underway(was)) if report.moving or reading.counts_as != was.path.to => {
         move.issued_at == was.issued_at
-          and move.has_left() == (was.has_left() or counted.position != was.path.from)
+          and move.has_left() == (was.has_left() or reading.counts_as != was.path.from)
       }
       else => move.issued_at == now and not move.has_left()
     }
@@ -198,22 +199,22 @@ spec fn is_stopped_by_drift(
 }
 
 // Whether a stage is polling from where it should be, with a clear path and no other one moving.
-spec fn is_ready(stages: Stages, name: Str, report: Report, to: Position, now: Moment) -> Bool {
+spec fn is_ready(stages: Stages, name: Str, reading: Reading, to: Position, now: Moment) -> Bool {
   stages.row(name) is some(stage)
     and stage.whereabouts is :resting(from)
-    and report.position == from
-    and not report.moving
+    and reading.counts_as == from
+    and not reading.moving
     and not stage.is_silent(now)
     and safety.is_alone(stages, name, now)
     and clearance.is_clear(stages, name, stage.design, Stretch { from, to })
 }
 
 spec fn follows_report(was: Stage, report: Report, stage: Stage, now: Moment) -> Bool {
-  counted = was.as_counted(report)
+  reading = was.as_counted(report)
   has_drift =
     stage.last_drift is some(drift) and drift.reported == report.position and drift.at == now
   is_believed = if stage.whereabouts is :resting(at) {
-    not report.moving and at == counted.position
+    not report.moving and at == reading.counts_as
   } else {
     true
   }
@@ -227,10 +228,10 @@ spec fn follows_report(was: Stage, report: Report, stage: Stage, now: Moment) ->
     and (is_within_limits or is_stray)
     and match was.whereabouts {
       :lost(_) => not report.moving or is_stray
-      :resting(at) => (has_drift or (counted.position == at and not report.moving))
+      :resting(at) => (has_drift or (reading.counts_as == at and not report.moving))
         and (not report.moving or is_stray)
       :underway(Move { path, .. }) => {
-        is_on_path = min(path.from, path.to) <= counted.position <= max(path.from, path.to)
+        is_on_path = min(path.from, path.to) <= reading.counts_as <= max(path.from, path.to)
         keeps_path = stage.whereabouts is :underway(kept) and kept.path == path
         (is_on_path or has_drift)
           and (not report.moving or if is_on_path { keeps_path } else { is_stray })

@@ -131,6 +131,10 @@ pub type Sequence = Int where it >= 1
 // a refusal wouldn't do.
 pub data Report is Json { sequence: Sequence, position: Int, moving: Bool }
 
+// A report as it's judged: the number that was sent, and the position that this counts as once
+// jitter is allowed for.
+pub data Reading { sent: Int, counts_as: Int, moving: Bool }
+
 // A controller has this long to poll again, and to make each step of a move that it's sent.
 pub const patience = 10s
 
@@ -145,7 +149,7 @@ pub type News = nothing | arrived | drifted(Drift)
 
 // Takes in a report. `has_turn` says that a run is waiting for this stage's move.
 pub fn Stage.hear(edit self, report: Report, has_turn: Bool, now: Moment) -> News {
-  spec judged = (old self).as_counted(report)
+  spec reading = (old self).as_counted(report)
 
   // **No early release.** A stage that's still moving keeps its whole path, or else is lost.
   claim if report.moving and old @whereabouts is :underway(move) {
@@ -153,22 +157,24 @@ pub fn Stage.hear(edit self, report: Report, has_turn: Bool, now: Moment) -> New
   }
 
   // A stage is only taken to be at rest if it says so, and where its report counts as.
-  claim if @whereabouts is :resting(position) { not report.moving and position == judged.position }
+  claim if @whereabouts is :resting(position) {
+    not report.moving and position == reading.counts_as
+  }
 
   // **No hidden drift,** and none that's made up.
   claim if old @whereabouts is :resting(position) {
-    (result is :drifted(_)) == (report.moving or judged.position != position)
+    (result is :drifted(_)) == (report.moving or reading.counts_as != position)
   }
 
   claim if old @whereabouts is :underway(move) {
     (result is :drifted(_))
-      == (move.goes_astray(judged) or (has_turn and move.falters(judged, old @heard_at, now)))
+      == (move.goes_astray(reading) or (has_turn and move.falters(reading, old @heard_at, now)))
   }
 
   // A stage has left its start just when one of its reports has put it anywhere else.
   claim if old @whereabouts is :underway(move) and @whereabouts is :underway(kept) {
     kept.has_left()
-      == (move.was_away or move.position != move.path.from or judged.position != move.path.from)
+      == (move.was_away or move.position != move.path.from or reading.counts_as != move.path.from)
   }
 
   // Whatever is reported, the stage passes the tests of its limits and tolerance in `Stage`'s
@@ -180,28 +186,38 @@ pub fn Stage.hear(edit self, report: Report, has_turn: Bool, now: Moment) -> New
     old @whereabouts is :underway(move) and @whereabouts == :resting(move.path.to)
   }
 
-  counted = Report { ..report, position: @without_jitter(report) }
-  news = @news_in(counted, report.position, has_turn, now)
+  @sequence = report.sequence
+  @take_in(@reading_of(report), has_turn, now)
+}
+
+fn Stage.take_in(edit self, reading: Reading, has_turn: Bool, now: Moment) -> News {
+  news = @news_in(reading, has_turn, now)
   if news is :drifted(drift) { @last_drift = drift }
 
   // A stage that's still trying to move keeps its path even if it has drifted, as when it's stuck.
-  is_trying = report.moving or (has_turn and news is :nothing)
+  is_trying = reading.moving or (has_turn and news is :nothing)
+  position = reading.counts_as
   @whereabouts = match @whereabouts {
-    :underway(move) if is_trying and move.path.has(counted.position) => {
-      reached_at = if counted.position == move.position { move.stuck_since(@heard_at) } else { now }
-      :underway(Move { ..move, position: counted.position, was_away: move.has_left(), reached_at })
+    :underway(move) if is_trying and move.path.has(position) => {
+      reached_at = if position == move.position { move.stuck_since(@heard_at) } else { now }
+      :underway(Move { ..move, position, was_away: move.has_left(), reached_at })
     }
-    else => whereabouts_in(@design, counted)
+    else => whereabouts_in(@design, reading)
   }
 
-  @jitter = report.position - counted.position
-  @sequence = report.sequence
+  @jitter = reading.sent - position
   @heard_at = now
   news
 }
 
-// The position that a report counts as. Jitter is measured from the position on record and not from
-// the last report, so that slow creep adds up.
+// ## What a report counts as
+
+fn Stage.reading_of(self, report: Report) -> Reading {
+  Reading { sent: report.position, counts_as: @without_jitter(report), moving: report.moving }
+}
+
+// Jitter is measured from the position on record and not from the last report, so that slow creep
+// adds up.
 fn Stage.without_jitter(self, report: Report) -> Int {
   position = @position() else return report.position
   if not @design.travel.has(report.position) { return report.position }
@@ -214,10 +230,10 @@ fn Stage.without_jitter(self, report: Report) -> Int {
   if @design.is_within_tolerance(report.position, position) { position } else { report.position }
 }
 
-// What a report counts as, for the claims. It shares no test with `without_jitter`.
-pub spec fn Stage.as_counted(self, report: Report) -> Report {
+// The same reading, for the claims. It shares no test with `without_jitter`.
+pub spec fn Stage.as_counted(self, report: Report) -> Reading {
   (sent, tolerance) = (report.position, @design.tolerance)
-  position = match @whereabouts {
+  counts_as = match @whereabouts {
     _ if sent < @design.travel.min or sent > @design.travel.max => sent
     :underway(Move { path, .. })
       if (sent - path.to).abs() <= tolerance
@@ -227,65 +243,64 @@ pub spec fn Stage.as_counted(self, report: Report) -> Report {
     else => sent
   }
 
-  Report { ..report, position }
+  Reading { sent, counts_as, moving: report.moving }
 }
 
 spec fn is_past_the_end(steps: Int, path: Stretch) -> Bool {
   min(path.from, steps) < path.to < max(path.from, steps)
 }
 
-// From here on, each `report` has the position that it counts as.
+// ## Judging a reading
 
 // Whether the stage is anywhere but between its last report and the move's end. Then it has either
 // left its path or gone backward.
-pub spec fn Move.goes_astray(self, report: Report) -> Bool {
-  not (min(@position, @path.to) <= report.position <= max(@position, @path.to))
+pub spec fn Move.goes_astray(self, reading: Reading) -> Bool {
+  not (min(@position, @path.to) <= reading.counts_as <= max(@position, @path.to))
 }
 
 // Whether the stage has stopped short, or has been at one position for 10 s without arriving.
-pub spec fn Move.falters(self, report: Report, last_poll: Moment?, now: Moment) -> Bool {
-  is_unmoved = not @has_left() and report.position == @path.from
-  has_arrived = report.position == @path.to and not report.moving
-  has_stalled = report.position == @position and now - @stuck_since(last_poll) >= 10s
-  not has_arrived and (has_stalled or not (report.moving or is_unmoved))
+pub spec fn Move.falters(self, reading: Reading, last_poll: Moment?, now: Moment) -> Bool {
+  is_unmoved = not @has_left() and reading.counts_as == @path.from
+  has_arrived = reading.counts_as == @path.to and not reading.moving
+  has_stalled = reading.counts_as == @position and now - @stuck_since(last_poll) >= 10s
+  not has_arrived and (has_stalled or not (reading.moving or is_unmoved))
 }
 
-fn Move.is_going_well(self, report: Report, last_poll: Moment?, now: Moment) -> Bool {
-  if report.position == @position and now - @stuck_since(last_poll) >= patience { return false }
+fn Move.is_going_well(self, reading: Reading, last_poll: Moment?, now: Moment) -> Bool {
+  if reading.counts_as == @position and now - @stuck_since(last_poll) >= patience { return false }
 
   // The reply that held the move may have been lost, or the motor may be slow to start.
-  report.moving or (not @has_left() and report.position == @path.from)
+  reading.moving or (not @has_left() and reading.counts_as == @path.from)
 }
 
-// `sent` is the number that the controller sent.
-fn Stage.news_in(self, report: Report, sent: Int, has_turn: Bool, now: Moment) -> News {
+fn Stage.news_in(self, reading: Reading, has_turn: Bool, now: Moment) -> News {
   expected = match @whereabouts {
     :lost(_) => return :nothing
     :resting(position) => {
-      if report.position == position and not report.moving { return :nothing }
+      if reading.counts_as == position and not reading.moving { return :nothing }
       position
     }
     :underway(move) => {
-      if report.position == move.path.to and not report.moving { return :arrived }
+      if reading.counts_as == move.path.to and not reading.moving { return :arrived }
 
       // Without its turn it's told to hold, so it may stop anywhere on the rest of its path.
-      is_excused = not has_turn or move.is_going_well(report, @heard_at, now)
+      is_excused = not has_turn or move.is_going_well(reading, @heard_at, now)
       rest_of_path = Stretch { from: move.position, to: move.path.to }
-      if rest_of_path.has(report.position) and is_excused { return :nothing }
+      if rest_of_path.has(reading.counts_as) and is_excused { return :nothing }
       move.path.to
     }
   }
 
-  :drifted(Drift { expected, reported: sent, moving: report.moving, at: now })
+  :drifted(Drift { expected, reported: reading.sent, moving: reading.moving, at: now })
 }
 
-// Where the report puts a stage that isn't following a move.
-fn whereabouts_in(design: Design, report: Report) -> Whereabouts {
-  if not design.travel.has(report.position) {
+// Where the reading puts a stage that isn't following a move.
+fn whereabouts_in(design: Design, reading: Reading) -> Whereabouts {
+  if not design.travel.has(reading.counts_as) {
     :lost(:out_of_limits)
-  } else if report.moving {
+  } else if reading.moving {
     :lost(:runaway)
   } else {
-    :resting(report.position)
+    :resting(reading.counts_as)
   }
 }
