@@ -1,7 +1,7 @@
 import ./geometry { Design, Tolerance, Travel }
 import ./run { PlannedMove, Run, Status }
 import ./samples { cube }
-import ./stage { Whereabouts }
+import ./stage { Stage, Whereabouts }
 
 // A run sends the detector from 0 to 100, across the sample's path, whether or not that's clear.
 fn run_despite(sample: Whereabouts, tolerance: Tolerance = 0) -> State {
