@@ -81,20 +81,16 @@ fn take_report(edit state: State, name: Str, report: Report, now: Moment) {
 // A move is cleared again each time that it's repeated, as it is until the stage arrives.
 fn next_order(edit state: State, name: Str, now: Moment) -> Order {
   var stage = state.stages.get(name) else panic("its report has just been taken")
-  if stage.whereabouts is :lost(_) { return :hold(:lost) }
+  position = stage.position() else return :hold(:lost)
   (_, run) = state.active_run() else return :hold(:idle)
   planned = run.next_move()
   if planned.stage != name { return :hold(:waiting) }
-  if stage.whereabouts is :resting(_) and is_any_moving(state, now) { return :hold(:waiting) }
 
-  move = match stage.whereabouts {
-    :lost(_) => return :hold(:lost)
-    :resting(position) => Move {
-      path: Stretch { from: position, to: planned.to },
-      position,
-      issued_at: now,
-    }
-    :underway(unfinished) => unfinished
+  move = if stage.whereabouts is :underway(unfinished) {
+    unfinished
+  } else {
+    if is_any_moving(state, now) { return :hold(:waiting) }
+    Move { path: Stretch { from: position, to: planned.to }, position, issued_at: now }
   }
 
   in_the_way = clearance.obstructions(state.stages, name, stage.design, move.path)
