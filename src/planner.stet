@@ -4,8 +4,9 @@
 //
 // A plan is only a proposal. The sequencer clears each move again as it issues it.
 import graph { Graph }
+import ./piece { Hop, Piece }
 import ./run { Blockage, BlockReason }
-import ./search { Hop, Piece }
+import ./search
 
 // The second is enough to park every other stage out of one's way, a few times over.
 table work_allowed(strategy: search.Strategy) -> Int {

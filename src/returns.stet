@@ -3,7 +3,7 @@
 import ./arrangement { Arrangement }
 import ./clearance { Stages }
 import ./geometry { Design, Position }
-import ./search { Hop }
+import ./piece { Hop }
 import ./stage { Stage }
 
 // ## Set

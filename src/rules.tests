@@ -4,11 +4,11 @@ import server/saved_state
 import ./access
 import ./arrangement { Arrangement }
 import ./geometry { Design, Position, Stretch, Travel }
+import ./piece { Hop }
 import ./returns
 import ./run { Blockage, PlannedMove, Run, Status }
 import ./run_changes { finish_move, start_run }
 import ./samples { cube }
-import ./search { Hop }
 import ./stage { Drift, Loss, Move, Stage, Whereabouts }
 
 fn run_that_is(status: Status) -> Run {

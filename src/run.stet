@@ -1,7 +1,7 @@
 // One attempt to bring the stages to an arrangement.
 import json { Json }
 import ./geometry { Position }
-import ./search { Hop }
+import ./piece { Hop }
 import ./stage { Drift }
 
 pub data Blockage { reason: BlockReason, stages: List<Text> }

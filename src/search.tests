@@ -1,3 +1,4 @@
+import ./geometry { Design, Position, Stretch }
 import ./samples { cube }
 
 fn outcome(pieces: [Piece], work: Int = 1_000_000) -> Text {

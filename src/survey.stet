@@ -1,10 +1,10 @@
 // Turns the stages and an arrangement into a problem for the planner.
 import ./arrangement { Arrangement }
 import ./geometry { Position }
+import ./piece { Hop, Piece }
 import ./planner
 import ./returns
 import ./run { Blockage, BlockReason }
-import ./search { Hop, Piece }
 import ./stage { Stage }
 import ./state { State }
 
