@@ -1,7 +1,7 @@
 import random
 import ./arrangement { Arrangement }
-import ./geometry { Backlash, Design, Outline, Position, Stretch, Travel }
-import ./samples { cube, extent }
+import ./geometry { Backlash, Design, Position, Stretch, Travel }
+import ./samples { cube }
 import ./stage { Move, Stage, Whereabouts }
 import ./state { State }
 import ./survey
@@ -30,90 +30,83 @@ test "a parking position is cleared by parking another stage" {
   expect moves(pieces) == "slit 100, sample 0, detector 100, sample 50, slit 50"
 }
 
-// The detector has to cross `count` screens that park easily, and then the sample.
-fn gauntlet(count: Int, sample_parking: List<Int>) -> List<Piece> {
-  long = Design { ..cube(0, 50, :x), mm_per_step: 1, travel: Travel { min: 0, max: 5_000 } }
-  parking = [0, 1, 2, 3, 97, 98, 99, 100]
-  var pieces = List.filled_by(count, i => {
-    Piece.movable("screen-{i}", cube(200 + i * 20, 0, :y, parking), 50, 50)
-  })
+// ## A row of screens
 
-  pieces.push(Piece.movable("detector", long, 0, 5_000))
-  pieces.push(Piece.movable("sample", cube(4_000, 0, :y, sample_parking), 50, 50))
-  pieces
+// The far end of the detector's travel, which is past 99 screens.
+const far = 21_000
+
+fn long_detector(parking: List<Int> = [], backlash: Backlash = 0, goal: Position = far) -> Piece {
+  travel = Travel { min: 0, max: far }
+  design = Design { ..cube(0, 50, :x), travel, parking: parking.map(spot => spot), backlash }
+  Piece.movable("detector", design, 0, goal)
+}
+
+// A stage that rests at step 50, and has to end there too.
+fn resting(name: Str, design: Design) -> Piece { Piece.movable(name, design, 50, 50) }
+
+// Where a place in the row is, along the detector's axis.
+fn x_of(number: Int) -> Int { 200 + number * 200 }
+
+// A screen is in the detector's way from step 40 to 60.
+fn screen(number: Int, parking: List<Int>, backlash: Backlash = 0) -> Piece {
+  resting("screen-{number}", Design { ..cube(x_of(number), 0, :y, parking), backlash })
+}
+
+fn row_of_screens(count: Int, parking: List<Int>, backlash: Backlash = 0) -> List<Piece> {
+  List.filled_by(count, i => screen(i, parking, backlash))
+}
+
+// A slit is across its screen's way below step 36, while the slit is from 40 to 60.
+fn slit(number: Int, parking: List<Int>) -> Piece {
+  resting("slit-{number}", cube(x_of(number) - 50, 25, :x, parking))
+}
+
+// Every screen has to wait for its slit, and only two of a slit's parking positions help.
+fn screens_behind_slits(count: Int) -> List<Piece> {
+  row_of_screens(count, [45, 0, 1, 2, 10, 20, 25, 30])
+    + List.filled_by(count, i => slit(i, [45, 46, 55, 60, 40, 41, 70, 30]))
+}
+
+// The last place in the row.
+const last_place = 98
+
+// The detector has to cross `count` screens that park easily, and then the last one.
+fn gauntlet(count: Int, last_parking: List<Int>) -> List<Piece> {
+  row_of_screens(count, [0, 1, 2, 3, 97, 98, 99, 100])
+    + [long_detector(), screen(last_place, last_parking)]
 }
 
 test "a path is cleared of 98 stages" { expect plan(gauntlet(98, [0])).size == 2 * 99 + 1 }
 
 test "a chain of parking moves is found among many that don't matter" {
   var pieces = gauntlet(each(10, 40), [0])
-  pieces.push(Piece.movable("slit", cube(3_950, 0, :x, [100]), 50, 50))
-  pieces.push(Piece.movable("stop", cube(4_050, -50, :y, [0]), 50, 50))
+  pieces.push(resting("slit", cube(x_of(last_place) - 50, 0, :x, [100])))
+  pieces.push(resting("stop", cube(x_of(last_place) + 50, -50, :y, [0])))
   expect plan(pieces).size == 2 * (pieces.size - 1) + 1
 }
 
 test "only the stage that can't be parked is named, with the one that it blocks" {
   expect plan(gauntlet(each(0, 3, 98), [45])) fails Blockage {
     reason: :no_way_through,
-    stages: ["detector", "sample"],
+    stages: ["detector", "screen-98"],
   }
 }
 
 test "a stage that blocks a parking position is named too" {
   var pieces = gauntlet(40, [0])
-  pieces.push(Piece.fixed("slit", cube(4_000, 0, :x), Stretch.at(0)))
+  pieces.push(Piece.fixed("slit", cube(x_of(last_place), 0, :x), Stretch.at(0)))
   expect plan(pieces) fails Blockage {
     reason: :no_way_through,
-    stages: ["detector", "sample", "slit"],
+    stages: ["detector", "screen-98", "slit"],
   }
 }
 
 // ## Parking that doesn't clear the way
 
-// `a` has to pass `count` blades, each of which is in its way from step 40 to step 60.
-fn blades(count: Int, parking: List<Int>) -> List<Piece> {
-  thin = Design {
-    box: Outline { x: extent(0, 1), y: extent(50, 60), z: extent(0, 10) },
-    axis: :x,
-    mm_per_step: 1,
-    travel: Travel { min: 0, max: 2_000 },
-  }
-
-  var pieces: List<Piece> = [Piece.movable("a", thin, 0, 2_000)]
-  for i in 0..count {
-    box = Outline { x: extent(10 + 10 * i, 15 + 10 * i), y: extent(0, 10), z: extent(0, 10) }
-    pieces.push(Piece.movable("b{i}", Design { ..cube(0, 0, :y, parking), box }, 50, 50))
-  }
-
-  pieces
-}
-
 test "parking positions that don't clear the way add no moves" {
   count = each(4, 8, 12, 99)
   parking: List<Int> = each([45, 46, 47, 48, 49, 51, 52, 0], [45, 55, 0])
-  expect plan(blades(count, parking)).size == 2 * count + 1
-}
-
-fn long_detector(parking: List<Int> = []) -> Piece {
-  travel = Travel { min: 0, max: 12_000 }
-  design = Design { ..cube(0, 50, :x), travel, parking: parking.map(spot => spot) }
-  Piece.movable("detector", design, 0, 12_000)
-}
-
-// A screen is in the detector's way from step 40 to 60. Its slit is across the screen's way below
-// step 36, while the slit is from 40 to 60.
-fn screen(number: Int, parking: List<Int>) -> Piece {
-  Piece.movable("screen-{number}", cube(200 + number * 200, 0, :y, parking), 50, 50)
-}
-
-fn slit(number: Int, parking: List<Int>) -> Piece {
-  Piece.movable("slit-{number}", cube(150 + number * 200, 25, :x, parking), 50, 50)
-}
-
-// Every screen has to wait for its slit, and only two of a slit's parking positions help.
-fn screens_behind_slits(count: Int) -> List<Piece> {
-  List.filled_by(count, i => screen(i, [45, 0, 1, 2, 10, 20, 25, 30]))
-    + List.filled_by(count, i => slit(i, [45, 46, 55, 60, 40, 41, 70, 30]))
+  expect plan([long_detector()] + row_of_screens(count, parking)).size == 2 * count + 1
 }
 
 test "parking positions that don't clear the way to another's parking add no moves" {
@@ -156,16 +149,7 @@ test "screens with drawn parking positions are planned as well together as apart
 // ## Backlash among many stages
 
 // Its goal is one step away, so only the way past that crosses the other stages.
-fn overshooting_detector() -> Piece {
-  design = Design { ..cube(0, 50, :x), travel: Travel { min: 0, max: 12_000 }, backlash: -11_999 }
-  Piece.movable("detector", design, 0, 1)
-}
-
-fn row_of_screens(count: Int, parking: List<Int>, backlash: Backlash = 0) -> List<Piece> {
-  List.filled_by(count, i => {
-    Piece.movable("screen-{i}", Design { ..cube(200 + i * 20, 0, :y, parking), backlash }, 50, 50)
-  })
-}
+fn overshooting_detector() -> Piece { long_detector(backlash: 1 - far, goal: 1) }
 
 test "the way past a goal is cleared of 99 stages" {
   parking: List<Int> = each([0, 1, 2, 3, 97, 98, 99, 100], [45, 46, 47, 48, 49, 51, 52, 0])
@@ -183,9 +167,9 @@ test "stages with no room for their backlash are parked on the side that they fi
 }
 
 test "a stage that couldn't come back from its parking is named, with the one that it blocks" {
-  stuck = Piece.movable("stuck", Design { ..cube(4_000, 0, :y, [100]), backlash: 51 }, 50, 50)
+  stuck = screen(last_place, [100], backlash: 51)
   pieces = [long_detector(), stuck] + row_of_screens(each(0, 98), [0, 100])
-  expect plan(pieces) fails Blockage { reason: :no_way_through, stages: ["detector", "stuck"] }
+  expect plan(pieces) fails Blockage { reason: :no_way_through, stages: ["detector", "screen-98"] }
 }
 
 // ## Where the search gives out
@@ -202,16 +186,10 @@ test "a tangle of seven or nine stages can get a few more moves than it needs" {
 
 test "a tangle of 25 stages can lose its plan when one is given parking that it doesn't need" {
   // Each slit in turn has to wait for a stop.
-  others = List.filled_by(8, i => screen(i, [45, 0, 1, 2, 10, 20, 25, 30]))
+  stop_parking: List<Int> = [45, 46, 55, 60, 40, 41, 10, 0]
+  others = row_of_screens(8, [45, 0, 1, 2, 10, 20, 25, 30])
     + List.filled_by(8, i => slit(i, [45, 46, 55, 60, 40, 41, 70, 71]))
-    + List.filled_by(8, i => {
-      Piece.movable(
-        "stop-{i}",
-        cube(222 + i * 200, -25, :y, [45, 46, 55, 60, 40, 41, 10, 0]),
-        50,
-        50,
-      )
-    })
+    + List.filled_by(8, i => resting("stop-{i}", cube(x_of(i) + 22, -25, :y, stop_parking)))
 
   expect plan([long_detector()] + others).size == 49
   expect plan([detector_with_parking()] + others) fails Blockage { reason: :search_limit, .. }
