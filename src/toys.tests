@@ -161,14 +161,14 @@ pub fn fewest_moves(toys: [Toy]) -> Int? {
 
 // ## Drawn beamlines
 
-// The most that a kind of beamline has of each thing. Only a loose or a slack one's stages have
-// tolerances, and only a slack one's have backlash.
-pub table Kind | stages: Int | parking: Int | axes: Int | cells_per_step: Int | has_trouble: Bool {
-  flat         | 6           | 3            | 2         | 1                   | false
-  roomy        | 6           | 8            | 3         | 2                   | true
-  crowded      | 16          | 3            | 3         | 2                   | true
-  loose        | 8           | 4            | 3         | 2                   | true
-  slack        | 6           | 4            | 3         | 2                   | true
+// The most that a kind of beamline has of each thing. Its backlash may go either way.
+pub table Kind | stages: Int | parking: Int | axes: Int | cells_per_step: Int | tolerance: Int
+    | backlash: Int | has_trouble: Bool {
+  flat    | 6  | 3 | 2 | 1 | 0 | 0 | false
+  roomy   | 6  | 8 | 3 | 2 | 0 | 0 | true
+  crowded | 16 | 3 | 3 | 2 | 0 | 0 | true
+  loose   | 8  | 4 | 3 | 2 | 2 | 0 | true
+  slack   | 6  | 4 | 3 | 2 | 1 | 4 | true
 }
 
 // `fewest_moves` may have to try them all.
@@ -205,14 +205,8 @@ fn draw_toy(edit rng: random.Rng, kind: Kind) -> Toy {
     cells_per_step: (1 + rng.below(kind.cells_per_step)) * (rng.below(2) * 2 - 1),
     goal: stops[rng.below(stops.size)],
     stops,
-    tolerance: if kind is :loose {
-      rng.below(3)
-    } else if kind is :slack {
-      rng.below(2)
-    } else {
-      0
-    },
-    backlash: if kind is :slack { rng.below(9) - 4 } else { 0 },
+    tolerance: draw_between(edit rng, 0, kind.tolerance),
+    backlash: draw_between(edit rng, -kind.backlash, kind.backlash),
   }
 
   if not kind.has_trouble { return toy }
@@ -225,7 +219,13 @@ fn draw_toy(edit rng: random.Rng, kind: Kind) -> Toy {
   }
 }
 
-fn draw_position(edit rng: random.Rng) -> Position { rng.below(2 * reach + 1) - reach }
+fn draw_position(edit rng: random.Rng) -> Position { draw_between(edit rng, -reach, reach) }
+
+// This draws nothing if there's no choice, so that a new column leaves the other kinds' beamlines
+// as they were.
+fn draw_between(edit rng: random.Rng, low: Int, high: Int) -> Int {
+  if low == high { low } else { low + rng.below(high - low + 1) }
+}
 
 // Stages that could really be built: none is silent, and no two touch at the start.
 pub fn draw_working(edit rng: random.Rng, kind: Kind) -> List<Toy> {
