@@ -1,7 +1,7 @@
 import random
 import ./arrangement { Arrangement }
-import ./geometry { Backlash, Design, Position, Stretch, Travel }
-import ./samples { cube }
+import ./geometry { Backlash, Design, Outline, Position, Stretch, Travel }
+import ./samples { cube, extent }
 import ./stage { Move, Stage, Whereabouts }
 import ./state { State }
 import ./survey
@@ -173,7 +173,8 @@ test "a stage that couldn't come back from its parking is named, with the one th
 }
 
 // ## Where the search gives out
-// README.md quotes these. If the planner gets better at them, find harder ones.
+// README.md gives the figures for the tangles of 7 and 26 stages. If the planner gets better at any
+// of these, find harder ones.
 
 fn detector_with_parking() -> Piece {
   long_detector([300, 500, 700, 900, 1_100, 1_500, 3_100, 5_100])
@@ -193,6 +194,32 @@ test "a tangle of 25 stages can lose its plan when one is given parking that it 
 
   expect plan([long_detector()] + others).size == 49
   expect plan([detector_with_parking()] + others) fails Blockage { reason: :search_limit, .. }
+}
+
+test "so can a tangle of 26 stages that have at most two parking positions each" {
+  // Two detectors, one above the other, cross the same tall screens in opposite directions.
+  travel = Travel { min: 0, max: 2_700 }
+  has_parking = each(false, true)
+  lower = Design { ..cube(0, 50, :x), travel, parking: if has_parking { [1_300] } else { [] } }
+  var pieces: List<Piece> = [
+    Piece.movable("det0", lower, 0, 2_700),
+    Piece.movable("det1", at_height(lower, 20, 30), 2_700, 0),
+  ]
+
+  for i in 0..12 {
+    pieces.push(resting("screen{i}", at_height(cube(x_of(i), 0, :y, [0, 10]), 0, 40)))
+    pieces.push(resting("slit{i}", at_height(cube(x_of(i) - 50, 25, :x, [0, 100]), 0, 40)))
+  }
+
+  if has_parking {
+    expect plan(pieces) fails Blockage { reason: :search_limit, .. }
+  } else {
+    expect plan(pieces).size == 50
+  }
+}
+
+fn at_height(design: Design, low: Int, high: Int) -> Design {
+  Design { ..design, box: Outline { ..design.box, z: extent(low, high) } }
 }
 
 test "the stages that are named at the search limit get no plan by themselves either" {

@@ -1,7 +1,7 @@
 // Stages for the tests of several modules.
 import ./geometry { Axis, Design, Extent, Millimeters, Outline, Travel }
 
-fn extent(low: Int, high: Int) -> Extent {
+pub fn extent(low: Int, high: Int) -> Extent {
   Extent {
     min: Millimeters.units(low * 1_000_000_000),
     max: Millimeters.units(high * 1_000_000_000),

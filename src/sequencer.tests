@@ -78,7 +78,7 @@ data Sighting { after: Duration, position: Int, moving: Bool }
 
 type Verdict = goes_on | arrived | drifted
 
-// What NOTES.md makes of the move from 0 to 100. Unlike the service, this sees all of its reports.
+// What README.md makes of the move from 0 to 100. Unlike the service, this sees all of its reports.
 fn verdict_on(history: [Sighting]) -> Verdict {
   latest = history.last() else panic("the move was sent in reply to a report")
   if latest.position < 0 or latest.position > 100 { return :drifted }
